@@ -32,7 +32,21 @@ pub fn Heading.opposite(self) -> Heading {
   }
 }
 
-pub fn Heading.is_level(self) -> Bool { self is :east | :west }
+pub fn Heading.is_horizontal(self) -> Bool { self is :east | :west }
+
+// `quarters` counts clockwise.
+pub table Turn | quarters: Int {
+  straight     | 0
+  right        | 1
+  left         | 3
+}
+
+pub fn Heading.turned(self, turn: Turn) -> Heading { Heading.all[(Int(self) + turn.quarters) % 4] }
+
+// This is none for the opposite heading.
+pub fn Heading.turn_to(self, other: Heading) -> Turn? {
+  Turn.all.first_where(turn => @turned(turn) == other)
+}
 
 pub data Cell { column: Int, row: Int }
 
@@ -57,3 +71,18 @@ pub fn Move.from(self) -> Cell { @to.next(@heading.opposite()) }
 pub fn Move.reversed(self) -> Move { @to.move(@heading.opposite()) }
 
 pub fn Grid.has(self, cell: Cell) -> Bool { 0 <= cell.column < @columns and 0 <= cell.row < @rows }
+
+// A line through the grid, which may or may not be fit to be a maze's route.
+pub data Line { start: Cell, headings: List<Heading> }
+
+pub fn Line.moves(self) -> List<Move> {
+  claim result.size == @headings.size
+  claim every i in 0..result.size {
+    result[i] == (if i == 0 { @start } else { result[i - 1].to }).move(@headings[i])
+  }
+
+  var moves = List<Move>()
+  for heading in @headings { moves.push((moves.last()?.to else @start).move(heading)) }
+
+  moves
+}

@@ -88,16 +88,22 @@ pub fn Passages.can_dig(self, move: Move) -> Bool {
     and (not @is_dug(move.to) or @can_cross(move))
 }
 
+// Whether these are the earlier passages, perhaps with more added.
+pub spec fn Passages.extends(self, earlier: Passages) -> Bool {
+  @grid == earlier.grid
+    and @entrance == earlier.entrance
+    and every move, approach in earlier.moves { @moves.get(move) == approach }
+}
+
 // Opens a passage into fresh ground, or across a straight corridor. Returns false if it's neither.
 pub fn Passages.dig(edit self, move: Move) -> Bool {
   claim result == old @can_dig(move)
-  claim @grid == old @grid and @entrance == old @entrance
+  claim @extends(old self)
   claim every other: Move {
     @has(other) == ((old self).has(other) or (result and other == move))
   }
 
   if not @can_dig(move) { return false }
-  prove @can_cross(move)
   before = @leading_to(move)
   distance = if before is some(earlier) { @moves[earlier].distance + 1 } else { 1 }
   @moves[move] = Approach { before, distance }

@@ -1,0 +1,183 @@
+// Grows side passages from a route until they fill the grid. It can only dig by `Passages.dig`,
+// so its choices decide how the maze looks, and can't add a second way through.
+import random { Rng }
+import ./bends
+import ./grid { Cell, Heading, Move, Turn }
+import ./passages { Passages }
+
+// The same settings always grow the same maze round a line.
+pub data Growth { seed: u32 = 1, has_decoy_bridges: Bool = true }
+
+// About one step of the route in this many starts a long false turn.
+const steps_per_false_turn = 4
+
+// A side passage that comes up against a straight corridor crosses it this often.
+const bridge_chance = 0.45
+
+type Digger { exit: Cell, turns: List<Turn>, has_decoy_bridges: Bool, rng: Rng }
+
+pub fn fill(edit passages: Passages, route: [Move], exit: Cell, growth: Growth) {
+  claim keeps(passages, old passages, exit)
+  claim every cell: Cell {
+    if passages.grid.has(cell) { passages.is_dug(cell) }
+  }
+
+  var digger = Digger {
+    exit,
+    turns: bends.turns_of(route),
+    has_decoy_bridges: growth.has_decoy_bridges,
+    rng: random.new(growth.seed),
+  }
+
+  on_route = Set.of(route.map(move => move.to) + [passages.entrance])
+
+  // A few false turns go first, while there's room for them to run a long way.
+  forks = openings(passages).filter(move => move.from() != exit)
+  count = min(forks.size, route.size.ceil_div(steps_per_false_turn))
+  digger.wander_from_each(edit passages, digger.rng.sample(forks, count))
+
+  // Those then branch to fill the rest. The route only gets more forks for the pockets that it
+  // has walled in, since a row of stubs along it would give it away.
+  loop {
+    remaining = openings(passages)
+    if remaining.is_empty() { break }
+    var starts = remaining.filter(move => not on_route.has(move.from()))
+    if starts.is_empty() {
+      starts.push(remaining.first_where(move => move.from() != exit) else remaining[0])
+    }
+
+    digger.rng.shuffle(edit starts)
+    digger.wander_from_each(edit passages, starts)
+  }
+
+  prove every cell: Cell {
+    if passages.grid.has(cell) { passages.is_dug(cell) }
+  } by {
+    if passages.grid.has(cell) { is_dug_without_openings(passages, cell) }
+  }
+}
+
+// Digging keeps the passages that there were, and takes none across the exit.
+spec fn keeps(passages: Passages, earlier: Passages, exit: Cell) -> Bool {
+  passages.extends(earlier) and passages.is_bridge(exit) == earlier.is_bridge(exit)
+}
+
+fn is_opening(passages: Passages, move: Move) -> Bool {
+  passages.grid.has(move.to) and not passages.is_dug(move.to) and passages.is_dug(move.from())
+}
+
+// Every move that leads from a corridor into fresh ground.
+fn openings(passages: Passages) -> List<Move> {
+  claim if result.is_empty() {
+    every move: Move { not is_opening(passages, move) }
+  }
+
+  var found = List<Move>()
+  for row in 0..passages.grid.rows {
+    invariant if found.is_empty() {
+      every move: Move {
+        if is_opening(passages, move) { move.to.row >= row }
+      }
+    }
+
+    for column in 0..passages.grid.columns {
+      invariant if found.is_empty() {
+        every move: Move {
+          if is_opening(passages, move) {
+            move.to.row > row or (move.to.row == row and move.to.column >= column)
+          }
+        }
+      }
+
+      found.append(openings_into(passages, Cell { column, row }))
+    }
+  }
+
+  found
+}
+
+fn openings_into(passages: Passages, to: Cell) -> List<Move> {
+  claim if result.is_empty() {
+    every move: Move {
+      if move.to == to { not is_opening(passages, move) }
+    }
+  }
+
+  if passages.is_dug(to) { return [] }
+  Heading.all.map(heading => Move { to, heading }).filter(move => is_opening(passages, move))
+}
+
+// If a cell were fresh ground, there'd be an opening somewhere between it and the entrance.
+proof fn is_dug_without_openings(passages: Passages, cell: Cell) {
+  require passages.grid.has(cell) and every move: Move { not is_opening(passages, move) }
+  claim passages.is_dug(cell)
+  decreases (cell.column - passages.entrance.column).abs()
+    + (cell.row - passages.entrance.row).abs()
+
+  entrance = passages.entrance
+  if cell == entrance { return }
+  heading: Heading = if cell.column > entrance.column {
+    :east
+  } else if cell.column < entrance.column {
+    :west
+  } else if cell.row > entrance.row {
+    :south
+  } else {
+    :north
+  }
+
+  move = Move { to: cell, heading }
+  is_dug_without_openings(passages, move.from())
+  prove not is_opening(passages, move)
+}
+
+fn Digger.wander_from_each(edit self, edit passages: Passages, starts: [Move]) {
+  claim @exit == old @exit and keeps(passages, old passages, @exit)
+
+  for start in starts {
+    if not passages.is_dug(start.to) { @wander(edit passages, start) }
+  }
+}
+
+// Digs one corridor that bends as the route does, wherever it has the room.
+fn Digger.wander(edit self, edit passages: Passages, start: Move) {
+  claim @exit == old @exit and keeps(passages, old passages, @exit)
+
+  @dig(edit passages, start)
+  var tip = start
+  for wanted in bends.excerpt(@turns, 2 * passages.grid.columns, edit @rng) {
+    tip = @choose(passages, tip, wanted) else return
+    if passages.is_dug(tip.to) {
+      @dig(edit passages, tip)
+      tip = tip.to.move(tip.heading)
+    }
+
+    @dig(edit passages, tip)
+  }
+}
+
+fn Digger.dig(self, edit passages: Passages, move: Move) {
+  claim keeps(passages, old passages, @exit)
+
+  if move.to == @exit or not passages.dig(move) {
+    panic("a side passage chose a move that can't be dug")
+  }
+}
+
+// The next move after `tip`, or none if it's boxed in.
+fn Digger.choose(edit self, passages: Passages, tip: Move, wanted: Turn) -> Move? {
+  claim @exit == old @exit
+
+  may_cross = @has_decoy_bridges and @rng.chance(bridge_chance)
+  bends.preferring(wanted, edit @rng)
+    .map(turn => tip.to.move(tip.heading.turned(turn)))
+    .first_where(move => is_opening(passages, move) or (may_cross and can_bridge(passages, move)))
+}
+
+// A bridge needs fresh ground beyond it, and a corridor that runs right through underneath.
+fn can_bridge(passages: Passages, move: Move) -> Bool {
+  below = passages.way_into(move.to) else return false
+  passages.can_cross(move)
+    and passages.has(below.to.move(below.heading))
+    and is_opening(passages, move.to.move(move.heading))
+}

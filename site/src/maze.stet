@@ -1,0 +1,78 @@
+// A finished maze. The page can't hold one that breaks the rules that are claimed here.
+import ./grid { Cell, Grid, Line, Move }
+import ./growth { Growth }
+import ./passages { Passages }
+import ./walks
+
+pub type Maze {
+  pub readonly passages: Passages,
+  pub readonly route: List<Move>,
+  pub readonly exit: Cell,
+}
+  claim is_laid(@passages, @route)
+  claim @route.size > 0 and @route[@route.size - 1].to == @exit and not @passages.is_bridge(@exit)
+  claim every cell: Cell {
+    if @passages.grid.has(cell) { @passages.is_dug(cell) }
+  }
+
+// Each of the route's moves is a passage that carries on from the one before.
+spec fn is_laid(passages: Passages, route: [Move]) -> Bool {
+  every i in 0..route.size {
+    passages.moves.get(route[i]) is some(approach)
+      and approach.before == (if i == 0 { none } else { some(route[i - 1]) })
+  }
+}
+
+// Returns none if the line is empty, leaves the grid, or meets itself other than by crossing
+// straight over.
+pub fn Maze.around(grid: Grid, line: Line, settings: Growth) -> Maze? {
+  claim if result is some(maze) {
+    maze.passages.grid == grid
+      and maze.passages.entrance == line.start
+      and maze.route == line.moves()
+  }
+
+  route = line.moves()
+  exit = (try route.last()).to
+  var passages = try lay(grid, line.start, route)
+  if passages.is_bridge(exit) { return none }
+  growth.fill(edit passages, route, exit, settings)
+  Maze { passages, route, exit }
+}
+
+fn lay(grid: Grid, entrance: Cell, route: [Move]) -> Passages? {
+  claim if result is some(laid) {
+    laid.grid == grid and laid.entrance == entrance and is_laid(laid, route)
+  }
+
+  if not grid.has(entrance) { return none }
+  var passages = Passages(grid, entrance)
+  for i, move in route {
+    invariant passages.grid == grid
+      and passages.entrance == entrance
+      and is_laid(passages, route[..i])
+
+    if passages.leading_to(move) != route[..i].last() or not passages.dig(move) { return none }
+  }
+
+  passages
+}
+
+// The route leads from the entrance to the exit, and no other walk does.
+pub proof fn route_is_the_only_way_through(maze: Maze, walk: [Move]) {
+  claim walks.is_walk_to(maze.passages, walk, maze.exit) == (walk == maze.route)
+
+  prove walks.is_walk_to(maze.passages, maze.route, maze.exit)
+
+  if walks.is_walk_to(maze.passages, walk, maze.exit) {
+    walks.only_one_walk(maze.passages, walk, maze.route, maze.exit)
+  }
+}
+
+pub proof fn every_cell_can_be_reached(maze: Maze, cell: Cell) {
+  require maze.passages.grid.has(cell) and cell != maze.passages.entrance
+  claim maze.passages.way_into(cell) is some(last)
+    and walks.is_walk_to(maze.passages, walks.way_to(maze.passages, last), cell)
+
+  if maze.passages.way_into(cell) is some(last) { walks.can_walk_to(maze.passages, last) }
+}
