@@ -1,4 +1,3 @@
-import ./bends
 import ./grid { Heading }
 import ./lines { line_from }
 

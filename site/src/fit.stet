@@ -1,0 +1,70 @@
+// Fits a stroke to a grid. A first track follows the stroke closely, and then each stretch that
+// clashes is traced again while the rest holds still, until the strands have made room for each
+// other. `Maze.around` has the last word on the line that comes out.
+import ./grid { Cell, Grid, Line }
+import ./stroke { Point }
+import ./tracer { Tracer }
+import ./track { Stop }
+
+pub type Fit = fitted(Line) | crowded(List<Cell>) | too_short
+
+const fewest_steps = 3
+
+// How many cells on each side of a clash are traced again, in each round.
+const spans = [4, 6, 3, 8, 5, 10, 4, 7, 12, 5, 9, 6]
+
+// No round begins after this many repairs, so that a scribble can't freeze the page.
+const most_repairs = 150
+
+// A knot is a stretch of `knot_stops` cells that stands for over twice its length of ink.
+const knot_stops = 3
+const knot_samples = 13
+
+pub fn fit(points: [Point], grid: Grid) -> Fit {
+  if points.is_empty() { return :too_short }
+  var tracer = Tracer { grid, samples: stroke.samples(points, grid) }
+  var stops = tracer.trace(none, none, Map())
+  untangle(edit stops, edit tracer)
+
+  var crowded = track.clashes(stops)
+  for cell in knots(stops, tracer.samples.size) { crowded.add(cell) }
+  if crowded.size > 0 { return :crowded(crowded.keys()) }
+  if stops.size <= fewest_steps { return :too_short }
+  :fitted(Line { start: stops[0].cell, headings: stops.filter_map(stop => stop.heading) })
+}
+
+fn untangle(edit stops: List<Stop>, edit tracer: Tracer) {
+  var repairs = 0, clashes = track.clashes(stops)
+  for span in spans {
+    if repairs >= most_repairs { return }
+    for cell in clashes { tracer.heat.get_or_insert(cell, 0) += 1 }
+    var at = 0
+    while at < stops.size {
+      if clashes.has(stops[at].cell) {
+        retrace(edit stops, tracer, at - span, at + span)
+        clashes = track.clashes(stops)
+        repairs += 1
+        at += span
+      }
+
+      at += 1
+    }
+  }
+}
+
+// Traces the stretch between two stops again. If it runs past an end, that end may move too.
+fn retrace(edit stops: List<Stop>, tracer: Tracer, first: Int, last: Int) {
+  stretch = tracer.trace(stops.get(first), stops.get(last), track.traffic(stops, first, last))
+  stops = stops[..max(first, 0)] + stretch + stops[min(last + 1, stops.size)..]
+}
+
+// The cells where the track has avoided a clash only by leaving out a curl or a scribble.
+fn knots(stops: [Stop], sample_count: Int) -> List<Cell> {
+  var cells = List<Cell>()
+  for i, stop in stops {
+    end = stops.get(i + knot_stops)?.sample else sample_count
+    if end - stop.sample > knot_samples { cells.push((stops.get(i + 1) else stop).cell) }
+  }
+
+  cells
+}

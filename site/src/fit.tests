@@ -1,0 +1,93 @@
+import ./growth { Growth }
+import ./lines { line_from, scribbled, stroke_through }
+import ./maze { Maze }
+import ./stroke { center_of }
+
+fn bridges(points: [Point], grid: Grid) -> List<Point> {
+  :fitted(line) = fit(points, grid) else panic("it didn't fit")
+  cells = line.moves().map(move => move.to)
+  Set.of(cells.filter(cell => cells.count(it => it == cell) > 1))
+    .keys()
+    .map(cell => center_of(cell, grid))
+}
+
+// The shortest leash that lets two walkers each go along their own list, without turning back.
+fn leash(ones: [Point], others: [Point]) -> F64 {
+  var best = List.filled(others.size, F64.infinity())
+  best[0] = 0.0
+  for one in ones {
+    for j, other in others {
+      best[j] = max(one.distance_to(other), min(best[j], best[max(j - 1, 0)]))
+    }
+  }
+
+  best[others.size - 1]
+}
+
+fn filled_in(points: [Point]) -> List<Point> {
+  var all: List<Point> = [points[0]]
+  for i in 1..points.size { all.append(stroke.between(points[i - 1], points[i], 8.0)) }
+
+  all
+}
+
+test "a stroke along the middles of cells is fitted exactly" {
+  points = stroke_through([(100, 100), (260, 100), (260, 220), (180, 220), (180, 20)])
+  expect fit(points, :classic) == :fitted(line_from(2, 2, "eeeessswwnnnnn"))
+}
+
+test "a tremor is smoothed away" {
+  points = List.filled_by(81, i => Point { x: 100 + 2 * i, y: 96 + i % 2 * 8 })
+  expect fit(points, :classic) == :fitted(line_from(2, 2, "eeee"))
+}
+
+test "a crossing gets one bridge beside it, at any angle" {
+  (grid, angle) = (each(Grid.gentle, Grid.tricky), F64(each(0..12) * 15).to_radians())
+  points = [(-200.0, 0.0), (200.0, 0.0), (200.0, 200.0), (-200.0, -200.0)].map(
+    ((x, y)) => Point.near(
+      480.0 + x * angle.cos() - y * angle.sin(),
+      360.0 + x * angle.sin() + y * angle.cos(),
+    )
+  )
+  found = bridges(points, grid)
+  expect found.size == 1
+  expect found[0].distance_to(Point { x: 480, y: 360 }) <= 2.0 * F64(grid.pitch)
+}
+
+test "a line that's gone over twice becomes two corridors" {
+  expect bridges(stroke_through([(100, 100), (500, 100), (100, 100)]), :classic).is_empty()
+}
+
+test "a scribble is marked, and the rest of its line isn't" {
+  :crowded(cells) = fit(scribbled(), :classic) else panic("it fitted")
+  expect cells.size > 0 and cells.all(cell => 9 <= cell.column <= 14 and 5 <= cell.row <= 11)
+}
+
+test "a knot that's small enough to step over is marked all the same" {
+  knot =
+    List.filled_by(40, i => Point.near(500.0 + 20.0 * F64(i).cos(), 340.0 + 20.0 * F64(i).sin()))
+  points = stroke_through([(100, 340)]) + knot + stroke_through([(860, 340)])
+  :crowded(cells) = fit(points, :classic) else panic("it fitted")
+  expect cells.has(Cell { column: 12, row: 8 })
+}
+
+test "nothing, a dot and a dash are too short" {
+  expect fit([], :classic) == :too_short
+  expect fit(stroke_through([(960, 720)]), :classic) == :too_short
+  expect fit(stroke_through([(100, 100), (180, 100)]), :classic) == :too_short
+  expect fit(stroke_through([(100, 100), (220, 100)]), :classic) is :fitted(_)
+}
+
+type Corners = List<(u8, u8)> where it.size <= 7
+
+test "whatever is fitted can be a route, and follows its stroke in order" (
+  corners: Corners,
+  grid: Grid,
+) {
+  set_time_limit(120s)
+  points = corners.map(((x, y)) => Point { x: Int(x) * 960 / 255, y: Int(y) * 720 / 255 })
+  :fitted(line) = fit(points, grid) else return
+  expect Maze.around(grid, line, Growth {}) is not none
+  centers = ([line.start] + line.moves().map(move => move.to)).map(cell => center_of(cell, grid))
+  expect leash(filled_in(points), filled_in(centers)) <= 2.0 * F64(grid.pitch)
+}

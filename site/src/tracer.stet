@@ -1,0 +1,138 @@
+// Finds a cheap track along a stroke, by Dijkstra's search. At each step either the pen goes on to
+// its next sample, or the track goes on to a neighboring cell, and the two have to stay in reach.
+import ./grid { Cell, Grid, Heading }
+import ./stroke { Point, center_of }
+import ./track { Stop, Use }
+
+// How far the track may be from the pen, in cells. It's enough for a line that's gone over twice
+// to become two corridors side by side.
+pub const reach = 1.3
+
+// Being one cell away from the pen costs 1, at each step.
+const bend_cost = 0.25
+const bridge_cost = 1.5
+const clash_cost = 8.0
+
+// How far back a track looks for cells that it has just been through.
+const lookback = 20
+
+// `heat` counts the times that each cell has had a clash, which makes the next one there dearer.
+pub data Tracer { grid: Grid, samples: List<Point>, heat: Map<Cell, Int> = Map() }
+
+// The tracks that a search has tried form a tree, in which `previous` is an index.
+type Branch { stop: Stop, previous: Int? }
+
+// A track that the search may go on with. It has ended if `is_done`.
+type Lead { cost: F64, branch: Int, sample: Int, is_done: Bool = false }
+
+type Search {
+  traffic: Map<Cell, List<Use>>,
+  branches: List<Branch> = [],
+  leads: Heap<Lead> = Heap(),
+}
+
+// A track between two stops that keeps clear of `traffic` if it can. It includes them both. With
+// no `from` or no `to`, it's free to choose a cell at that end of the stroke.
+pub fn Tracer.trace(
+  self,
+  from: Stop?,
+  to: Stop?,
+  take traffic: Map<Cell, List<Use>>,
+) -> List<Stop> {
+  var search = Search { traffic }, seen = Set<Stop>()
+  for stop in @first_stops(from) {
+    search.branch(stop, none, @strain(stop.cell, stop.sample) else continue)
+  }
+
+  // A track may always clash, or turn right round, so there's no stroke that it can't follow.
+  loop {
+    lead = search.leads.pop(is_cheaper) else panic("the track lost the stroke")
+    here = Stop { ..search.branches[lead.branch].stop, sample: lead.sample }
+    if lead.is_done or to == here { return search.stops_to(lead.branch) }
+    if seen.has(here) { continue }
+    seen.add(here)
+    @extend(edit search, lead, here, may_end: to is none)
+  }
+}
+
+fn Tracer.first_stops(self, from: Stop?) -> List<Stop> {
+  if from is some(stop) { return [stop] }
+  middle = @samples[0].cell(@grid)
+  List.filled_by(9, i => {
+    cell = Cell { column: middle.column + i % 3 - 1, row: middle.row + i / 3 - 1 }
+    Stop { cell, heading: none, sample: 0 }
+  })
+}
+
+fn Tracer.extend(self, edit search: Search, lead: Lead, here: Stop, may_end: Bool) {
+  if @strain(here.cell, here.sample + 1) is some(strain) {
+    search.add(Lead { ..lead, cost: lead.cost + strain, sample: here.sample + 1 })
+  }
+
+  others = search.other_uses(lead.branch)
+  if may_end and here.sample == @samples.size - 1 {
+    search.add(Lead { ..lead, cost: lead.cost + @toll(here.cell, :whole, others), is_done: true })
+  }
+
+  for heading in Heading.all {
+    next = Stop { ..here, cell: here.cell.next(heading), heading }
+    strain = @strain(next.cell, here.sample) else continue
+    toll = @toll(here.cell, track.use_of(here.heading, heading), others)
+    search.branch(next, lead.branch, lead.cost + strain + toll)
+  }
+}
+
+// What it costs to be in a cell while the pen is at a sample, or none if that's out of reach.
+fn Tracer.strain(self, cell: Cell, sample: Int) -> F64? {
+  if not @grid.has(cell) { return none }
+  cells_away = center_of(cell, @grid).distance_to(try @samples.get(sample)) / F64(@grid.pitch)
+  if cells_away <= reach { cells_away * cells_away } else { none }
+}
+
+// What it costs to use a cell that may have other uses. A clash is cheaper if this track goes
+// straight through it, since the other can then be moved to make it a bridge.
+fn Tracer.toll(self, cell: Cell, use: Use, others: [Use]) -> F64 {
+  if others.is_empty() {
+    return if use == :whole { bend_cost } else { 0.0 }
+  }
+
+  if others is [other] and track.make_a_bridge(use, other) { return bridge_cost }
+  toll = clash_cost * F64(others.size + (@heat.get(cell) else 0))
+  if use == :whole { 1.5 * toll } else { toll }
+}
+
+fn is_cheaper(one: Lead, other: Lead) -> Bool { one.cost < other.cost }
+
+fn Search.add(edit self, lead: Lead) { @leads.push(lead, is_cheaper) }
+
+fn Search.branch(edit self, stop: Stop, previous: Int?, cost: F64) {
+  @add(Lead { cost, branch: @branches.size, sample: stop.sample })
+  @branches.push(Branch { stop, previous })
+}
+
+// How the cell at the tip of a branch is used already, by the traffic or by the branch itself.
+fn Search.other_uses(self, branch: Int) -> List<Use> {
+  var later = @branches[branch]
+  cell = later.stop.cell
+  var uses = copy (@traffic.get(cell) else [])
+  for _ in 0..lookback {
+    earlier = @branches[later.previous else break]
+    if earlier.stop.cell == cell {
+      uses.push(track.use_of(earlier.stop.heading, later.stop.heading))
+    }
+
+    later = earlier
+  }
+
+  uses
+}
+
+fn Search.stops_to(self, branch: Int) -> List<Stop> {
+  var stops = List<Stop>(), at = some(branch)
+  while at is some(index) {
+    stops.push(@branches[index].stop)
+    at = @branches[index].previous
+  }
+
+  stops.reversed()
+}
