@@ -1,0 +1,10 @@
+.drawing { cursor: crosshair; touch-action: none }
+.grid-lines { stroke: var(--ground); stroke-width: 1.5 }
+
+.outcome { transition: opacity 0.2s; pointer-events: none }
+.faded { opacity: 0.1 }
+
+polyline { fill: none; stroke-linecap: round; stroke-linejoin: round }
+.sketch { stroke: var(--ink); stroke-width: 2.5; stroke-dasharray: 0.1 7; opacity: 0.75 }
+.ink { stroke: var(--ink); stroke-width: 6 }
+.wet { stroke: var(--line); stroke-width: 10 }

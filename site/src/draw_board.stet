@@ -1,0 +1,54 @@
+// The sheet that takes the stroke, and shows what became of it.
+import widgets/toasts
+import ./board { Board, point_of }
+import ./paths
+import ./pen { Pen }
+import ./picture { Picture }
+import ./studio
+
+pub view DrawBoard(shows_line: Bool) {
+  var pen: Pen? = none
+
+  fn press(event: PointerEvent) {
+    if event.button == 0 and @pen is none { @pen = Pen(event.id, point_of(event)) }
+  }
+
+  fn move(event: PointerEvent) {
+    if edit @pen is some(held) and held.pointer == event.id { held.move_to(point_of(event)) }
+  }
+
+  fn lift(event: PointerEvent) {
+    if @pen?.pointer != event.id { return }
+    lifted = @pen.take() else return
+    if lifted.is_slip() {
+      toasts.show("Hold down and drag to draw a line.")
+    } else {
+      studio.draw(lifted.points)
+    }
+  }
+
+  <Board
+    class="drawing"
+    role="img"
+    aria-label="Drawing sheet"
+    on.pointerdown={press(event)}
+    on.pointermove={move(event)}
+    on.pointerup={lift(event)}
+    on.pointercancel={if @pen?.pointer == event.id { @pen = none }}
+  >
+    <path class="grid-lines" d={paths.grid_lines(studio.design.grid)}/>
+    <g class="outcome" class.faded={@pen is not none}>
+      if studio.maze is some(maze) {
+        <Picture maze={maze} highlights={if shows_line { [picture.route_of(maze)] } else { [] }}/>
+        if shows_line {
+          <polyline class="sketch" points={paths.polyline(studio.design.stroke)}/>
+        }
+      } else {
+        <polyline class="ink" points={paths.polyline(studio.design.stroke)}/>
+      }
+    </g>
+    if @pen is some(pen) {
+      <polyline class="ink wet" points={paths.polyline(pen.points)}/>
+    }
+  </Board>
+}

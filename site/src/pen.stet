@@ -1,0 +1,30 @@
+// A stroke that's still being drawn.
+import ./grid { Grid }
+import ./stroke { Point }
+
+// The pen holds enough ink to pass through every cell of the finest grid.
+const ink = F64(Grid.fiendish.columns * Grid.fiendish.rows * Grid.fiendish.pitch)
+
+const least_move = 3.0
+
+// `pointer` is the finger or mouse that holds the pen.
+pub type Pen { pub readonly pointer: Int, pub readonly points: List<Point>, length: F64 }
+
+pub fn Pen.new(pointer: Int, start: Point) -> Pen { Pen { pointer, points: [start], length: 0.0 } }
+
+pub fn Pen.move_to(edit self, point: Point) {
+  distance = point.distance_to(@points[@points.size - 1])
+  if distance < least_move or @length > ink { return }
+  @points.push(point)
+  @length += distance
+}
+
+// Whether it has moved so little that this is a tap or a slip, and not a drawing.
+pub fn Pen.is_slip(self) -> Bool { @length < 40.0 }
+
+test "the ink runs out" {
+  var pen = Pen(1, Point { x: 0, y: 0 })
+  for i in 1..100 { pen.move_to(Point { x: i % 2 * 960, y: 0 }) }
+
+  expect pen.points.size == 32
+}

@@ -1,0 +1,52 @@
+// Draws a maze inside an <svg>.
+import ./grid { Cell, Grid, sheet_height, sheet_width }
+import ./maze { Maze }
+import ./paths { Thread }
+import ./stroke { center_of }
+
+// A thread, and the class that colors it.
+pub data Highlight { key kind: Literal, thread: Thread }
+
+pub view Picture(maze: Maze, highlights: [Highlight] = []) {
+  live corridors = Set.of(
+    [maze.passages.entrance] + maze.passages.moves.keys().map(move => move.to)
+  )
+    .keys()
+    .map(cell => paths.corridor(maze.passages, cell))
+    .join("")
+  live decks = maze.passages.moves.keys()
+    .filter(move => paths.is_on_deck(maze.passages, move))
+    .map(move => paths.deck(maze.passages.grid, move))
+    .join("")
+
+  grid = maze.passages.grid
+
+  <g class="maze" style.--pitch="{grid.pitch}px">
+    <rect class="ground" width={sheet_width} height={sheet_height}/>
+    <path class="walls" d={@corridors}/>
+    <path class="floor" d={@corridors}/>
+    for highlight in highlights {
+      <path class="thread low {highlight.kind}" d={highlight.thread.low}/>
+    }
+    <path class="deck-shadow" d={@decks}/>
+    <path class="deck-rails" d={@decks}/>
+    <path class="deck" d={@decks}/>
+    for highlight in highlights {
+      <path class="thread high {highlight.kind}" d={highlight.thread.high}/>
+    }
+    <circle class="entrance" r="0.36" transform={in_cell(maze.passages.entrance, grid)}/>
+    <polygon class="exit" points={star} transform={in_cell(maze.exit, grid)}/>
+  </g>
+}
+
+const star = "0,-.56 .17,-.23 .53,-.17 .27,.09 .33,.45 0,.28 -.33,.45 -.27,.09 -.53,-.17 -.17,-.23"
+
+// A transform for a shape that's measured in cells, from the middle of this one.
+pub fn in_cell(cell: Cell, grid: Grid) -> Text {
+  center = center_of(cell, grid)
+  "translate({center.x} {center.y}) scale({grid.pitch})"
+}
+
+pub fn route_of(maze: Maze) -> Highlight {
+  Highlight { kind: "route", thread: Thread.along(maze.passages, maze.route) }
+}

@@ -1,0 +1,92 @@
+// Helpers for page tests. They read a maze back from its SVG, and share no code with the page.
+import test_tabs { BrowserTab, css }
+
+pub type Place = (Int, Int)
+
+// A piece of corridor inside the cell whose middle is `cell`.
+pub data Piece { from: Place, cell: Place, to: Place }
+
+pub fn board() -> Text { css(".board > svg") }
+
+pub fn drag_through(tab: BrowserTab, places: [Place]) {
+  for i, (x, y) in places {
+    tab.point_at(board(), F64(x), F64(y))
+    if i == 0 { tab.pointer_down() }
+  }
+
+  tab.pointer_up()
+}
+
+// A loop along the middles of the classic grid's cells. It has 40 steps, and crosses itself once.
+pub fn loop_corners() -> List<Place> {
+  [(100, 380), (500, 380), (500, 180), (300, 180), (300, 580), (700, 580)]
+}
+
+// The middle of every cell that the loop passes through, in order.
+pub fn loop_cells() -> List<Place> {
+  var cells: List<Place> = [loop_corners()[0]]
+  for (to_x, to_y) in loop_corners() {
+    while cells.last() is some((x, y)) and (x, y) != (to_x, to_y) {
+      cells.push((x + (to_x - x).clamp(-40, 40), y + (to_y - y).clamp(-40, 40)))
+    }
+  }
+
+  cells
+}
+
+fn numbers_in(text: Str) -> List<Int> {
+  spaced = text.bytes.map(byte => if byte.is_digit() { byte } else { ' ' }).utf8_lossy()
+  spaced.words().list().filter_map(word => word.to_int())
+}
+
+pub fn pieces(tab: BrowserTab, selector: Str) -> List<Piece> {
+  numbers = numbers_in(tab.attribute(css(selector), "d") else "")
+  List.filled_by(numbers.size / 6, i => {
+    part = numbers[6 * i..]
+    Piece { from: (part[0], part[1]), cell: (part[2], part[3]), to: (part[4], part[5]) }
+  })
+}
+
+// Both layers of a colored line.
+pub fn thread(tab: BrowserTab, selector: Str) -> List<Piece> {
+  pieces(tab, "{selector}.low") + pieces(tab, "{selector}.high")
+}
+
+pub fn place_of(tab: BrowserTab, selector: Str) -> Place {
+  numbers = numbers_in(tab.attribute(css(selector), "transform") else "")
+  (numbers[0], numbers[1])
+}
+
+// Every way along the pieces from `start` until it can go no further, as the cells that it passes.
+pub fn ways_from(all: [Piece], start: Place) -> List<List<Place>> {
+  var leaving = Map<Place, List<Piece>>()
+  for piece in all {
+    leaving.get_or_insert(piece.from, []).push(piece)
+    leaving.get_or_insert(piece.to, []).push(Piece { ..piece, from: piece.to, to: piece.from })
+  }
+
+  doors = Set.of(all.filter(piece => piece.cell == start).flat_map(piece => [piece.from, piece.to]))
+  var ways = List<List<Place>>(), pending = List<(Place, List<Place>)>()
+  for door in doors {
+    if door != start { pending.push((door, [start])) }
+  }
+
+  while pending.pop() is some((at, cells)) {
+    if cells.size > all.size { panic("the corridors have a loop") }
+    onward = leaving[at].filter(piece => cells.last() != piece.cell)
+    for piece in onward { pending.push((piece.to, cells + [piece.cell])) }
+    if onward.is_empty() { ways.push(cells) }
+  }
+
+  ways
+}
+
+// Expects the maze that's drawn in `scope` to keep the rules, and returns its route.
+pub fn solve(tab: BrowserTab, scope: Str, cell_count: Int) -> List<Place> {
+  ways = ways_from(pieces(tab, "{scope} .floor"), place_of(tab, "{scope} .entrance"))
+  expect Set.of(ways.flat_map(way => way)).size == cell_count
+  exit = place_of(tab, "{scope} .exit")
+  through = ways.filter(way => way.has(exit))
+  expect through.size == 1
+  through[0]
+}
