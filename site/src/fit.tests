@@ -54,6 +54,17 @@ test "a crossing gets one bridge beside it, at any angle" {
   expect found[0].distance_to(Point { x: 480, y: 360 }) <= 2.0 * F64(grid.pitch)
 }
 
+test "diagonals get their bridge wherever in a cell they cross, even at its corner" {
+  (x, y) = (480 + 5 * each(0..8), 360 + 5 * each(0..8))
+  bow = stroke_through([
+    (x - 200, y + 200),
+    (x + 200, y - 200),
+    (x + 200, y + 200),
+    (x - 200, y - 200),
+  ])
+  expect bridges(bow, :classic).size == 1
+}
+
 test "a line that's gone over twice becomes two corridors" {
   expect bridges(stroke_through([(100, 100), (500, 100), (100, 100)]), :classic).is_empty()
 }
@@ -89,5 +100,10 @@ test "whatever is fitted can be a route, and follows its stroke in order" (
   :fitted(line) = fit(points, grid) else return
   expect Maze.around(grid, line, Growth {}) is not none
   centers = ([line.start] + line.moves().map(move => move.to)).map(cell => center_of(cell, grid))
-  expect leash(filled_in(points), filled_in(centers)) <= 2.0 * F64(grid.pitch)
+
+  // No corridor can be nearer to the sheet's edge than half a cell.
+  half = grid.pitch / 2
+  inside =
+    points.map(it => Point { x: it.x.clamp(half, 960 - half), y: it.y.clamp(half, 720 - half) })
+  expect leash(filled_in(inside), filled_in(centers)) <= 2.0 * F64(grid.pitch)
 }

@@ -4,9 +4,9 @@ import ./grid { Cell, Grid, Heading }
 import ./stroke { Point, center_of }
 import ./track { Stop, Use }
 
-// How far the track may be from the pen, in cells. It's enough for a line that's gone over twice
-// to become two corridors side by side.
-pub const reach = 1.3
+// How far the track may be from the pen, in cells. Two diagonals that cross at the corner of a cell
+// need just over √2 to be squared up into a bridge.
+const reach = 1.5
 
 // Being one cell away from the pen costs 1, at each step.
 const bend_cost = 0.25
