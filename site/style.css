@@ -16,14 +16,14 @@
 }
 
 @media screen {
-  body { background: light-dark(#f7f1e6, #1b1d27) }
+  html, body { background: light-dark(#f7f1e6, #1b1d27) }
 }
 
 .studio {
   /* The board is as large as it can be without scrolling, and the header lines up with it. */
   --board-width: max(34rem, (100dvh - 8.25rem) * 4 / 3);
-  --panel-width: 20rem;
-  max-width: calc(var(--board-width) + var(--panel-width) + 4.75rem);
+  --panel-width: 21.5rem;
+  max-width: calc(var(--board-width) + var(--panel-width) + 4.25rem);
   margin-inline: auto;
   padding: 1.1rem 1.5rem;
 }
@@ -43,7 +43,7 @@ h1 em { color: var(--primary-text) }
 .step {
   display: grid;
   grid-template-columns: minmax(0, 1fr) var(--panel-width);
-  gap: 1.75rem;
+  gap: 1.25rem;
   align-items: start;
   padding: 0;
 }
@@ -57,6 +57,23 @@ h1 em { color: var(--primary-text) }
 }
 
 .board > svg { display: block; width: 100%; border-radius: 8px }
+
+.panel {
+  display: grid;
+  grid-template-columns: minmax(0, 1fr);
+  gap: 1rem;
+  padding: 1.1rem;
+  border-radius: 14px;
+  background: light-dark(#fffdf8b0, #262936);
+  box-shadow: 0 1px 2px #0002;
+}
+
+.panel h2 { font-family: var(--font-heading); font-size: 1.45rem }
+.panel fieldset { min-width: 0; margin: 0; padding: 0; border: 0 }
+.panel legend { margin-bottom: 0.35rem; padding: 0 }
+.panel legend small { margin-inline-start: 0.25rem; font-weight: normal }
+.panel .segmented { display: flex; width: 100% }
+.panel .segmented > button { flex: 1; padding-inline: 0.25rem }
 
 @media (max-width: 56rem) {
   .studio { padding-inline: 0.75rem }

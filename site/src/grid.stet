@@ -1,4 +1,5 @@
 // The sheet that's drawn on, and the grids of square cells that can be laid over it.
+import json { Json }
 
 pub const sheet_width = 960
 pub const sheet_height = 720
@@ -10,6 +11,8 @@ pub table Grid | label: Str | columns: Int | rows: Int | pitch: Int {
   tricky       | "Tricky"   | 32           | 24        | 30
   fiendish     | "Fiendish" | 40           | 30        | 24
 }
+
+Grid is Json
 
 // Every grid covers the sheet exactly.
 claim every grid: Grid {

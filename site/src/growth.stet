@@ -1,5 +1,6 @@
 // Grows side passages from a route until they fill the grid. It can only dig by `Passages.dig`,
 // so its choices decide how the maze looks, and can't add a second way through.
+import json { Json }
 import random { Rng }
 import ./bends
 import ./grid { Cell, Heading, Move, Turn }
@@ -7,6 +8,7 @@ import ./passages { Passages }
 
 // The same settings always grow the same maze round a line.
 pub data Growth { seed: u32 = 1, has_decoy_bridges: Bool = true }
+Growth is Json
 
 // About one step of the route in this many starts a long false turn.
 const steps_per_false_turn = 4

@@ -32,6 +32,7 @@ pub view Picture(maze: Maze, highlights: [Highlight] = []) {
     <path class="deck-rails" d={@decks}/>
     <path class="deck" d={@decks}/>
     for highlight in highlights {
+      <path class="thread glimpse {highlight.kind}" d={highlight.thread.low}/>
       <path class="thread high {highlight.kind}" d={highlight.thread.high}/>
     }
     <circle class="entrance" r="0.36" transform={in_cell(maze.passages.entrance, grid)}/>

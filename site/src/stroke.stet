@@ -1,7 +1,9 @@
 // A stroke is the list of points that the pen passed through, in the sheet's units.
+import json { Json }
 import ./grid { Cell, Grid, sheet_height, sheet_width }
 
 pub data Point { x: Int, y: Int } where 0 <= x <= sheet_width and 0 <= y <= sheet_height
+Point is Json
 
 // The point of the sheet that's nearest to a position, which may be outside it.
 pub fn Point.near(x: F64, y: F64) -> Point {

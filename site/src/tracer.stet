@@ -9,7 +9,7 @@ import ./track { Stop, Use }
 const reach = 1.5
 
 // Being one cell away from the pen costs 1, at each step.
-const bend_cost = 0.25
+const bend_cost = 0.1
 const bridge_cost = 1.5
 const clash_cost = 8.0
 

@@ -1,0 +1,110 @@
+// The first step: draw a line, and choose how the maze grows round it.
+import icons { Icon }
+import ./draw_board { DrawBoard }
+import ./grid { Grid, sheet_height, sheet_width }
+import ./paths
+import ./stencils { Shape }
+import ./studio
+
+pub view DrawStep() {
+  var shows_line = true
+
+  <DrawBoard shows_line={@shows_line}/>
+  <aside class="panel">
+    <hgroup>
+      <h2>"Draw one line"</h2>
+      <p>"Drag anywhere on the sheet, without letting go. Cross your own line if you like."</p>
+    </hgroup>
+    <Stencils/>
+    <GridChoice/>
+    <div class="switches">
+      <label><input type="checkbox" role="switch" checked={edit @shows_line}/>"Show my line"</label>
+      <label>
+        <input
+          type="checkbox"
+          role="switch"
+          checked={studio.design.growth.has_decoy_bridges}
+          on.change={studio.use_decoy_bridges(checked)}
+        />
+        "Decoy bridges"
+      </label>
+    </div>
+    <Tools/>
+  </aside>
+}
+
+view Stencils() {
+  live letter =
+    stencils.letters().first_where(it => stencils.initial(it) == studio.design.stroke) else ""
+
+  <fieldset>
+    <legend>"Or borrow a line"</legend>
+    <div class="stencils">
+      for shape in Shape.all {
+        <button
+          aria-label={shape.label}
+          data-tip={shape.label}
+          on.click={studio.draw(shape.stroke())}
+        >
+          <svg viewBox="0 0 {sheet_width} {sheet_height}" aria-hidden="true">
+            <polyline points={paths.polyline(shape.stroke())}/>
+          </svg>
+        </button>
+      }
+      <select
+        aria-label="An initial"
+        value={@letter}
+        on.change={studio.draw(stencils.initial(value) else return)}
+      >
+        <option value="" disabled>"An initial…"</option>
+        for choice in stencils.letters() { <option value={choice}>{choice}</option> }
+      </select>
+    </div>
+  </fieldset>
+}
+
+view GridChoice() {
+  chosen = studio.design.grid
+
+  <fieldset>
+    <legend>"Grid " <small>"{chosen.columns} × {chosen.rows} cells"</small></legend>
+    <div class="segmented">
+      for grid in Grid.all {
+        <button aria-pressed={grid == chosen} on.click={studio.use_grid(grid)}>{grid.label}</button>
+      }
+    </div>
+  </fieldset>
+}
+
+view Tools() {
+  <div class="row tools">
+    <button
+      disabled={studio.maze is none}
+      data-tip="Keep the line, and grow new side passages"
+      on.click={studio.regrow()}
+    >
+      <Icon name={icons.sprout}/>"Regrow"
+    </button>
+    <button
+      class="ghost icon end"
+      aria-label="Undo"
+      data-tip="Undo"
+      disabled={not studio.can_undo}
+      on.click={studio.go_back()}
+    >
+      <Icon name={icons.undo_2}/>
+    </button>
+    <button
+      class="ghost icon"
+      aria-label="Redo"
+      data-tip="Redo"
+      disabled={not studio.can_redo}
+      on.click={studio.go_forward()}
+    >
+      <Icon name={icons.redo_2}/>
+    </button>
+    <button class="ghost" disabled={studio.design.stroke.is_empty()} on.click={studio.draw([])}>
+      <Icon name={icons.eraser}/>"Clear"
+    </button>
+  </div>
+}

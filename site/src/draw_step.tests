@@ -1,0 +1,87 @@
+import test_tabs { BrowserTab, css, open_blank_tab, open_tab }
+import ./reading { drag_through, loop_cells, loop_corners, pieces, solve }
+
+with test_tabs
+
+fn floor(tab: BrowserTab) -> Text? { tab.attribute(css(".board .floor"), "d") }
+
+test "an initial becomes the route, on whichever grid is chosen" {
+  tab = open_tab("/")
+  tab.type("An initial", "L")
+  route = solve(tab, ".board", 24 * 18)
+  expect route.size == 22 and route[0] == (340, 100) and route[13] == (340, 620)
+  tab.click("Fiendish")
+  expect solve(tab, ".board", 40 * 30)[0] == (348, 108)
+  expect tab.is_visible("40 × 30 cells") and tab.value("An initial") == "L"
+  tab.click("Fish")
+  expect tab.value("An initial") == ""
+}
+
+test "regrowing changes the side passages, and not the route" {
+  tab = open_tab("/")
+  drag_through(tab, loop_corners())
+  first = floor(tab)
+  tab.click("Regrow")
+  expect solve(tab, ".board", 24 * 18) == loop_cells() and floor(tab) != first
+}
+
+test "the switches hide the line, and leave only the line's own bridges" {
+  tab = open_tab("/")
+  drag_through(tab, loop_corners())
+  expect tab.count(css(".board .route.low, .sketch")) == 2 and pieces(tab, ".board .deck").size > 1
+  tab.click("Show my line")
+  tab.click("Decoy bridges")
+  expect solve(tab, ".board", 24 * 18) == loop_cells()
+  expect tab.count(css(".board .route, .sketch")) == 0
+  expect pieces(tab, ".board .deck").map(piece => piece.cell) == [(300, 380)]
+}
+
+test "undo and redo go through the changes, by button or by key" {
+  tab = open_tab("/")
+  heart = floor(tab)
+  tab.click("Classic")
+  expect tab.is_disabled("Undo")
+  tab.click("Star")
+  star = floor(tab)
+  tab.click("Clear")
+  expect tab.count(css(".floor")) == 0 and tab.is_disabled("Regrow")
+  tab.click("Undo")
+  expect floor(tab) == star
+  tab.press("ctrl+z")
+  expect floor(tab) == heart and tab.is_disabled("Undo")
+  tab.press("ctrl+shift+z")
+  expect floor(tab) == star
+  tab.click("Redo")
+  expect tab.count(css(".floor")) == 0 and tab.is_disabled("Redo")
+}
+
+test "the same maze is there after a reload" {
+  tab = open_tab("/")
+  for button in ["Cat", "Gentle", "Regrow"] { tab.click(button) }
+
+  before = floor(tab)
+  tab.reload()
+  expect floor(tab) == before
+}
+
+test "two tabs share a drawing, and neither can undo the other's work" {
+  (one, other) = (open_tab("/"), open_tab("/"))
+  one.click("Cat")
+  other.click("Gentle")
+  expect floor(one) == floor(other)
+  expect one.is_disabled("Undo") and other.is_enabled("Undo")
+}
+
+test "a saved drawing that's damaged gives way to the heart" {
+  tab = open_blank_tab()
+  tab.store(:local, "design", `{"stroke":[{"x":-5,"y":9999}]}`)
+  tab.visit("/")
+  expect floor(tab) == floor(open_tab("/", browser: "fresh"))
+}
+
+test "drawing still works when nothing can be saved" {
+  tab = open_tab("/")
+  tab.set_storage_full(true)
+  tab.type("An initial", "L")
+  expect solve(tab, ".board", 24 * 18).size == 22
+}
