@@ -75,6 +75,10 @@ h1 em { color: var(--primary-text) }
 .panel .segmented { display: flex; width: 100% }
 .panel .segmented > button { flex: 1; padding-inline: 0.25rem }
 
+.note { padding: 0.7rem 0.85rem; border-radius: var(--radius); background: #2fb38322 }
+.note.trouble { background: #e5243b22 }
+.note strong { display: block }
+
 @media (max-width: 56rem) {
   .studio { padding-inline: 0.75rem }
   .step { grid-template-columns: minmax(0, 1fr); gap: 1rem }

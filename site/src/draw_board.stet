@@ -1,9 +1,11 @@
 // The sheet that takes the stroke, and shows what became of it.
 import widgets/toasts
 import ./board { Board, point_of }
+import ./grid { Cell }
 import ./paths
 import ./pen { Pen }
 import ./picture { Picture }
+import ./spots
 import ./studio
 
 pub view DrawBoard(shows_line: Bool) {
@@ -46,9 +48,37 @@ pub view DrawBoard(shows_line: Bool) {
       } else {
         <polyline class="ink" points={paths.polyline(studio.design.stroke)}/>
       }
+      if studio.fitted is :crowded(cells) {
+        <CrowdedSpots cells={cells} pitch={studio.design.grid.pitch}/>
+      }
+      if studio.design.stroke.is_empty() {
+        <text class="invitation" x="50%" y="50%">"Draw here, in one stroke"</text>
+      }
     </g>
     if @pen is some(pen) {
       <polyline class="ink wet" points={paths.polyline(pen.points)}/>
     }
   </Board>
+}
+
+view CrowdedSpots(cells: [Cell], pitch: Int) {
+  for i, cell in cells key i {
+    <rect
+      class="crowded"
+      x={cell.column * pitch}
+      y={cell.row * pitch}
+      width={pitch}
+      height={pitch}
+    />
+  }
+  for i, spot in spots.gather(cells) key i {
+    <rect
+      class="spot"
+      x={(spot.left - 1) * pitch}
+      y={(spot.top - 1) * pitch}
+      width={(spot.right - spot.left + 3) * pitch}
+      height={(spot.bottom - spot.top + 3) * pitch}
+      rx={3 * pitch / 2}
+    />
+  }
 }

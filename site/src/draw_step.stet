@@ -5,6 +5,7 @@ import ./grid { Grid, sheet_height, sheet_width }
 import ./paths
 import ./stencils { Shape }
 import ./studio
+import ./verdict { Verdict }
 
 pub view DrawStep() {
   var shows_line = true
@@ -15,6 +16,7 @@ pub view DrawStep() {
       <h2>"Draw one line"</h2>
       <p>"Drag anywhere on the sheet, without letting go. Cross your own line if you like."</p>
     </hgroup>
+    <Verdict/>
     <Stencils/>
     <GridChoice/>
     <div class="switches">

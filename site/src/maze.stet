@@ -58,6 +58,9 @@ fn lay(grid: Grid, entrance: Cell, route: [Move]) -> Passages? {
   passages
 }
 
+// How many times the route crosses itself.
+pub fn Maze.crossings(self) -> Int { @route.size - Set.of(@route.map(move => move.to)).size }
+
 // The route leads from the entrance to the exit, and no other walk does.
 pub proof fn route_is_the_only_way_through(maze: Maze, walk: [Move]) {
   claim walks.is_walk_to(maze.passages, walk, maze.exit) == (walk == maze.route)

@@ -1,0 +1,43 @@
+// Gathers crowded cells into a few spots for the page to ring.
+import ./grid { Cell }
+
+// A block of cells, which includes both of its corners.
+pub data Spot { left: Int, top: Int, right: Int, bottom: Int }
+
+pub fn gather(cells: [Cell]) -> List<Spot> {
+  var spots = List<Spot>()
+  for cell in cells {
+    var spot = Spot { left: cell.column, top: cell.row, right: cell.column, bottom: cell.row }
+    while spots.find_where(other => spot.is_near(other)) is some(at) {
+      spot = spot.joined(spots.remove(at))
+    }
+
+    spots.push(spot)
+  }
+
+  spots
+}
+
+// Whether the rings round two spots would touch.
+fn Spot.is_near(self, other: Spot) -> Bool {
+  max(@left - other.right, other.left - @right) <= 3
+    and max(@top - other.bottom, other.top - @bottom) <= 3
+}
+
+fn Spot.joined(self, other: Spot) -> Spot {
+  Spot {
+    left: min(@left, other.left),
+    top: min(@top, other.top),
+    right: max(@right, other.right),
+    bottom: max(@bottom, other.bottom),
+  }
+}
+
+test "each crowded cell is in exactly one spot" (places: List<(u8, u8)>) {
+  cells = places.map(((column, row)) => Cell { column: column % 40, row: row % 30 })
+  spots = gather(cells)
+  for cell in cells {
+    expect spots.count(it => it.left <= cell.column <= it.right and it.top <= cell.row <= it.bottom)
+      == 1
+  }
+}

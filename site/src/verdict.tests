@@ -1,0 +1,60 @@
+import test_tabs { BrowserTab, css, open_tab }
+import ./reading { drag_through, loop_cells, loop_corners, solve }
+
+with test_tabs
+
+fn verdict(tab: BrowserTab) -> Text { tab.texts(css(".verdict p")).join(" ") }
+
+fn scribble(x: Int, gap: Int) -> List<(Int, Int)> {
+  List.filled_by(8, i => (x + gap * i, if i % 2 == 0 { 200 } else { 480 }))
+}
+
+fn ring(tab: BrowserTab, name: Str) -> Int {
+  tab.attribute(css(".spot"), name)?.to_int() else panic("no ring")
+}
+
+test "the summary counts the route's steps and its own bridges, but not the decoys" {
+  tab = open_tab("/")
+  drag_through(tab, loop_corners())
+  expect verdict(tab)
+    .ends_with(" 40 steps from the dot to the star, and crosses itself by 1 bridge.")
+  tab.type("An initial", "L")
+  expect verdict(tab).ends_with(" 21 steps from the dot to the star, and never crosses itself.")
+  tab.click("Star")
+  expect verdict(tab).ends_with(" by 5 bridges.")
+}
+
+test "a crowded spot is ringed, and there's no maze until it's redrawn" {
+  tab = open_tab("/")
+  drag_through(tab, [(100, 340)] + scribble(650, 8) + [(900, 340)])
+  expect verdict(tab)
+    == "Too tight in 1 spot. Please draw it again, with more room where it's ringed."
+  expect 520 <= ring(tab, "x") <= 650 and 706 <= ring(tab, "x") + ring(tab, "width") <= 840
+  expect 120 <= ring(tab, "y") <= 280 and 400 <= ring(tab, "y") + ring(tab, "height") <= 560
+  expect tab.count(css(".floor, .verdict button")) == 0 and tab.count(css(".ink")) == 1
+  drag_through(tab, loop_corners())
+  expect tab.count(css(".spot")) == 0 and solve(tab, ".board", 24 * 18) == loop_cells()
+}
+
+test "two scribbles are two spots" {
+  tab = open_tab("/")
+  drag_through(tab, scribble(150, 8) + scribble(700, 8))
+  expect verdict(tab).starts_with("Too tight in 2 spots.") and tab.count(css(".spot")) == 2
+}
+
+test "a finer grid is offered if the stroke fits it" {
+  tab = open_tab("/")
+  tab.click("Gentle")
+  drag_through(tab, scribble(300, 32))
+  expect tab.count(css(".spot")) == 1
+  tab.click(css(".verdict button"))
+  expect verdict(tab).starts_with("The line is the only way through.")
+}
+
+test "a short line and a blank sheet each get a hint" {
+  tab = open_tab("/")
+  drag_through(tab, [(100, 100), (160, 100)])
+  expect verdict(tab).starts_with("That line is too short")
+  tab.click("Clear")
+  expect verdict(tab).starts_with("The sheet is blank.")
+}
