@@ -13,6 +13,9 @@
   --line: #f2596a;
   --entrance: #2fb383;
   --exit: #ffc933;
+  --short: #9fe3c8;
+  --middling: #74c0f2;
+  --long: #a494f5;
 }
 
 @media screen {
@@ -39,6 +42,25 @@
 
 h1 { font-size: clamp(1.6rem, 5vw, 2.1rem); line-height: 1.15 }
 h1 em { color: var(--primary-text) }
+
+[role="tablist"] { counter-reset: step }
+[role="tab"] { gap: 0.4rem; font-size: 1rem }
+
+[role="tab"]::before {
+  content: counter(step) / "";
+  counter-increment: step;
+  width: 1.35rem;
+  border-radius: 50%;
+  background: #8882;
+  font-size: 0.8rem;
+  line-height: 1.35rem;
+  text-align: center;
+}
+
+[role="tab"][aria-selected="true"]::before {
+  background: var(--primary);
+  color: var(--primary-foreground);
+}
 
 .step {
   display: grid;
@@ -77,6 +99,7 @@ h1 em { color: var(--primary-text) }
 
 .note { padding: 0.7rem 0.85rem; border-radius: var(--radius); background: #2fb38322 }
 .note.trouble { background: #e5243b22 }
+.verdict { min-height: calc(3lh + 1.4rem) }
 .note strong { display: block }
 
 @media (max-width: 56rem) {

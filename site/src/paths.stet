@@ -56,6 +56,9 @@ pub fn deck(grid: Grid, move: Move) -> Text {
 // A line along corridors. `high` is the part on top of bridges, which is drawn after them.
 pub data Thread { low: Text = "", high: Text = "" }
 
+// A thread, and the class that colors it.
+pub data Highlight { key kind: Literal, thread: Thread }
+
 // Adds the way through the cell that `move` enters. With no `onward`, it stops in the middle.
 pub fn Thread.add(edit self, passages: Passages, move: Move, onward: Heading?) {
   if move.from() == passages.entrance {

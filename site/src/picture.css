@@ -19,10 +19,17 @@ path {
     0 calc(var(--pitch) * var(--trim)) calc(var(--pitch) * (1 - 2 * var(--trim))) var(--pitch);
 }
 
-.thread { stroke-width: calc(var(--pitch) * 0.58) }
-/* A thread shows faintly through the bridges over it, so that the picture stays in one piece. */
-.glimpse { opacity: 0.45 }
-.route { stroke: var(--line) }
+.thread { stroke-width: calc(var(--pitch) * 0.43) }
+.route { stroke: var(--line); stroke-width: calc(var(--pitch) * 0.58) }
+.short { stroke: var(--short) }
+.middling { stroke: var(--middling) }
+.long { stroke: var(--long) }
+.front { stroke: var(--exit); stroke-width: calc(var(--pitch) * 0.58) }
+
+/* The route shows faintly through the bridges over it, so that the picture stays in one piece. */
+.glimpse { opacity: 0 }
+.glimpse.route { opacity: 0.45 }
+.glimpse.front { opacity: 1 }
 
 .entrance, .exit { stroke: var(--ink); stroke-width: 0.07; stroke-linejoin: round }
 .entrance { fill: var(--entrance) }

@@ -1,11 +1,8 @@
 // Draws a maze inside an <svg>.
 import ./grid { Cell, Grid, sheet_height, sheet_width }
 import ./maze { Maze }
-import ./paths { Thread }
+import ./paths { Highlight, Thread }
 import ./stroke { center_of }
-
-// A thread, and the class that colors it.
-pub data Highlight { key kind: Literal, thread: Thread }
 
 pub view Picture(maze: Maze, highlights: [Highlight] = []) {
   live corridors = Set.of(
