@@ -5,6 +5,7 @@
 :root {
   --font-heading: "Iowan Old Style", "Palatino Linotype", Palatino, Georgia, "Liberation Serif", serif;
   --radius: 10px;
+  --lift: 0 1px 2px #0002, 0 10px 30px -10px #3a2a1055;
 
   /* The sheet is paper, so it keeps these colors in dark mode. */
   --paper: #fffdf8;
@@ -74,7 +75,7 @@ h1 em { color: var(--primary-text) }
   padding: 0.5rem;
   border-radius: 14px;
   background: var(--paper);
-  box-shadow: 0 1px 2px #0002, 0 10px 30px -10px #3a2a1055;
+  box-shadow: var(--lift);
   user-select: none;
 }
 
@@ -106,4 +107,16 @@ h1 em { color: var(--primary-text) }
   .studio { padding-inline: 0.75rem }
   .step { grid-template-columns: minmax(0, 1fr); gap: 1rem }
   .board { padding: 0.25rem }
+}
+
+@page { margin: 1.5cm }
+
+@media screen {
+  .printout { display: none }
+}
+
+@media print {
+  html, body { background: none }
+  .studio { max-width: none; padding: 0 }
+  .studio > :not(.printout) { display: none }
 }

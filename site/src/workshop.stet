@@ -3,11 +3,13 @@ import widgets/shortcuts
 import widgets/tabs
 import ./draw_step { DrawStep }
 import ./echo_step { EchoStep }
+import ./print_step { PrintStep, Printout }
 import ./studio
 
 table Step | label: Str {
   draw     | "Draw"
   echo     | "Echo"
+  print | "Print"
 }
 
 type Command = undo | redo
@@ -59,7 +61,9 @@ pub view Workshop() {
       match (@step, studio.maze) {
         (:draw, _) | (_, none) => <DrawStep/>
         (:echo, some(maze)) => <EchoStep maze={maze}/>
+        (:print, some(maze)) => <PrintStep maze={maze}/>
       }
     </tabs.Panel>
+    <Printout maze={studio.maze}/>
   </main>
 }

@@ -1,0 +1,1 @@
+.preview { display: grid; grid-template-columns: 1fr 1fr; gap: 1rem; align-items: start }

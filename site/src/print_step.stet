@@ -1,0 +1,62 @@
+// The last step: add some words, and print the puzzle and its answer.
+import icons { Icon }
+import ./card { PrintSize }
+import ./maze { Maze }
+import ./sheets { AnswerSheet, PuzzleSheet }
+
+pub view PrintStep(maze: Maze) {
+  <div class="preview">
+    <PuzzleSheet maze={maze} words={card.current}/>
+    <AnswerSheet maze={maze} words={card.current}/>
+  </div>
+  <aside class="panel">
+    <hgroup>
+      <h2>"Give it away"</h2>
+      <p>"The puzzle prints on one sheet, and the answer on another for you to keep."</p>
+    </hgroup>
+    <label>
+      "Title"
+      <input
+        maxlength={card.longest_title}
+        value={card.current.title}
+        on.input={card.set_title(value)}
+      />
+    </label>
+    <label>
+      "Message"
+      <input
+        maxlength={card.longest_message}
+        placeholder="Happy birthday, with love from…"
+        value={card.current.message}
+        on.input={card.set_message(value)}
+      />
+    </label>
+    <fieldset>
+      <legend>
+        "Size " if card.current.size == :card { <small>"About 12 cm wide, to cut out"</small> }
+      </legend>
+      <div class="segmented">
+        for size in PrintSize.all {
+          <button aria-pressed={size == card.current.size} on.click={card.set_size(size)}>
+            {size.label}
+          </button>
+        }
+      </div>
+    </fieldset>
+    <button class="primary" on.click={Window.print()}>
+      <Icon name={icons.printer}/>"Print both sheets"
+    </button>
+  </aside>
+}
+
+// What goes to the printer. It's drawn at every step, so the browser's own Print works too.
+pub view Printout(maze: Maze?) {
+  <div class="printout">
+    if maze is some(shown) {
+      <PuzzleSheet maze={shown} words={card.current}/>
+      <AnswerSheet maze={shown} words={card.current}/>
+    } else {
+      <p>"There's no maze to print yet. Draw a line that fits the grid first."</p>
+    }
+  </div>
+}

@@ -1,0 +1,56 @@
+import test_tabs { css, open_tab }
+import ./reading { drag_through, loop_cells, loop_corners, pieces, solve, thread, ways_from }
+
+with test_tabs
+
+test "the printout is the bare puzzle, and then the same maze with the drawing colored in" {
+  tab = open_tab("/")
+  drag_through(tab, loop_corners())
+  expect tab.is_visible(css(".board")) and not tab.is_visible(css(".printout"))
+  tab.set_printing(true)
+  expect not tab.is_visible(css(".board"))
+  expect tab.texts(css("h1, h2")) == ["A maze for you", "The answer"]
+  expect solve(tab, ".printout .puzzle", 24 * 18) == loop_cells()
+  expect tab.count(css(".printout .puzzle :is(.thread, polyline)")) == 0
+  expect pieces(tab, ".printout .answer .floor") == pieces(tab, ".printout .puzzle .floor")
+  expect ways_from(thread(tab, ".printout .answer .route"), (100, 380)) == [loop_cells()]
+  expect tab.has_text(css(".printout .answer"), "it takes 40 steps.")
+}
+
+test "the words reach the preview and the paper, and outlast a reload" {
+  tab = open_tab("/")
+  tab.click("Print")
+  tab.type("Title", "Zoë is <7>")
+  tab.type("Message", "From Gran")
+  expect tab.texts(css(".preview .message")) == ["From Gran", "to “Zoë is <7>”"]
+  tab.reload()
+  tab.set_printing(true)
+  expect tab.texts(css(".puzzle :is(h2, .message)")) == ["Zoë is <7>", "From Gran"]
+}
+
+test "a card insert is about 12 cm wide" {
+  tab = open_tab("/")
+  tab.resize(720, 1000)
+  tab.click("Print")
+  tab.click("Card insert")
+  tab.set_printing(true)
+  centimeters = tab.bounding_box(css(".printout .puzzle .cutout")).width / 96.0 * 2.54
+  expect centimeters.is_near(12.0, 0.3)
+}
+
+test "the puzzle only explains bridges if it has some" {
+  tab = open_tab("/")
+  tab.type("An initial", "L")
+  has_decoys = each(true, false)
+  if not has_decoys { tab.click("Decoy bridges") }
+  tab.click("Print")
+  expect tab.has_text(css(".preview .puzzle"), "At a bridge") == has_decoys
+}
+
+test "with no maze, the printout says so" {
+  tab = open_tab("/")
+  tab.click("Clear")
+  expect tab.is_disabled("Print")
+  tab.set_printing(true)
+  expect tab.has_text(css(".printout"), "There's no maze to print yet.")
+}

@@ -1,0 +1,36 @@
+/* Sizes are shares of the printed width, so that the preview is a true miniature. */
+.sheet {
+  container-type: inline-size;
+  --paper: white;
+  --ground: #eef1f4;
+  background: white;
+  color: var(--ink);
+  text-align: center;
+  overflow-wrap: anywhere;
+  break-inside: avoid;
+}
+
+.cutout { display: grid; gap: 1.2em; margin-inline: auto; font-size: 2.3cqw }
+h2 { color: inherit; font: bold 3em / 1.1 var(--font-heading) }
+.message { font: italic 1.45em / 1.3 var(--font-heading) }
+.how { font-size: 1em; line-height: 1.45; text-wrap: balance }
+svg { display: block; width: 100% }
+
+/* Paler walls let the picture stand out. */
+.answer svg { --ink: #8d96ab; --line: #e5243b }
+
+.size-card .cutout { width: 68cqw; padding: 2.5cqw; border: 1px dashed #8d96ab; font-size: 1.7cqw }
+
+@media screen {
+  .sheet { aspect-ratio: 210 / 297; padding: 3.5%; border-radius: 3px; box-shadow: var(--lift) }
+  .cutout { margin-top: 12cqw }
+}
+
+@media print {
+  .sheet { width: 18cm; max-width: min(100%, 85vh); margin-inline: auto }
+  .answer { break-before: page }
+}
+
+@media print and (orientation: portrait) {
+  .sheet { padding-top: 2.2cm }
+}
