@@ -6,8 +6,8 @@ pub const longest_title = 40
 pub const longest_message = 120
 
 pub table PrintSize | label: Str {
-  page | "Full page"
-  card | "Card insert"
+  page              | "Full page"
+  card              | "Card insert"
 }
 
 PrintSize is Json

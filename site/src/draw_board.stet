@@ -2,6 +2,7 @@
 import widgets/toasts
 import ./board { Board, point_of }
 import ./grid { Cell }
+import ./motion
 import ./paths
 import ./pen { Pen }
 import ./picture { Picture }
@@ -10,6 +11,13 @@ import ./studio
 
 pub view DrawBoard(shows_line: Bool) {
   var pen: Pen? = none
+  var percent_grown = 0
+
+  task grow {
+    restart on studio.maze
+
+    await motion.count_up(100, 60.0, percent => @percent_grown = percent)
+  }
 
   fn press(event: PointerEvent) {
     if event.button == 0 and @pen is none { @pen = Pen(event.id, point_of(event)) }
@@ -41,7 +49,11 @@ pub view DrawBoard(shows_line: Bool) {
     <path class="grid-lines" d={paths.grid_lines(studio.design.grid)}/>
     <g class="outcome" class.faded={@pen is not none}>
       if studio.maze is some(maze) {
-        <Picture maze={maze} highlights={if shows_line { [picture.route_of(maze)] } else { [] }}/>
+        <Picture
+          maze={maze}
+          percent_grown={@percent_grown}
+          highlights={if shows_line { [picture.route_of(maze)] } else { [] }}
+        />
         if shows_line {
           <polyline class="sketch" points={paths.polyline(studio.design.stroke)}/>
         }

@@ -1,10 +1,12 @@
-import test_tabs { css, open_tab }
-import ./reading { board, drag_through, loop_cells, loop_corners, pieces, solve, thread, ways_from }
+import test_tabs { css, open_tab, wait }
+import ./reading {
+  open_still, board, drag_through, loop_cells, loop_corners, pieces, solve, thread, ways_from,
+}
 
 with test_tabs
 
 test "the maze that's drawn reaches every cell, and its one route is the stroke" {
-  tab = open_tab("/")
+  tab = open_still("/")
   drag_through(tab, loop_corners())
   expect solve(tab, ".board", 24 * 18) == loop_cells()
   expect ways_from(thread(tab, ".board .route"), (100, 380)) == [loop_cells()]
@@ -15,8 +17,19 @@ test "the maze that's drawn reaches every cell, and its one route is the stroke"
   expect pieces(tab, ".board .route.high").filter(piece => piece.cell == (300, 380)) == deck
 }
 
-test "a tap keeps the maze, and says how to draw" {
+test "the maze grows out from the line" {
   tab = open_tab("/")
+  tab.set_frame_rate(4)
+  drag_through(tab, loop_corners())
+  expect Set.of(pieces(tab, ".board .floor").map(piece => piece.cell)) == Set.of(loop_cells())
+  wait(1s)
+  expect 40 < Set.of(pieces(tab, ".board .floor").map(piece => piece.cell)).size < 24 * 18
+  wait(2s)
+  expect solve(tab, ".board", 24 * 18) == loop_cells()
+}
+
+test "a tap keeps the maze, and says how to draw" {
+  tab = open_still("/")
   drag_through(tab, loop_corners())
   drag_through(tab, [(50, 50), (55, 58)])
   expect tab.is_visible("Hold down and drag to draw a line.")
@@ -24,14 +37,14 @@ test "a tap keeps the maze, and says how to draw" {
 }
 
 test "a stroke that strays off the sheet runs along its edge" {
-  tab = open_tab("/")
+  tab = open_still("/")
   drag_through(tab, [(860, 100), (990, 100), (990, 220)])
   expect solve(tab, ".board", 24 * 18)
     == [(860, 100), (900, 100), (940, 100), (940, 140), (940, 180), (940, 220)]
 }
 
 test "a touch that's interrupted keeps the maze" {
-  tab = open_tab("/")
+  tab = open_still("/")
   drag_through(tab, loop_corners())
   tab.finger_down(board(), 100.0, 100.0)
   tab.finger_move(board(), 600.0, 100.0)
@@ -42,7 +55,7 @@ test "a touch that's interrupted keeps the maze" {
 }
 
 test "a second finger doesn't take the pen" {
-  tab = open_tab("/")
+  tab = open_still("/")
   tab.finger_down(board(), 100.0, 100.0)
   tab.finger_down(board(), 500.0, 500.0, finger: 2)
   tab.finger_move(board(), 700.0, 500.0, finger: 2)

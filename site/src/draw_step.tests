@@ -1,12 +1,12 @@
 import test_tabs { BrowserTab, css, open_blank_tab, open_tab }
-import ./reading { drag_through, loop_cells, loop_corners, pieces, solve }
+import ./reading { open_still, drag_through, loop_cells, loop_corners, pieces, solve }
 
 with test_tabs
 
 fn floor(tab: BrowserTab) -> Text? { tab.attribute(css(".board .floor"), "d") }
 
 test "an initial becomes the route, on whichever grid is chosen" {
-  tab = open_tab("/")
+  tab = open_still("/")
   tab.type("An initial", "L")
   route = solve(tab, ".board", 24 * 18)
   expect route.size == 22 and route[0] == (340, 100) and route[13] == (340, 620)
@@ -18,7 +18,7 @@ test "an initial becomes the route, on whichever grid is chosen" {
 }
 
 test "regrowing changes the side passages, and not the route" {
-  tab = open_tab("/")
+  tab = open_still("/")
   drag_through(tab, loop_corners())
   first = floor(tab)
   tab.click("Regrow")
@@ -26,7 +26,7 @@ test "regrowing changes the side passages, and not the route" {
 }
 
 test "the switches hide the line, and leave only the line's own bridges" {
-  tab = open_tab("/")
+  tab = open_still("/")
   drag_through(tab, loop_corners())
   expect tab.count(css(".board .route.low, .sketch")) == 2 and pieces(tab, ".board .deck").size > 1
   tab.click("Show my line")
@@ -37,7 +37,7 @@ test "the switches hide the line, and leave only the line's own bridges" {
 }
 
 test "undo and redo go through the changes, by button or by key" {
-  tab = open_tab("/")
+  tab = open_still("/")
   heart = floor(tab)
   tab.click("Classic")
   expect tab.is_disabled("Undo")
@@ -56,7 +56,7 @@ test "undo and redo go through the changes, by button or by key" {
 }
 
 test "the same maze is there after a reload" {
-  tab = open_tab("/")
+  tab = open_still("/")
   for button in ["Cat", "Gentle", "Regrow"] { tab.click(button) }
 
   before = floor(tab)
@@ -65,7 +65,7 @@ test "the same maze is there after a reload" {
 }
 
 test "two tabs share a drawing, and neither can undo the other's work" {
-  (one, other) = (open_tab("/"), open_tab("/"))
+  (one, other) = (open_still("/"), open_still("/"))
   one.click("Cat")
   other.click("Gentle")
   expect floor(one) == floor(other)
@@ -73,14 +73,14 @@ test "two tabs share a drawing, and neither can undo the other's work" {
 }
 
 test "a saved drawing that's damaged gives way to the heart" {
-  tab = open_blank_tab()
+  tab = open_still("/")
   tab.store(:local, "design", `{"stroke":[{"x":-5,"y":9999}]}`)
-  tab.visit("/")
-  expect floor(tab) == floor(open_tab("/", browser: "fresh"))
+  tab.reload()
+  expect floor(tab) == floor(open_still("/", browser: "fresh"))
 }
 
 test "drawing still works when nothing can be saved" {
-  tab = open_tab("/")
+  tab = open_still("/")
   tab.set_storage_full(true)
   tab.type("An initial", "L")
   expect solve(tab, ".board", 24 * 18).size == 22

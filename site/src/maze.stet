@@ -58,7 +58,9 @@ fn lay(grid: Grid, entrance: Cell, route: [Move]) -> Passages? {
   passages
 }
 
-pub fn Maze.has_bridges(self) -> Bool { @passages.moves.any((move, _) => @passages.is_bridge(move.to)) }
+pub fn Maze.has_bridges(self) -> Bool {
+  @passages.moves.any((move, _) => @passages.is_bridge(move.to))
+}
 
 // How many times the route crosses itself.
 pub fn Maze.crossings(self) -> Int { @route.size - Set.of(@route.map(move => move.to)).size }

@@ -2,19 +2,16 @@
 import ./grid { Cell, Grid, sheet_height, sheet_width }
 import ./maze { Maze }
 import ./paths { Highlight, Thread }
+import ./rings { rings }
 import ./stroke { center_of }
 
-pub view Picture(maze: Maze, highlights: [Highlight] = []) {
-  live corridors = Set.of(
-    [maze.passages.entrance] + maze.passages.moves.keys().map(move => move.to)
-  )
-    .keys()
-    .map(cell => paths.corridor(maze.passages, cell))
-    .join("")
-  live decks = maze.passages.moves.keys()
-    .filter(move => paths.is_on_deck(maze.passages, move))
-    .map(move => paths.deck(maze.passages.grid, move))
-    .join("")
+pub view Picture(maze: Maze, highlights: [Highlight] = [], percent_grown: Int = 100) {
+  live all_rings = rings(maze)
+
+  // The inner rings have most of the cells, so growth starts slowly.
+  live shown = 1 + (@all_rings.size - 1) * percent_grown * percent_grown / 10_000
+  live corridors = @all_rings[..@shown].map(ring => ring.corridors).join("")
+  live decks = @all_rings[..@shown].map(ring => ring.decks).join("")
 
   grid = maze.passages.grid
 

@@ -1,10 +1,18 @@
 // Helpers for page tests. They read a maze back from its SVG, and share no code with the page.
-import test_tabs { BrowserTab, css }
+import test_tabs { BrowserTab, css, open_blank_tab }
 
 pub type Place = (Int, Int)
 
 // A piece of corridor inside the cell whose middle is `cell`.
 pub data Piece { from: Place, cell: Place, to: Place }
+
+// Opens the page with its animations off, so that a maze is whole as soon as it's drawn.
+pub fn open_still(address: Str, browser: Str = "tab") -> BrowserTab {
+  tab = open_blank_tab(browser: browser)
+  tab.set_reduced_motion(true)
+  tab.visit(address)
+  tab
+}
 
 pub fn board() -> Text { css(".board > svg") }
 

@@ -9,7 +9,9 @@ pub view PuzzleSheet(maze: Maze, words: Card) {
     <div class="cutout">
       if not words.title.is_blank() { <h2>{words.title}</h2> }
       if not words.message.is_blank() { <p class="message">{words.message}</p> }
-      <svg viewBox="0 0 {sheet_width} {sheet_height}" role="img" aria-label="The unsolved maze"><Picture maze={maze}/></svg>
+      <svg viewBox="0 0 {sheet_width} {sheet_height}" role="img" aria-label="The unsolved maze">
+        <Picture maze={maze}/>
+      </svg>
       <p class="how">
         "Color the way from the dot ● to the star ★, and a secret picture will appear."
         if maze.has_bridges() { " At a bridge, go straight over or straight under." }
@@ -23,10 +25,16 @@ pub view AnswerSheet(maze: Maze, words: Card) {
     <div class="cutout">
       <h2>"The answer"</h2>
       if not words.title.is_blank() { <p class="message">"to “{words.title}”"</p> }
-      <svg viewBox="0 0 {sheet_width} {sheet_height}" role="img" aria-label="The maze with its route colored in">
+      <svg
+        viewBox="0 0 {sheet_width} {sheet_height}"
+        role="img"
+        aria-label="The maze with its route colored in"
+      >
         <Picture maze={maze} highlights={[picture.route_of(maze)]}/>
       </svg>
-      <p class="how">"The picture is the only way through, and it takes {maze.route.size} steps."</p>
+      <p class="how">
+        "The picture is the only way through, and it takes {maze.route.size} steps."
+      </p>
     </div>
   </article>
 }

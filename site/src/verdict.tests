@@ -1,5 +1,5 @@
 import test_tabs { BrowserTab, css, open_tab }
-import ./reading { drag_through, loop_cells, loop_corners, solve }
+import ./reading { open_still, drag_through, loop_cells, loop_corners, solve }
 
 with test_tabs
 
@@ -14,7 +14,7 @@ fn ring(tab: BrowserTab, name: Str) -> Int {
 }
 
 test "the summary counts the route's steps and its own bridges, but not the decoys" {
-  tab = open_tab("/")
+  tab = open_still("/")
   drag_through(tab, loop_corners())
   expect verdict(tab)
     .ends_with(" 40 steps from the dot to the star, and crosses itself by 1 bridge.")
@@ -25,7 +25,7 @@ test "the summary counts the route's steps and its own bridges, but not the deco
 }
 
 test "a crowded spot is ringed, and there's no maze until it's redrawn" {
-  tab = open_tab("/")
+  tab = open_still("/")
   drag_through(tab, [(100, 340)] + scribble(650, 8) + [(900, 340)])
   expect verdict(tab)
     == "Too tight in 1 spot. Please draw it again, with more room where it's ringed."
@@ -37,13 +37,13 @@ test "a crowded spot is ringed, and there's no maze until it's redrawn" {
 }
 
 test "two scribbles are two spots" {
-  tab = open_tab("/")
+  tab = open_still("/")
   drag_through(tab, scribble(150, 8) + scribble(700, 8))
   expect verdict(tab).starts_with("Too tight in 2 spots.") and tab.count(css(".spot")) == 2
 }
 
 test "a finer grid is offered if the stroke fits it" {
-  tab = open_tab("/")
+  tab = open_still("/")
   tab.click("Gentle")
   drag_through(tab, scribble(300, 32))
   expect tab.count(css(".spot")) == 1
@@ -52,7 +52,7 @@ test "a finer grid is offered if the stroke fits it" {
 }
 
 test "a short line and a blank sheet each get a hint" {
-  tab = open_tab("/")
+  tab = open_still("/")
   drag_through(tab, [(100, 100), (160, 100)])
   expect verdict(tab).starts_with("That line is too short")
   tab.click("Clear")

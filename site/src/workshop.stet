@@ -9,7 +9,7 @@ import ./studio
 table Step | label: Str {
   draw     | "Draw"
   echo     | "Echo"
-  print | "Print"
+  print    | "Print"
 }
 
 type Command = undo | redo
