@@ -10,8 +10,8 @@ import ./passages { Passages }
 pub data Growth { seed: u32 = 1, has_decoy_bridges: Bool = true }
 Growth is Json
 
-// About one step of the route in this many starts a long false turn.
-const steps_per_false_turn = 4
+// About one step of the route in this many starts a false turn.
+const steps_per_false_turn = 3
 
 // A side passage that comes up against a straight corridor crosses it this often.
 const bridge_chance = 0.45
@@ -33,10 +33,10 @@ pub fn fill(edit passages: Passages, route: [Move], exit: Cell, growth: Growth) 
 
   on_route = Set.of(route.map(move => move.to) + [passages.entrance])
 
-  // A few false turns go first, while there's room for them to run a long way.
+  // The false turns each get a start first. It's a short one, or one would wall in the others.
   forks = openings(passages).filter(move => move.from() != exit)
   count = min(forks.size, route.size.ceil_div(steps_per_false_turn))
-  digger.wander_from_each(edit passages, digger.rng.sample(forks, count))
+  digger.wander_from_each(edit passages, digger.rng.sample(forks, count), passages.grid.columns / 3)
 
   // Those then branch to fill the rest. The route only gets more forks for the pockets that it
   // has walled in, since a row of stubs along it would give it away.
@@ -49,7 +49,7 @@ pub fn fill(edit passages: Passages, route: [Move], exit: Cell, growth: Growth) 
     }
 
     digger.rng.shuffle(edit starts)
-    digger.wander_from_each(edit passages, starts)
+    digger.wander_from_each(edit passages, starts, passages.grid.columns)
   }
 
   prove every cell: Cell {
@@ -133,21 +133,22 @@ proof fn is_dug_without_openings(passages: Passages, cell: Cell) {
   prove not is_opening(passages, move)
 }
 
-fn Digger.wander_from_each(edit self, edit passages: Passages, starts: [Move]) {
+fn Digger.wander_from_each(edit self, edit passages: Passages, starts: [Move], length: Size) {
   claim @exit == old @exit and keeps(passages, old passages, @exit)
 
   for start in starts {
-    if not passages.is_dug(start.to) { @wander(edit passages, start) }
+    if not passages.is_dug(start.to) { @wander(edit passages, start, length) }
   }
 }
 
 // Digs one corridor that bends as the route does, wherever it has the room.
-fn Digger.wander(edit self, edit passages: Passages, start: Move) {
+fn Digger.wander(edit self, edit passages: Passages, start: Move, length: Size) {
   claim @exit == old @exit and keeps(passages, old passages, @exit)
 
   @dig(edit passages, start)
   var tip = start
-  for wanted in bends.excerpt(@turns, 2 * passages.grid.columns, edit @rng) {
+  for wanted in bends.excerpt(@turns, length, edit @rng) {
+    invariant @exit == old @exit and keeps(passages, old passages, @exit)
     tip = @choose(passages, tip, wanted) else return
     if passages.is_dug(tip.to) {
       @dig(edit passages, tip)
