@@ -149,6 +149,7 @@ fn Digger.wander(edit self, edit passages: Passages, start: Move, length: Size) 
   var tip = start
   for wanted in bends.excerpt(@turns, length, edit @rng) {
     invariant @exit == old @exit and keeps(passages, old passages, @exit)
+
     tip = @choose(passages, tip, wanted) else return
     if passages.is_dug(tip.to) {
       @dig(edit passages, tip)

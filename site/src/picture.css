@@ -21,6 +21,7 @@ path {
 
 .thread { stroke-width: calc(var(--pitch) * 0.43) }
 .route { stroke: var(--line); stroke-width: calc(var(--pitch) * 0.58) }
+.pencil { stroke: var(--line) }
 .short { stroke: var(--short) }
 .middling { stroke: var(--middling) }
 .long { stroke: var(--long) }
@@ -28,7 +29,7 @@ path {
 
 /* The route shows faintly through the bridges over it, so that the picture stays in one piece. */
 .glimpse { opacity: 0 }
-.glimpse.route { opacity: 0.45 }
+.glimpse.route, .glimpse.pencil { opacity: 0.45 }
 .glimpse.front { opacity: 1 }
 
 .entrance, .exit { stroke: var(--ink); stroke-width: 0.07; stroke-linejoin: round }

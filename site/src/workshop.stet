@@ -4,11 +4,13 @@ import widgets/tabs
 import ./draw_step { DrawStep }
 import ./echo_step { EchoStep }
 import ./print_step { PrintStep, Printout }
+import ./solve_step { SolveStep }
 import ./studio
 
 table Step | label: Str {
   draw     | "Draw"
   echo     | "Echo"
+  solve    | "Solve"
   print    | "Print"
 }
 
@@ -61,6 +63,7 @@ pub view Workshop() {
       match (@step, studio.maze) {
         (:draw, _) | (_, none) => <DrawStep/>
         (:echo, some(maze)) => <EchoStep maze={maze}/>
+        (:solve, some(maze)) => <SolveStep maze={maze}/>
         (:print, some(maze)) => <PrintStep maze={maze}/>
       }
     </tabs.Panel>

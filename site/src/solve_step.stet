@@ -1,0 +1,115 @@
+// Solving a maze on the screen, by dragging or with the arrow keys.
+import icons { Icon }
+import ./board { Board, point_of }
+import ./grid { Cell, Heading }
+import ./maze { Maze }
+import ./paths { Highlight, Thread }
+import ./pencil { Pencil }
+import ./picture { Picture }
+
+// `children` go at the bottom of the panel.
+pub view SolveStep(maze: Maze, children: view()) {
+  // An attempt is kept with its maze, so that it's never drawn on another.
+  var attempt = (maze, Pencil())
+  var pointer: Int? = none
+
+  live pencil = if @attempt.0 == maze { @attempt.1 } else { Pencil() }
+  live is_solved = @pencil.tip(maze.passages) == maze.exit
+
+  fn use_pencil(act: fn(edit Pencil)) {
+    if @is_solved { return }
+    var moved = copy @pencil
+    act(edit moved)
+    if moved != @pencil { @attempt = (maze, moved) }
+  }
+
+  fn cell_at(event: PointerEvent) -> Cell { point_of(event).cell(maze.passages.grid) }
+
+  fn press(event: PointerEvent) {
+    if event.button != 0 or @pointer is not none { return }
+    @pointer = event.id
+    cell = cell_at(event)
+    use_pencil(it => if not it.slide_to(maze.passages, cell) { it.back_to(maze.passages, cell) })
+  }
+
+  fn drag(event: PointerEvent) {
+    if @pointer == event.id {
+      use_pencil(it => _ = it.slide_to(maze.passages, cell_at(event)))
+    }
+  }
+
+  fn release(event: PointerEvent) {
+    if @pointer == event.id { @pointer = none }
+  }
+
+  fn steer(event: KeyEvent) {
+    heading = arrow(event.key) else return
+    event.prevent_default()
+    use_pencil(it => _ = it.step(maze.passages, heading))
+  }
+
+  fn start_again() {
+    @attempt = (maze, Pencil())
+    Window.focus("solving")
+  }
+
+  <Board
+    id="solving"
+    class="solving"
+    class.solved={@is_solved}
+    tabindex="0"
+    role="application"
+    aria-label="The maze. Use the arrow keys to move."
+    on.pointerdown={press(event)}
+    on.pointermove={drag(event)}
+    on.pointerup={release(event)}
+    on.pointercancel={release(event)}
+    on.keydown={steer(event)}
+  >
+    trail = Highlight {
+      kind: if @is_solved { "route" } else { "pencil" },
+      thread: Thread.along(maze.passages, @pencil.trail),
+    }
+    <Picture maze={maze} highlights={[trail]}/>
+    if not @is_solved {
+      <circle
+        class="tip"
+        r="0.2"
+        transform={picture.in_cell(@pencil.tip(maze.passages), maze.passages.grid)}
+      />
+    }
+  </Board>
+  <aside class="panel">
+    <hgroup>
+      <h2>"Find the picture"</h2>
+      <p>
+        "Drag from the dot to the star, or click the maze and use the arrow keys. At a bridge, go straight over or straight under."
+      </p>
+    </hgroup>
+    <Progress steps={@pencil.trail.size} is_solved={@is_solved}/>
+    <button disabled={@pencil.trail.is_empty()} on.click={start_again()}>
+      <Icon name={icons.rotate_ccw}/>"Start again"
+    </button>
+    children()
+  </aside>
+}
+
+view Progress(steps: Int, is_solved: Bool) {
+  <p class="note" class.searching={not is_solved} role="status">
+    if is_solved {
+      <strong>"You found it!"</strong>
+      " The way that you came is the secret picture, all {steps} steps of it."
+    } else {
+      <strong>"{steps.with_noun("step", "steps")} from the dot."</strong>
+      " To back out of a dead end, press anywhere on your trail."
+    }
+  </p>
+}
+
+table arrow(key: Str) -> Heading? {
+  "ArrowUp"    => :north
+  "ArrowRight" => :east
+  "ArrowDown"  => :south
+  "ArrowLeft"  => :west
+  else         => none
+}

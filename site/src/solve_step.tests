@@ -1,0 +1,72 @@
+import test_tabs { BrowserTab, css }
+import ./reading {
+  Place, board, drag_through, loop_cells, loop_corners, open_still, pieces, place_of, thread,
+  ways_from,
+}
+
+with test_tabs
+
+fn solving() -> BrowserTab {
+  tab = open_still("/")
+  drag_through(tab, loop_corners())
+  tab.click("Solve")
+  tab
+}
+
+fn progress(tab: BrowserTab) -> Text { tab.texts(css(".panel .note strong")).join("") }
+
+fn press_times(tab: BrowserTab, key: Str, count: Int) {
+  for _ in 0..count { tab.press_in(board(), key) }
+}
+
+test "dragging along the route reveals the picture, which then stays put" {
+  tab = solving()
+  expect tab.count(css(".board .route")) == 0
+  drag_through(tab, loop_corners())
+  expect progress(tab) == "You found it!"
+  drag_through(tab, [(500, 380)])
+  expect ways_from(thread(tab, ".board .route"), (100, 380)) == [loop_cells()]
+  tab.click("Start again")
+  tab.press("right")
+  expect progress(tab) == "1 step from the dot."
+}
+
+test "the arrow keys can't turn on a bridge, and going back rubs out the trail" {
+  tab = solving()
+  press_times(tab, "right", 5)
+  for key in ["up", "down"] {
+    tab.press(key)
+    expect place_of(tab, ".tip") == (300, 380)
+  }
+
+  press_times(tab, "left", 2)
+  expect progress(tab) == "3 steps from the dot."
+  expect ways_from(thread(tab, ".board .pencil"), (100, 380)) == [loop_cells()[..4].list()]
+}
+
+test "a dead end stops the pencil, and a press on the trail backs out of it" {
+  tab = solving()
+  ways = ways_from(pieces(tab, ".board .floor"), (100, 380))
+  wrong = ways.filter(way => way.size > 12).min_by(way => way.size) else panic("no dead ends")
+  drag_through(tab, wrong)
+  (last, before) = (wrong[wrong.size - 1], wrong[wrong.size - 2])
+  drag_through(tab, [last, (2 * last.0 - before.0, 2 * last.1 - before.1)])
+  expect place_of(tab, ".tip") == last and progress(tab) == "{wrong.size - 1} steps from the dot."
+  drag_through(tab, [wrong[0]])
+  expect progress(tab) == "0 steps from the dot."
+}
+
+test "neither hovering nor pressing the star moves the pencil" {
+  tab = solving()
+  drag_through(tab, [(700, 580)])
+  tab.point_at(board(), 180.0, 380.0)
+  expect progress(tab) == "0 steps from the dot."
+}
+
+test "an attempt is dropped if another tab changes the maze" {
+  tab = solving()
+  drag_through(tab, loop_corners()[..5])
+  expect progress(tab) == "30 steps from the dot."
+  open_still("/").click("Gentle")
+  expect progress(tab) == "0 steps from the dot."
+}
