@@ -42,6 +42,7 @@
 }
 
 h1 { font-size: clamp(1.6rem, 5vw, 2.1rem); line-height: 1.15 }
+hgroup { overflow-wrap: anywhere }
 h1 em { color: var(--primary-text) }
 
 [role="tablist"] { counter-reset: step }

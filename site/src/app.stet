@@ -1,9 +1,11 @@
+import router
 import widgets/toasts
 import widgets/tooltips
+import ./gift_page { GiftPage }
 import ./workshop { Workshop }
 
 view Page() {
-  <Workshop/>
+  if router.fragment().is_empty() { <Workshop/> } else { <GiftPage code={router.fragment()}/> }
   <tooltips.Tooltips/>
   <toasts.ToastList/>
 }

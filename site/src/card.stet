@@ -2,6 +2,7 @@
 import json { Json }
 import storage
 
+pub const usual_title = "A maze for you"
 pub const longest_title = 40
 pub const longest_message = 120
 
@@ -12,7 +13,7 @@ pub table PrintSize | label: Str {
 
 PrintSize is Json
 
-pub data Card { title: Text = "A maze for you", message: Text = "", size: PrintSize = :page }
+pub data Card { title: Text = usual_title, message: Text = "", size: PrintSize = :page }
 Card is Json
 
 live saved = storage.slot("card", Card {})

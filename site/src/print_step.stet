@@ -1,6 +1,10 @@
 // The last step: add some words, and print the puzzle and its answer.
+import browser
 import icons { Icon }
+import widgets/toasts
 import ./card { PrintSize }
+import ./gift { Gift }
+import ./studio
 import ./maze { Maze }
 import ./sheets { AnswerSheet, PuzzleSheet }
 
@@ -46,7 +50,30 @@ pub view PrintStep(maze: Maze) {
     <button class="primary" on.click={Window.print()}>
       <Icon name={icons.printer}/>"Print both sheets"
     </button>
+    <button on.click={copy_link()}><Icon name={icons.link}/>"Copy a link to the puzzle"</button>
+    <small class="muted">
+      "The link lets a friend solve it on their screen, and doesn't show them the answer."
+    </small>
   </aside>
+}
+
+action copy_link() {
+  skip if running
+
+  :fitted(line) = studio.fitted else return
+  gift = Gift {
+    title: card.current.title,
+    message: card.current.message,
+    line,
+    growth: studio.design.growth,
+    grid: studio.design.grid,
+  }
+
+  if await Clipboard.write("{window.origin}{Window.address().cut('#').0}#{gift.code()}") {
+    toasts.show("The link is copied.", kind: :success)
+  } else {
+    toasts.show("This browser wouldn't copy the link.", kind: :error)
+  }
 }
 
 // What goes to the printer. It's drawn at every step, so the browser's own Print works too.
