@@ -20,7 +20,7 @@
 }
 
 @media screen {
-  html, body { background: light-dark(#f7f1e6, #1b1d27) }
+  html, body { background: light-dark(#f7f1e6, #171412) }
 }
 
 .studio {
@@ -88,7 +88,7 @@ h1 em { color: var(--primary-text) }
   gap: 1rem;
   padding: 1.1rem;
   border-radius: 14px;
-  background: light-dark(#fffdf8b0, #262936);
+  background: light-dark(#fffdf8b0, #221e1b);
   box-shadow: 0 1px 2px #0002;
 }
 

@@ -7,7 +7,8 @@ import ./stencils { Shape }
 import ./studio
 import ./verdict { Verdict }
 
-pub view DrawStep() {
+// `children` go at the bottom of the panel.
+pub view DrawStep(children: view()) {
   var shows_line = true
 
   <DrawBoard shows_line={@shows_line}/>
@@ -32,6 +33,7 @@ pub view DrawStep() {
       </label>
     </div>
     <Tools/>
+    children()
   </aside>
 }
 

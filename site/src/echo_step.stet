@@ -8,7 +8,8 @@ import ./maze { Maze }
 import ./motion
 import ./picture { Picture }
 
-pub view EchoStep(maze: Maze) {
+// `children` go at the bottom of the panel.
+pub view EchoStep(maze: Maze, children: view()) {
   var spread = 0
   var is_spreading = true
   var echoes_sent = 0
@@ -76,6 +77,7 @@ pub view EchoStep(maze: Maze) {
       />
     </label>
     <button on.click={send()}><Icon name={icons.radio}/>"Send another echo"</button>
+    children()
   </aside>
 }
 

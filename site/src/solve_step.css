@@ -1,4 +1,5 @@
 .solving { cursor: pointer; touch-action: none }
+.solving:not(:focus-visible) { outline: none }
 .tip { fill: var(--ink); stroke: var(--paper); stroke-width: 0.07 }
 .searching { background: #8882 }
 

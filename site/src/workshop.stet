@@ -1,4 +1,5 @@
 // The page for someone who's making a maze, with a tab for each step.
+import icons { Icon }
 import widgets/shortcuts
 import widgets/tabs
 import ./draw_step { DrawStep }
@@ -7,11 +8,11 @@ import ./print_step { PrintStep, Printout }
 import ./solve_step { SolveStep }
 import ./studio
 
-table Step | label: Str {
-  draw     | "Draw"
-  echo     | "Echo"
-  solve    | "Solve"
-  print    | "Print"
+table Step | label: Str | invitation: Str {
+  draw     | "Draw"     | "Draw a line"
+  echo     | "Echo"     | "Send an echo through it"
+  solve    | "Solve"    | "Try solving it"
+  print    | "Print"    | "Print it or send it"
 }
 
 type Command = undo | redo
@@ -61,12 +62,29 @@ pub view Workshop() {
     </header>
     <tabs.Panel id="steps" class="step">
       match (@step, studio.maze) {
-        (:draw, _) | (_, none) => <DrawStep/>
-        (:echo, some(maze)) => <EchoStep maze={maze}/>
-        (:solve, some(maze)) => <SolveStep maze={maze}/>
+        (:draw, _) | (_, none) => <DrawStep><Onward to={:echo} step={edit @step}/></DrawStep>
+        (:echo, some(maze)) => <EchoStep maze={maze}>
+          <Onward to={:solve} step={edit @step}/>
+        </EchoStep>
+        (:solve, some(maze)) => <SolveStep maze={maze}>
+          <Onward to={:print} step={edit @step}/>
+        </SolveStep>
         (:print, some(maze)) => <PrintStep maze={maze}/>
       }
     </tabs.Panel>
     <Printout maze={studio.maze}/>
   </main>
+}
+
+view Onward(to: Step, edit step: Step) {
+  <button
+    class="primary"
+    disabled={studio.maze is none}
+    on.click={
+      @step = to
+      Window.scroll_into_view("steps")
+    }
+  >
+    {to.invitation}<Icon name={icons.arrow_right}/>
+  </button>
 }
