@@ -33,6 +33,13 @@ pub fn fit(points: [Point], grid: Grid) -> Fit {
   :fitted(Line { start: stops[0].cell, headings: stops.filter_map(stop => stop.heading) })
 }
 
+// The next finer grid that a crowded stroke fits. Trying them is slow for a scribble that crowds a
+// quarter of the sheet, and all but hopeless, so that gets none.
+pub fn roomier_grid(points: [Point], grid: Grid, crowded: [Cell]) -> Grid? {
+  if 4 * crowded.size > grid.columns * grid.rows { return none }
+  Grid.all.first_where(finer => finer.pitch < grid.pitch and fit(points, finer) is :fitted(_))
+}
+
 fn untangle(edit stops: List<Stop>, edit tracer: Tracer) {
   var repairs = 0, clashes = track.clashes(stops)
   for span in spans {

@@ -82,6 +82,12 @@ test "a knot that's small enough to step over is marked all the same" {
   expect cells.has(Cell { column: 12, row: 8 })
 }
 
+test "a scribble over the whole sheet is crowded, and no grid is offered for it" {
+  points = List.filled_by(60, i => Point { x: i * 577 % 900, y: i * i * 131 % 700 })
+  :crowded(cells) = fit(points, :gentle) else panic("it fitted")
+  expect roomier_grid(points, :gentle, cells) is none
+}
+
 test "nothing, a dot and a dash are too short" {
   expect fit([], :classic) == :too_short
   expect fit(stroke_through([(960, 720)]), :classic) == :too_short

@@ -1,6 +1,6 @@
 // Says what became of the stroke, and what to do if it didn't fit.
-import ./fit { fit }
-import ./grid { Cell, Grid }
+import ./fit
+import ./grid { Cell }
 import ./spots
 import ./studio
 
@@ -38,9 +38,7 @@ view Summary() {
 }
 
 view Crowding(cells: [Cell]) {
-  live roomier = Grid.all.first_where(
-    grid => grid.pitch < studio.design.grid.pitch and fit(studio.design.stroke, grid) is :fitted(_)
-  )
+  live roomier = fit.roomier_grid(studio.design.stroke, studio.design.grid, cells)
 
   <div class="note trouble">
     <p>
