@@ -110,7 +110,7 @@ h1 em { color: var(--primary-text) }
   .board { padding: 0.25rem }
 }
 
-@page { margin: 1.5cm }
+@page { size: portrait; margin: 1.5cm }
 
 @media screen {
   .printout { display: none }

@@ -28,6 +28,17 @@ test "the words reach the preview and the paper, and outlast a reload" {
   expect tab.texts(css(".puzzle :is(h2, .message)")) == ["Zoë is <7>", "From Gran"]
 }
 
+test "the longest words still fit on US Letter paper" {
+  tab = open_tab("/")
+  tab.click("Print")
+  tab.paste("Title", "W".repeat(40))
+  tab.paste("Message", "W".repeat(120))
+  tab.set_printing(true)
+  for sheet in tab.bounding_boxes(css(".printout .sheet")) {
+    expect sheet.height / 96.0 * 2.54 < 27.9 - 2.0 * 1.5
+  }
+}
+
 test "a card insert is about 12 cm wide" {
   tab = open_tab("/")
   tab.resize(720, 1000)

@@ -11,7 +11,7 @@
 }
 
 .cutout { display: grid; gap: 1.2em; margin-inline: auto; font-size: 2.3cqw }
-h2 { color: inherit; font: bold 3em / 1.1 var(--font-heading) }
+h2 { margin: 0; color: inherit; font: bold 2.8em / 1.1 var(--font-heading) }
 .message { font: italic 1.45em / 1.3 var(--font-heading) }
 .how { font-size: 1em; line-height: 1.45; text-wrap: balance }
 svg { display: block; width: 100% }
@@ -23,14 +23,10 @@ svg { display: block; width: 100% }
 
 @media screen {
   .sheet { aspect-ratio: 210 / 297; padding: 3.5%; border-radius: 3px; box-shadow: var(--lift) }
-  .cutout { margin-top: 12cqw }
+  .cutout { margin-top: 6cqw }
 }
 
 @media print {
-  .sheet { width: 18cm; max-width: min(100%, 85vh); margin-inline: auto }
+  .sheet { width: 18cm; max-width: 100%; margin-inline: auto; padding-top: 1cm }
   .answer { break-before: page }
-}
-
-@media print and (orientation: portrait) {
-  .sheet { padding-top: 2.2cm }
 }
