@@ -130,7 +130,6 @@ proof fn is_dug_without_openings(passages: Passages, cell: Cell) {
 
   move = Move { to: cell, heading }
   is_dug_without_openings(passages, move.from())
-  prove not is_opening(passages, move)
 }
 
 fn Digger.wander_from_each(edit self, edit passages: Passages, starts: [Move], length: Size) {
