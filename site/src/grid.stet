@@ -73,6 +73,15 @@ pub fn Move.from(self) -> Cell { @to.next(@heading.opposite()) }
 
 pub fn Move.reversed(self) -> Move { @to.move(@heading.opposite()) }
 
+// The maze's claims are all in terms of moves, so this says that a move is what it seems.
+pub proof fn a_move_crosses_one_side(grid: Grid, cell: Cell, heading: Heading) {
+  require grid.has(cell)
+
+  spec move = cell.move(heading)
+  claim (move.to.column - cell.column).abs() + (move.to.row - cell.row).abs() == 1
+  claim move.from() == cell and move.reversed().to == cell and move.reversed().reversed() == move
+}
+
 pub fn Grid.has(self, cell: Cell) -> Bool { 0 <= cell.column < @columns and 0 <= cell.row < @rows }
 
 // A line through the grid, which may or may not be fit to be a maze's route.
