@@ -1,0 +1,71 @@
+#!/usr/bin/env node
+// Prints the built page to PDF, and looks at what's on each sheet of paper.
+import assert from "node:assert/strict";
+import { test } from "node:test";
+import { inflateSync } from "node:zlib";
+import { withTab } from "./support/chromium.mjs";
+import { isGreen, isRed, isYellow } from "./support/colors.mjs";
+
+const papers = { A4: [8.27, 11.69], "US Letter": [8.5, 11] };
+const wordings = {
+  "no words": { title: "", message: "" },
+  "the longest words": { title: "W".repeat(40), message: "W".repeat(120) },
+};
+
+const puzzle = { dots: 1, stars: 1, showsRoute: false };
+const answer = { dots: 1, stars: 1, showsRoute: true };
+
+// In a PDF's drawing commands, "rg" sets the color to fill with, and "RG" the color to stroke with.
+function colorsIn(pdf, command) {
+  const streams = pdf.toString("latin1").matchAll(/FlateDecode.*?stream\n(.*?)\nendstream/gs);
+  const drawing = [...streams].map((it) => inflateSync(Buffer.from(it[1], "latin1"))).join("\n");
+  const colors = drawing.matchAll(new RegExp(`([\\d.]+) ([\\d.]+) ([\\d.]+) ${command}`, "g"));
+  return [...colors].map((it) => it.slice(1).map((share) => 255 * share));
+}
+
+async function printedSheets(tab, paper) {
+  const count = (await tab.pdf(paper)).toString("latin1").match(/\/Type \/Page\b/g).length;
+  const sheets = [];
+  for (let number = 1; number <= count; number++) {
+    const sheet = await tab.pdf(paper, `${number}`);
+    sheets.push({
+      dots: colorsIn(sheet, "rg").filter(isGreen).length,
+      stars: colorsIn(sheet, "rg").filter(isYellow).length,
+      showsRoute: colorsIn(sheet, "RG").some(isRed),
+    });
+  }
+  return sheets;
+}
+
+await withTab(async (tab) => {
+  await test("“Print both sheets” asks the browser to print, once", async () => {
+    // The real print dialog would wait for a person.
+    await tab.run(() => {
+      window.timesPrinted = 0;
+      window.print = () => window.timesPrinted++;
+    });
+    await tab.click("Print");
+    assert.equal(await tab.run(() => window.timesPrinted), 0);
+    await tab.click("Print both sheets");
+    assert.equal(await tab.run(() => window.timesPrinted), 1);
+  });
+
+  // Two card inserts would fit on one sheet, so only the page break keeps those apart.
+  for (const size of ["page", "card"]) {
+    for (const [wording, words] of Object.entries(wordings)) {
+      for (const [name, paper] of Object.entries(papers)) {
+        await test(`a ${size} with ${wording} has its answer on a second sheet of ${name}`, async () => {
+          await tab.restore({ card: { ...words, size } });
+          await tab.click("Print");
+          assert.equal(await tab.run((it) => document.querySelectorAll(it).length, `.size-${size}`), 4);
+          assert.deepEqual(await printedSheets(tab, paper), [puzzle, answer]);
+        });
+      }
+    }
+  }
+
+  await test("a friend's link prints the puzzle alone", async () => {
+    await tab.visit("#maze...2.2.eeessww.1.1.classic");
+    assert.deepEqual(await printedSheets(tab, papers.A4), [puzzle]);
+  });
+});
