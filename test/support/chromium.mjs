@@ -7,6 +7,7 @@ import { createServer } from "node:http";
 import { tmpdir } from "node:os";
 import { extname, join } from "node:path";
 import { setTimeout as sleep } from "node:timers/promises";
+import { decodePng } from "./png.mjs";
 
 const timeLimit = 300_000;
 const contentTypes = { ".html": "text/html", ".css": "text/css", ".js": "text/javascript" };
@@ -81,7 +82,8 @@ class Tab {
   }
 
   async open() {
-    const screen = { width: 1280, height: 900, deviceScaleFactor: 1, mobile: false };
+    // It's tall enough to show both printed sheets without scrolling.
+    const screen = { width: 1280, height: 1800, deviceScaleFactor: 1, mobile: false };
     await this.send("Emulation.setDeviceMetricsOverride", screen);
     await this.emulate();
     await this.visit();
@@ -138,6 +140,24 @@ class Tab {
       [...document.querySelectorAll("button")].find((it) => it.textContent === label).click();
       await new Promise(requestAnimationFrame);
     }, label);
+  }
+
+  // A picture of an element, about `width` pixels wide. It's a function from a position, as shares
+  // of the element's width and height, to the red, green and blue that show there.
+  async picture(selector, width) {
+    const box = await this.run((selector) => {
+      const { x, y, width, height } = document.querySelector(selector).getBoundingClientRect();
+      return { x: x + scrollX, y: y + scrollY, width, height };
+    }, selector);
+    const scale = Math.ceil(width / box.width);
+
+    // Chromium draws an SVG from the whole pixel that's nearest to its corner.
+    const [x, y] = [Math.round(box.x), Math.round(box.y)];
+    const clip = { x, y, width: Math.ceil(box.width), height: Math.ceil(box.height), scale };
+    const shot = await this.send("Page.captureScreenshot", { clip, optimizeForSpeed: true });
+    const pixelAt = decodePng(Buffer.from(shot.data, "base64"));
+    return (across, down) =>
+      pixelAt(Math.floor(across * box.width * scale), Math.floor(down * box.height * scale));
   }
 
   // `paper` is a width and a height in inches.
