@@ -1,7 +1,56 @@
 import test_tabs { css }
-import ./reading { open_still }
+import ./lines { cells_astray, stroke_through }
+import ./reading { drag_through, open_still, pieces, points_of, solve, thread, ways_from }
 
 with test_tabs
+
+// A shaky figure of eight, which ends where it began.
+fn figure_of_eight() -> List<(Int, Int)> {
+  List.filled_by(41, i => {
+    angle = F64(9 * i).to_radians()
+    x = (480.0 + 350.0 * angle.cos()).to_int_clamped()
+    y = (360.0 + 230.0 * (2.0 * angle).sin()).to_int_clamped()
+    (x + i * 3 % 8, y + i * 7 % 10)
+  })
+}
+
+test "on every grid, a drawing is the one route on screen, on paper and for a friend" {
+  set_time_limit(300s)
+  (grid, pitch, shape) = each(
+    ("Gentle", 60, "Heart"),
+    ("Classic", 40, "Fish"),
+    ("Tricky", 30, "Clover"),
+    ("Fiendish", 24, "Star"),
+  )
+  cell_count = (960 / pitch) * (720 / pitch)
+  maker = open_still("/")
+  maker.click(grid)
+  if each(true, false) { maker.click(shape) } else { drag_through(maker, figure_of_eight()) }
+
+  route = solve(maker, ".board", cell_count)
+  floor = pieces(maker, ".board .floor")
+  drawing = stroke_through(points_of(maker, ".sketch"))
+  expect cells_astray(stroke_through(route), drawing, pitch) <= 2.0
+  expect ways_from(thread(maker, ".board .route"), route[0]) == [route]
+
+  maker.click("Print")
+  maker.click("Copy a link to the puzzle")
+  maker.set_printing(true)
+  for sheet in [".printout .puzzle", ".printout .answer"] {
+    expect solve(maker, sheet, cell_count) == route and pieces(maker, "{sheet} .floor") == floor
+  }
+
+  expect ways_from(thread(maker, ".printout .route"), route[0]) == [route]
+
+  link = maker.copied() else panic("nothing was copied")
+  friend = open_still("/#{link.cut('#').1 else ""}", browser: "friend")
+  expect solve(friend, ".board", cell_count) == route and pieces(friend, ".board .floor") == floor
+
+  // A quick drag skips every other cell.
+  drag_through(friend, route.chunks(2).map(pair => pair[pair.size - 1]))
+  expect friend.is_visible("You found it!")
+  expect ways_from(thread(friend, ".board .route"), route[0]) == [route]
+}
 
 test "on a phone, each step fits the screen and leads to the top of the next" {
   tab = open_still("/")

@@ -1,5 +1,5 @@
 import ./growth { Growth }
-import ./lines { line_from, scribbled, stroke_through }
+import ./lines { cells_astray, line_from, scribbled, stroke_through }
 import ./maze { Maze }
 import ./stroke { center_of }
 
@@ -9,26 +9,6 @@ fn bridges(points: [Point], grid: Grid) -> List<Point> {
   Set.of(cells.filter(cell => cells.count(it => it == cell) > 1))
     .keys()
     .map(cell => center_of(cell, grid))
-}
-
-// The shortest leash that lets two walkers each go along their own list, without turning back.
-fn leash(ones: [Point], others: [Point]) -> F64 {
-  var best = List.filled(others.size, F64.infinity())
-  best[0] = 0.0
-  for one in ones {
-    for j, other in others {
-      best[j] = max(one.distance_to(other), min(best[j], best[max(j - 1, 0)]))
-    }
-  }
-
-  best[others.size - 1]
-}
-
-fn filled_in(points: [Point]) -> List<Point> {
-  var all: List<Point> = [points[0]]
-  for i in 1..points.size { all.append(stroke.between(points[i - 1], points[i], 8.0)) }
-
-  all
 }
 
 test "a stroke along the middles of cells is fitted exactly" {
@@ -106,10 +86,5 @@ test "whatever is fitted can be a route, and follows its stroke in order" (
   :fitted(line) = fit(points, grid) else return
   expect Maze.around(grid, line, Growth {}) is not none
   centers = ([line.start] + line.moves().map(move => move.to)).map(cell => center_of(cell, grid))
-
-  // No corridor can be nearer to the sheet's edge than half a cell.
-  half = grid.pitch / 2
-  inside =
-    points.map(it => Point { x: it.x.clamp(half, 960 - half), y: it.y.clamp(half, 720 - half) })
-  expect leash(filled_in(inside), filled_in(centers)) <= 2.0 * F64(grid.pitch)
+  expect cells_astray(centers, points, grid.pitch) <= 2.0
 }

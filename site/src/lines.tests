@@ -21,3 +21,44 @@ pub fn scribbled() -> List<Point> {
   scribble = List.filled_by(8, i => (450 + 8 * i, if i % 2 == 0 { 260 } else { 420 }))
   stroke_through([(100, 340)] + scribble + [(860, 340)])
 }
+
+// How far a route gets from its stroke, if both are followed in order from end to end.
+pub fn cells_astray(route: [Point], points: [Point], pitch: Int) -> F64 {
+  // No corridor can be nearer to the sheet's edge than half a cell.
+  half = pitch / 2
+  inside =
+    points.map(it => Point { x: it.x.clamp(half, 960 - half), y: it.y.clamp(half, 720 - half) })
+  leash(filled_in(inside), filled_in(route)) / F64(pitch)
+}
+
+type Position = (F64, F64)
+
+// The shortest leash that lets two walkers each go along their own list, without turning back.
+fn leash(ones: [Position], others: [Position]) -> F64 {
+  var best = List.filled(others.size, F64.infinity())
+  best[0] = 0.0
+  for (x, y) in ones {
+    for j, other in others {
+      (across, down) = (other.0 - x, other.1 - y)
+      best[j] = max(across * across + down * down, min(best[j], best[max(j - 1, 0)]))
+    }
+  }
+
+  best[others.size - 1].sqrt()
+}
+
+// Positions along a stroke, under 8 units apart.
+fn filled_in(points: [Point]) -> List<Position> {
+  var all: List<Position> = [(F64(points[0].x), F64(points[0].y))]
+  for point in points[1..] {
+    (x, y) = all[all.size - 1]
+    (across, down) = (F64(point.x) - x, F64(point.y) - y)
+    count = (across.hypot(down) / 8.0).to_int_clamped() + 1
+    for i in 1..=count {
+      share = F64(i) / F64(count)
+      all.push((x + share * across, y + share * down))
+    }
+  }
+
+  all
+}

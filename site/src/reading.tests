@@ -48,7 +48,11 @@ fn numbers_in(text: Str) -> List<Int> {
 }
 
 pub fn pieces(tab: BrowserTab, selector: Str) -> List<Piece> {
-  numbers = numbers_in(tab.attribute(css(selector), "d") else "")
+  pieces_in(tab.attribute(css(selector), "d") else "")
+}
+
+pub fn pieces_in(path: Str) -> List<Piece> {
+  numbers = numbers_in(path)
   List.filled_by(numbers.size / 6, i => {
     part = numbers[6 * i..]
     Piece { from: (part[0], part[1]), cell: (part[2], part[3]), to: (part[4], part[5]) }
@@ -63,6 +67,11 @@ pub fn thread(tab: BrowserTab, selector: Str) -> List<Piece> {
 pub fn place_of(tab: BrowserTab, selector: Str) -> Place {
   numbers = numbers_in(tab.attribute(css(selector), "transform") else "")
   (numbers[0], numbers[1])
+}
+
+pub fn points_of(tab: BrowserTab, selector: Str) -> List<Place> {
+  numbers = numbers_in(tab.attribute(css(selector), "points") else "")
+  List.filled_by(numbers.size / 2, i => (numbers[2 * i], numbers[2 * i + 1]))
 }
 
 // Every way along the pieces from `start` until it can go no further, as the cells that it passes.
@@ -89,9 +98,24 @@ pub fn ways_from(all: [Piece], start: Place) -> List<List<Place>> {
   ways
 }
 
+// The cells where two corridors cross, in order. A plain corridor is one piece, and a fork is three
+// or six.
+pub fn crossings_in(floor: [Piece]) -> List<Place> {
+  var counts = Map<Place, Int>()
+  for piece in floor { counts.get_or_insert(piece.cell, 0) += 1 }
+
+  counts.keys().filter(cell => counts[cell] == 2).sorted()
+}
+
 // Expects the maze that's drawn in `scope` to keep the rules, and returns its route.
 pub fn solve(tab: BrowserTab, scope: Str, cell_count: Int) -> List<Place> {
-  ways = ways_from(pieces(tab, "{scope} .floor"), place_of(tab, "{scope} .entrance"))
+  floor = pieces(tab, "{scope} .floor")
+  expect pieces(tab, "{scope} .walls") == floor
+  decks = pieces(tab, "{scope} .deck")
+  expect pieces(tab, "{scope} .deck-rails") == decks
+  expect decks.map(piece => piece.cell).sorted() == crossings_in(floor)
+
+  ways = ways_from(floor, place_of(tab, "{scope} .entrance"))
   expect Set.of(ways.flat_map(way => way)).size == cell_count
   exit = place_of(tab, "{scope} .exit")
   through = ways.filter(way => way.has(exit))
