@@ -1,0 +1,19 @@
+#maze...2.6.sssssssenenennneeneneneeneeeeeeesesesessswswswswwwwwwwwnwnwnwnwnnwnwnwnw.2.0.classic
+┌───┬─╴ ┌─────────┐ ┌─────╴ ┌───────╴ ╶───┐ ┌─┐
+│ ╷ │ ┌─┘ ╶───┐ ╷ │ └───────┼─────────────┘ │ │
+│ └─┘ │ ┌─╴ ┌─┘ │ │ ╶─┬─╴ ┌─┼─────────┐ ╶─┐ │ │
+├─┬───┘ └─┬─┘ ┌─┘ └─┐ └───┘ └─┬─────╴ └─┬─┘ │ ╵
+│ │ ★─┐ ┌─┘ ┌─┘ ┌─╴ └─┬─────┬─┴─┬───┐ ╶─┴─┐ └─┐
+│ ├─╴ ├─┤ ┌─┤ ┌─┘ ┌───┘ ┌───┴─╴ │ ╷ └─┐ ╶─┴───┘
+│ ╵ ● │ └─┤ └─┘ ┌─┘ ╷ ┌─┘ ┌───╴ │ └─┐ └─┐ ╶─┬─┐
+└─┐ │ └─┐ └─┐ ┌─┘ ╶─┼─┴─╴ └─────┘ ┌─┼─┐ └─┐ │ │
+╶─┘ │ ╷ │ ┌─┿─┘ ╷ ╶─┘ ┌───┐ ┌─╴ ╶─┘ │ │ ╶─┤ │ │
+┌─┐ │ └─┤ │ └─┐ └─┐ ┌─┘ ┌─┴─┘ ╶─────┤ └─╴ │ │ │
+│ ╵ │ ┌─┘ │ ╷ └─┐ └─┘ ┌─┤ ┌───────┐ └───┬─┘ │ │
+└─┐ │ ╵ ┌─┘ └─┐ ├─┐ ┌─┘ ╵ │ ┌───┐ └───┬─┴─┐ │ │
+╷ │ │ ┌─┴─┬─┐ │ │ └─┤ ╶───┴─┘ ╶─┴─╴ ┌─┘ ╶─┤ │ ╵
+├─┘ └─┘ ╷ │ │ └─┼─╴ └───────┬───────┤ ┌─┐ │ └─┐
+├───╴ ┌─┘ │ └─┐ │ ┌─┐ ┌─╴ ┌─┼─────┐ │ │ │ ├─╴ │
+│ ┌───┘ ┌─┘ ╶─┤ │ ╵ │ └─┬─┘ ╵ ╶─┐ ╵ │ │ └─┼─┐ │
+│ └─────┴─╴ ┌─┤ └─┐ └───┼───┐ ╶─┴─┐ │ └─┐ │ └─┘
+└───────────┘ └─╴ └───╴ └─╴ └───╴ └─┘ ╶─┘ └───╴

@@ -1,0 +1,13 @@
+#maze...5.10.eseennenenenenennnwnwwwwsswnnwwwwswssseseseseseseee.1.1.gentle
+╶─┐ ╷ ╶─┬─┐ ┌───────────╴ ┌─╴ ╷
+┌─┴─┴─┬─╂─┿─╂─┐ ┌─┬─────┐ └─┐ │
+├─╴ ┌─┘ │ └─┘ │ │ └───┐ └─┐ │ │
+└─╴ │ ╷ ├───┐ └─┘ ┌─┐ ├─┐ ├─┘ │
+┌─┐ │ │ ├─╴ │ ┌─┐ │ │ │ ╵ │ ┌─┘
+│ │ └─┤ │ ┌─┘ │ │ │ │ ╵ ┌─┴─┘ ╷
+│ ├───┴─┤ ╵ ┌─┤ │ │ ╵ ┌─┴───┬─┤
+│ │ ┌───┴─┐ │ │ └─┘ ┌─┘ ┌───┘ │
+│ │ └───┐ └─┤ └─╴ ┌─┘ ╶─┿───┬─┘
+│ │ ┌─┐ ╵ ╷ └─┐ ┌─┘ ╶───┘ ┌─┘ ╷
+│ ╵ │ └───●─┐ └─┿───★ ╶─┬─┘ ┌─┤
+└─╴ ╵ ╶───┘ └───┘ ╶─────┴───┘ ╵
