@@ -1,5 +1,6 @@
 import ./growth { Growth }
-import ./lines { cells_astray, line_from, scribbled, stroke_through }
+import ./hands { Figure, Hand }
+import ./lines { cells_astray, cells_from_ink, line_from, scribbled, stroke_through }
 import ./maze { Maze }
 import ./stroke { center_of }
 
@@ -75,6 +76,26 @@ test "nothing, a dot and a dash are too short" {
   expect fit(stroke_through([(100, 100), (220, 100)]), :classic) is :fitted(_)
 }
 
+// Expects a stroke to get a maze whose route follows it, or else a mark that's on its ink.
+fn expect_a_maze_or_a_mark(points: [Point], grid: Grid) {
+  match fit(points, grid) {
+    :fitted(line) => {
+      expect Maze.around(grid, line, Growth {}) is not none
+      centers =
+        ([line.start] + line.moves().map(move => move.to)).map(cell => center_of(cell, grid))
+      expect cells_astray(centers, points, grid.pitch) <= 2.0
+    }
+    :crowded(cells) => {
+      expect cells.size > 0
+      for cell in cells {
+        expect cells_from_ink(center_of(cell, grid), points, grid.pitch) <= 2.0
+      }
+    }
+    // Two steps can't follow ink that's more than two cells beyond each of their ends.
+    :too_short => expect points.all(it => it.distance_to(points[0]) <= F64(6 * grid.pitch))
+  }
+}
+
 type Corners = List<(u8, u8)> where it.size <= 7
 
 test "whatever is fitted can be a route, and follows its stroke in order" (
@@ -83,8 +104,22 @@ test "whatever is fitted can be a route, and follows its stroke in order" (
 ) {
   set_time_limit(120s)
   points = corners.map(((x, y)) => Point { x: Int(x) * 960 / 255, y: Int(y) * 720 / 255 })
-  :fitted(line) = fit(points, grid) else return
-  expect Maze.around(grid, line, Growth {}) is not none
-  centers = ([line.start] + line.moves().map(move => move.to)).map(cell => center_of(cell, grid))
-  expect cells_astray(centers, points, grid.pitch) <= 2.0
+  expect_a_maze_or_a_mark(points, grid)
+}
+
+test "a stroke that's curved, shaky or closed gets a maze that follows it, or a mark" (
+  hand: Hand,
+  grid: Grid,
+) {
+  set_time_limit(120s)
+  expect_a_maze_or_a_mark(hand.stroke(), grid)
+}
+
+test "a roomy figure isn't called crowded, and has a bridge just where it crosses itself" {
+  set_time_limit(120s)
+  (figure, crossings) = each((Figure.oval, 0), (Figure.spiral, 0), (Figure.eight, 1))
+  grid = Grid.all[each(0..4)]
+  for tremor in 0..=8 {
+    expect bridges(Hand { figure, tremor, seed: u16(tremor) }.stroke(), grid).size == crossings
+  }
 }

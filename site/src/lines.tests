@@ -24,11 +24,22 @@ pub fn scribbled() -> List<Point> {
 
 // How far a route gets from its stroke, if both are followed in order from end to end.
 pub fn cells_astray(route: [Point], points: [Point], pitch: Int) -> F64 {
-  // No corridor can be nearer to the sheet's edge than half a cell.
+  leash(filled_in(moved_in(points, pitch)), filled_in(route)) / F64(pitch)
+}
+
+pub fn cells_from_ink(place: Point, points: [Point], pitch: Int) -> F64 {
+  var nearest = F64.infinity()
+  for (x, y) in filled_in(moved_in(points, pitch)) {
+    nearest = min(nearest, (x - F64(place.x)).hypot(y - F64(place.y)))
+  }
+
+  nearest / F64(pitch)
+}
+
+// No corridor can be nearer to the sheet's edge than half a cell.
+fn moved_in(points: [Point], pitch: Int) -> List<Point> {
   half = pitch / 2
-  inside =
-    points.map(it => Point { x: it.x.clamp(half, 960 - half), y: it.y.clamp(half, 720 - half) })
-  leash(filled_in(inside), filled_in(route)) / F64(pitch)
+  points.map(it => Point { x: it.x.clamp(half, 960 - half), y: it.y.clamp(half, 720 - half) })
 }
 
 type Position = (F64, F64)
