@@ -23,10 +23,12 @@ pub fn Hand.stroke(self) -> List<Point> {
   var points = List<Point>(), at = 0
   while outline.get(at) is some((x, y)) {
     (shake_x, shake_y) = (rng.between(-@tremor, @tremor), rng.between(-@tremor, @tremor))
-    points.push(Point.near(
-      middle_x + x * width * slant.cos() - y * height * slant.sin() + F64(shake_x),
-      middle_y + x * width * slant.sin() + y * height * slant.cos() + F64(shake_y),
-    ))
+    points.push(
+      Point.near(
+        middle_x + x * width * slant.cos() - y * height * slant.sin() + F64(shake_x),
+        middle_y + x * width * slant.sin() + y * height * slant.cos() + F64(shake_y),
+      )
+    )
     at += rng.between(1, 4)
   }
 

@@ -1,26 +1,26 @@
 // Solving a maze on the screen, by dragging or with the arrow keys.
 import icons { Icon }
+import ./attempt { Attempt }
 import ./board { Board, point_of }
 import ./grid { Cell, Heading }
 import ./maze { Maze }
 import ./paths { Highlight, Thread }
-import ./pencil { Pencil }
 import ./picture { Picture }
 
 // `children` go at the bottom of the panel.
 pub view SolveStep(maze: Maze, children: view()) {
-  // An attempt is kept with its maze, so that it's never drawn on another.
-  var attempt = (maze, Pencil())
+  var latest = Attempt(maze)
   var pointer: Int? = none
 
-  live pencil = if @attempt.0 == maze { @attempt.1 } else { Pencil() }
-  live is_solved = @pencil.tip(maze.passages) == maze.exit
+  live attempt = if @latest.maze == maze { @latest } else { Attempt(maze) }
+  live pencil = @attempt.pencil
+  live is_solved = @attempt.is_solved()
 
-  fn use_pencil(act: fn(edit Pencil)) {
+  fn use_pencil(act: fn(edit Attempt)) {
     if @is_solved { return }
-    var moved = copy @pencil
+    var moved = copy @attempt
     act(edit moved)
-    if moved != @pencil { @attempt = (maze, moved) }
+    if moved.pencil != @pencil { @latest = moved }
   }
 
   fn cell_at(event: PointerEvent) -> Cell { point_of(event).cell(maze.passages.grid) }
@@ -28,14 +28,11 @@ pub view SolveStep(maze: Maze, children: view()) {
   fn press(event: PointerEvent) {
     if event.button != 0 or @pointer is not none { return }
     @pointer = event.id
-    cell = cell_at(event)
-    use_pencil(it => if not it.slide_to(maze.passages, cell) { it.back_to(maze.passages, cell) })
+    use_pencil(it => it.press(cell_at(event)))
   }
 
   fn drag(event: PointerEvent) {
-    if @pointer == event.id {
-      use_pencil(it => _ = it.slide_to(maze.passages, cell_at(event)))
-    }
+    if @pointer == event.id { use_pencil(it => it.drag_to(cell_at(event))) }
   }
 
   fn release(event: PointerEvent) {
@@ -45,11 +42,11 @@ pub view SolveStep(maze: Maze, children: view()) {
   fn steer(event: KeyEvent) {
     heading = arrow(event.key) else return
     event.prevent_default()
-    use_pencil(it => _ = it.step(maze.passages, heading))
+    use_pencil(it => it.steer(heading))
   }
 
   fn start_again() {
-    @attempt = (maze, Pencil())
+    @latest = Attempt(maze)
     Window.focus("solving")
   }
 
@@ -72,11 +69,7 @@ pub view SolveStep(maze: Maze, children: view()) {
     }
     <Picture maze={maze} highlights={[trail]}/>
     if not @is_solved {
-      <circle
-        class="tip"
-        r="0.2"
-        transform={picture.in_cell(@pencil.tip(maze.passages), maze.passages.grid)}
-      />
+      <circle class="tip" r="0.2" transform={picture.in_cell(@attempt.tip(), maze.passages.grid)}/>
     }
   </Board>
   <aside class="panel">

@@ -56,6 +56,25 @@ test "a dead end stops the pencil, and a press on the trail backs out of it" {
   expect progress(tab) == "0 steps from the dot."
 }
 
+test "a press far back on the trail goes there, but a drag doesn't jump to it" {
+  tab = solving()
+  drag_through(tab, loop_corners()[..5] + [(420, 380)])
+  expect progress(tab) == "30 steps from the dot."
+  drag_through(tab, [(420, 380)])
+  expect ways_from(thread(tab, ".board .pencil"), (100, 380)) == [loop_cells()[..9].list()]
+}
+
+test "the arrow keys alone can solve it" {
+  tab = solving()
+  for (key, count) in [("right", 10), ("up", 5), ("left", 5), ("down", 10), ("right", 9)] {
+    press_times(tab, key, count)
+  }
+
+  expect progress(tab) == "39 steps from the dot."
+  tab.press("right")
+  expect progress(tab) == "You found it!"
+}
+
 test "neither hovering nor pressing the star moves the pencil" {
   tab = solving()
   drag_through(tab, [(700, 580)])

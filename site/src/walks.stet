@@ -69,3 +69,10 @@ pub proof fn only_one_walk(passages: Passages, one: [Move], other: [Move], cell:
   only_way_to(passages, one)
   only_way_to(passages, other)
 }
+
+pub proof fn never_returns_to_the_entrance(passages: Passages, walk: [Move]) {
+  require is_walk(passages, walk)
+  claim every i in 0..walk.size { walk[i].to != passages.entrance } by {
+    only_way_to(passages, walk[..i + 1])
+  }
+}

@@ -1,0 +1,74 @@
+// Someone's attempt at a maze, and what each gesture does to it. The pencil is kept with its maze,
+// so that its trail is never drawn on another.
+import ./grid { Cell, Heading }
+import ./maze { Maze, route_is_the_only_way_through }
+import ./pencil { Pencil }
+import ./walks { is_walk }
+
+pub type Attempt { pub readonly maze: Maze, pub readonly pencil: Pencil }
+  claim is_walk(@maze.passages, @pencil.trail)
+
+pub fn Attempt.new(take maze: Maze) -> Attempt { Attempt { maze, pencil: Pencil() } }
+
+pub fn Attempt.tip(self) -> Cell { @pencil.tip(@maze.passages) }
+
+pub fn Attempt.is_solved(self) -> Bool {
+  // Nobody is told that they've found the picture unless they've drawn it, and nothing else.
+  claim result == (@pencil.trail == @maze.route)
+
+  proof route_is_the_only_way_through(@maze, @pencil.trail)
+  @tip() == @maze.exit
+}
+
+pub fn Attempt.steer(edit self, heading: Heading) {
+  spec wanted = pencil.stepped(old @maze.passages, old @pencil.trail, heading)
+  claim identical(@maze, old @maze)
+  claim if is_walk(@maze.passages, wanted) {
+    @pencil.trail == wanted
+  } else {
+    @pencil == old @pencil
+  }
+
+  _ = @pencil.step(@maze.passages, heading)
+}
+
+pub fn Attempt.drag_to(edit self, cell: Cell) {
+  claim identical(@maze, old @maze)
+  claim if old @pencil.can_slide_to(@maze.passages, cell) {
+    @tip() == cell
+  } else {
+    @pencil == old @pencil
+  }
+
+  _ = @pencil.slide_to(@maze.passages, cell)
+}
+
+// A press does what a drag would, and can also go back to anywhere on the trail.
+pub fn Attempt.press(edit self, cell: Cell) {
+  spec earlier = old @pencil.trail
+  spec is_on_trail = old @pencil.has_passed(@maze.passages, cell)
+  claim identical(@maze, old @maze)
+  claim if is_on_trail or old @pencil.can_slide_to(@maze.passages, cell) {
+    @tip() == cell
+  } else {
+    @pencil == old @pencil
+  }
+
+  // Going back only rubs out. A press on a bridge may instead go on, to its other level.
+  claim if is_on_trail and not @maze.passages.is_bridge(cell) {
+    @pencil.trail.size <= earlier.size and @pencil.trail == earlier[..@pencil.trail.size]
+  }
+
+  if not @pencil.slide_to(@maze.passages, cell) { @pencil.back_to(@maze.passages, cell) }
+
+  proof walks.never_returns_to_the_entrance(@maze.passages, @pencil.trail)
+  prove every i in 0..earlier.size {
+    if earlier[i].to == cell
+        and cell != @maze.passages.entrance
+        and not @maze.passages.is_bridge(cell) {
+      @pencil.trail == earlier[..i + 1]
+    }
+  } by {
+    walks.only_one_walk(@maze.passages, @pencil.trail, earlier[..i + 1], cell)
+  }
+}
