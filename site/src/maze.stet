@@ -1,7 +1,8 @@
 // A finished maze. The page can't hold one that breaks the rules that are claimed here.
-import ./grid { Cell, Grid, Line, Move }
+import ./grid { Cell, Grid, Heading, Line, Move }
 import ./growth { Growth }
 import ./passages { Passages }
+import ./routes { is_route }
 import ./walks
 
 pub type Maze {
@@ -26,6 +27,7 @@ spec fn is_laid(passages: Passages, route: [Move]) -> Bool {
 // Returns none if the line is empty, leaves the grid, or meets itself other than by crossing
 // straight over.
 pub fn Maze.around(grid: Grid, line: Line, settings: Growth) -> Maze? {
+  claim if is_route(grid, line.start, line.moves()) { result is not none }
   claim if result is some(maze) {
     maze.passages.grid == grid
       and maze.passages.entrance == line.start
@@ -41,6 +43,10 @@ pub fn Maze.around(grid: Grid, line: Line, settings: Growth) -> Maze? {
 }
 
 fn lay(grid: Grid, entrance: Cell, route: [Move]) -> Passages? {
+  claim if is_route(grid, entrance, route) {
+    result is some(laid) and not laid.is_bridge(route[route.size - 1].to)
+  }
+
   claim if result is some(laid) {
     laid.grid == grid and laid.entrance == entrance and is_laid(laid, route)
   }
@@ -51,11 +57,60 @@ fn lay(grid: Grid, entrance: Cell, route: [Move]) -> Passages? {
     invariant passages.grid == grid
       and passages.entrance == entrance
       and is_laid(passages, route[..i])
+    invariant has_only(passages, route[..i])
 
+    proof carries_on_from_the_last_move(passages, route, i)
+    proof has_room_for_the_next_move(passages, route, i)
     if passages.leading_to(move) != route[..i].last() or not passages.dig(move) { return none }
   }
 
+  proof ends_off_a_bridge(passages, route)
   passages
+}
+
+spec fn has_only(passages: Passages, route: [Move]) -> Bool {
+  every move, _ in passages.moves { route.has(move) }
+}
+
+proof fn carries_on_from_the_last_move(passages: Passages, route: [Move], i: Int) {
+  require 0 <= i < route.size and is_laid(passages, route[..i]) and has_only(passages, route[..i])
+  claim if is_route(passages.grid, passages.entrance, route) {
+    passages.leading_to(route[i]) == route[..i].last()
+      and (i > 0 or route[i].from() == passages.entrance)
+  }
+
+  if not is_route(passages.grid, passages.entrance, route) or i == 0 { return }
+  routes.goes_straight_where_it_meets(passages.grid, passages.entrance, route, i - 1)
+  prove route[i].from() == route[i - 1].to and passages.has(route[i - 1])
+  if route[i].heading == route[i - 1].heading { return }
+  prove every heading: Heading {
+    passages.enters(route[i - 1].to, heading) == (heading == route[i - 1].heading)
+  }
+}
+
+proof fn has_room_for_the_next_move(passages: Passages, route: [Move], i: Int) {
+  require 0 <= i < route.size and has_only(passages, route[..i])
+  claim if is_route(passages.grid, passages.entrance, route) {
+    passages.grid.has(route[i].to) and passages.can_cross(route[i])
+  }
+
+  if not is_route(passages.grid, passages.entrance, route) { return }
+  routes.comes_back_at_right_angles(passages.grid, passages.entrance, route, i)
+  prove every move, _ in passages.moves {
+    if move.to == route[i].to or move.from() == route[i].to {
+      move.heading.is_horizontal() != route[i].heading.is_horizontal()
+    }
+  }
+}
+
+proof fn ends_off_a_bridge(passages: Passages, route: [Move]) {
+  require has_only(passages, route)
+  claim if is_route(passages.grid, passages.entrance, route) {
+    not passages.is_bridge(route[route.size - 1].to)
+  }
+
+  if not is_route(passages.grid, passages.entrance, route) { return }
+  routes.goes_straight_where_it_meets(passages.grid, passages.entrance, route, route.size - 1)
 }
 
 pub fn Maze.has_bridges(self) -> Bool {
