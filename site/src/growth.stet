@@ -19,7 +19,8 @@ const bridge_chance = 0.45
 type Digger { exit: Cell, turns: List<Turn>, has_decoy_bridges: Bool, rng: Rng }
 
 pub fn fill(edit passages: Passages, route: [Move], exit: Cell, growth: Growth) {
-  claim keeps(passages, old passages, exit)
+  proved require is_ready(passages, exit)
+  claim keeps(passages, old passages, exit) and passages.has_whole_bridges()
   claim every cell: Cell {
     if passages.grid.has(cell) { passages.is_dug(cell) }
   }
@@ -41,6 +42,9 @@ pub fn fill(edit passages: Passages, route: [Move], exit: Cell, growth: Growth) 
   // Those then branch to fill the rest. The route only gets more forks for the pockets that it
   // has walled in, since a row of stubs along it would give it away.
   loop {
+    invariant is_ready(passages, exit) and digger.exit == exit
+    decreases passages.room_left()
+
     remaining = openings(passages)
     if remaining.is_empty() { break }
     var starts = remaining.filter(move => not on_route.has(move.from()))
@@ -59,6 +63,11 @@ pub fn fill(edit passages: Passages, route: [Move], exit: Cell, growth: Growth) 
   }
 }
 
+// This holds before and after each corridor is dug.
+spec fn is_ready(passages: Passages, exit: Cell) -> Bool {
+  passages.is_dug(exit) and passages.has_whole_bridges()
+}
+
 // Digging keeps the passages that there were, and takes none across the exit.
 spec fn keeps(passages: Passages, earlier: Passages, exit: Cell) -> Bool {
   passages.extends(earlier) and passages.is_bridge(exit) == earlier.is_bridge(exit)
@@ -70,6 +79,7 @@ fn is_opening(passages: Passages, move: Move) -> Bool {
 
 // Every move that leads from a corridor into fresh ground.
 fn openings(passages: Passages) -> List<Move> {
+  claim every move in result { is_opening(passages, move) }
   claim if result.is_empty() {
     every move: Move { not is_opening(passages, move) }
   }
@@ -99,6 +109,7 @@ fn openings(passages: Passages) -> List<Move> {
 }
 
 fn openings_into(passages: Passages, to: Cell) -> List<Move> {
+  claim every move in result { is_opening(passages, move) }
   claim if result.is_empty() {
     every move: Move {
       if move.to == to { not is_opening(passages, move) }
@@ -133,54 +144,100 @@ proof fn is_dug_without_openings(passages: Passages, cell: Cell) {
 }
 
 fn Digger.wander_from_each(edit self, edit passages: Passages, starts: [Move], length: Size) {
-  claim @exit == old @exit and keeps(passages, old passages, @exit)
+  proved require is_ready(passages, @exit) and every start in starts { is_opening(passages, start) }
+  claim @exit == old @exit and keeps(passages, old passages, @exit) and is_ready(passages, @exit)
+  claim starts.is_empty() or passages.moves.size > old passages.moves.size
 
-  for start in starts {
+  for i, start in starts {
+    invariant @exit == old @exit
+      and keeps(passages, old passages, @exit)
+      and is_ready(passages, @exit)
+    invariant passages.moves.size > old passages.moves.size
+      or (i == 0 and identical(passages, old passages))
+
     if not passages.is_dug(start.to) { @wander(edit passages, start, length) }
   }
 }
 
 // Digs one corridor that bends as the route does, wherever it has the room.
 fn Digger.wander(edit self, edit passages: Passages, start: Move, length: Size) {
-  claim @exit == old @exit and keeps(passages, old passages, @exit)
+  proved require is_ready(passages, @exit) and is_opening(passages, start)
+  claim @exit == old @exit and keeps(passages, old passages, @exit) and is_ready(passages, @exit)
+  claim passages.moves.size > old passages.moves.size
 
-  @dig(edit passages, start)
+  @dig_opening(edit passages, start)
   var tip = start
   for wanted in bends.excerpt(@turns, length, edit @rng) {
-    invariant @exit == old @exit and keeps(passages, old passages, @exit)
+    invariant @exit == old @exit
+      and keeps(passages, old passages, @exit)
+      and is_ready(passages, @exit)
+    invariant is_tip(passages, tip) and passages.moves.size > old passages.moves.size
 
     tip = @choose(passages, tip, wanted) else return
     if passages.is_dug(tip.to) {
-      @dig(edit passages, tip)
+      @dig_bridge(edit passages, tip)
       tip = tip.to.move(tip.heading)
+    } else {
+      @dig_opening(edit passages, tip)
     }
-
-    @dig(edit passages, tip)
   }
 }
 
-fn Digger.dig(self, edit passages: Passages, move: Move) {
-  claim keeps(passages, old passages, @exit)
+// A corridor can go on from its tip in any direction.
+spec fn is_tip(passages: Passages, move: Move) -> Bool {
+  passages.has(move) and not passages.is_bridge(move.to)
+}
 
-  if move.to == @exit or not passages.dig(move) {
-    panic("a side passage chose a move that can't be dug")
+fn Digger.dig_opening(self, edit passages: Passages, move: Move) {
+  proved require is_ready(passages, @exit) and is_opening(passages, move)
+  claim keeps(passages, old passages, @exit) and is_ready(passages, @exit)
+  claim is_tip(passages, move) and passages.moves.size > old passages.moves.size
+  claim never panics
+
+  proof an_opening_can_be_dug(passages, move)
+  if not passages.dig(move) { panic("a side passage chose a move that can't be dug") }
+}
+
+fn Digger.dig_bridge(self, edit passages: Passages, move: Move) {
+  proved require is_ready(passages, @exit)
+    and @can_bridge(passages, move)
+    and passages.is_dug(move.from())
+    and not passages.is_bridge(move.from())
+  claim keeps(passages, old passages, @exit) and is_ready(passages, @exit)
+  claim is_tip(passages, move.to.move(move.heading))
+  claim never panics
+
+  if not (passages.dig(move) and passages.dig(move.to.move(move.heading))) {
+    panic("a side passage chose a bridge that can't be dug")
   }
+}
+
+// No opening leads off the side of a bridge, since a whole one has corridors on all four sides.
+proof fn an_opening_can_be_dug(passages: Passages, move: Move) {
+  require passages.has_whole_bridges() and is_opening(passages, move)
+  claim passages.can_dig(move)
+
+  prove not passages.has(move.reversed())
 }
 
 // The next move after `tip`, or none if it's boxed in.
 fn Digger.choose(edit self, passages: Passages, tip: Move, wanted: Turn) -> Move? {
   claim @exit == old @exit
+  claim if result is some(move) {
+    move.from() == tip.to and (is_opening(passages, move) or @can_bridge(passages, move))
+  }
 
   may_cross = @has_decoy_bridges and @rng.chance(bridge_chance)
   bends.preferring(wanted, edit @rng)
     .map(turn => tip.to.move(tip.heading.turned(turn)))
-    .first_where(move => is_opening(passages, move) or (may_cross and can_bridge(passages, move)))
+    .first_where(move => is_opening(passages, move) or (may_cross and @can_bridge(passages, move)))
 }
 
 // A bridge needs fresh ground beyond it, and a corridor that runs right through underneath.
-fn can_bridge(passages: Passages, move: Move) -> Bool {
+fn Digger.can_bridge(self, passages: Passages, move: Move) -> Bool {
   below = passages.way_into(move.to) else return false
-  passages.can_cross(move)
+  move.to != @exit
+    and passages.can_cross(move)
     and passages.has(below.to.move(below.heading))
     and is_opening(passages, move.to.move(move.heading))
 }

@@ -11,6 +11,7 @@ pub type Maze {
   pub readonly exit: Cell,
 }
   claim is_laid(@passages, @route)
+  claim @passages.has_whole_bridges()
   claim @route.size > 0 and @route[@route.size - 1].to == @exit and not @passages.is_bridge(@exit)
   claim every cell: Cell {
     if @passages.grid.has(cell) { @passages.is_dug(cell) }
@@ -27,6 +28,8 @@ spec fn is_laid(passages: Passages, route: [Move]) -> Bool {
 // Returns none if the line is empty, leaves the grid, or meets itself other than by crossing
 // straight over.
 pub fn Maze.around(grid: Grid, line: Line, settings: Growth) -> Maze? {
+  claim never panics
+  claim terminates
   claim if is_route(grid, line.start, line.moves()) { result is not none }
   claim if result is some(maze) {
     maze.passages.grid == grid
@@ -38,6 +41,7 @@ pub fn Maze.around(grid: Grid, line: Line, settings: Growth) -> Maze? {
   exit = (try route.last()).to
   var passages = try lay(grid, line.start, route)
   if passages.is_bridge(exit) { return none }
+  proof has_whole_bridges_once_laid(passages, route)
   growth.fill(edit passages, route, exit, settings)
   Maze { passages, route, exit }
 }
@@ -48,7 +52,10 @@ fn lay(grid: Grid, entrance: Cell, route: [Move]) -> Passages? {
   }
 
   claim if result is some(laid) {
-    laid.grid == grid and laid.entrance == entrance and is_laid(laid, route)
+    laid.grid == grid
+      and laid.entrance == entrance
+      and is_laid(laid, route)
+      and has_only(laid, route)
   }
 
   if not grid.has(entrance) { return none }
@@ -111,6 +118,18 @@ proof fn ends_off_a_bridge(passages: Passages, route: [Move]) {
 
   if not is_route(passages.grid, passages.entrance, route) { return }
   routes.goes_straight_where_it_meets(passages.grid, passages.entrance, route, route.size - 1)
+}
+
+proof fn has_whole_bridges_once_laid(passages: Passages, route: [Move]) {
+  require is_laid(passages, route) and has_only(passages, route)
+  require route.size > 0 and not passages.is_bridge(route[route.size - 1].to)
+  claim passages.has_whole_bridges()
+
+  prove every i in 0..route.size - 1 {
+    if passages.is_bridge(route[i].to) { passages.has(route[i].to.move(route[i].heading)) }
+  } by {
+    prove route[i + 1] == route[i].to.move(route[i].heading)
+  }
 }
 
 pub fn Maze.has_bridges(self) -> Bool {

@@ -28,6 +28,7 @@ pub type Passages {
       move.from() == @entrance and approach.distance == 1
     }
   }
+  claim every _, approach in @moves { approach.distance <= @moves.size }
   // No passage turns on a bridge.
   claim every move, approach in @moves {
     if approach.before is some(before) and @is_bridge(before.to) { move.heading == before.heading }
@@ -92,13 +93,35 @@ pub fn Passages.can_dig(self, move: Move) -> Bool {
 pub spec fn Passages.extends(self, earlier: Passages) -> Bool {
   @grid == earlier.grid
     and @entrance == earlier.entrance
+    and @moves.size >= earlier.moves.size
     and every move, approach in earlier.moves { @moves.get(move) == approach }
+}
+
+// Whether every passage that goes onto a bridge comes off its far side.
+pub spec fn Passages.has_whole_bridges(self) -> Bool {
+  every move, _ in @moves {
+    if @is_bridge(move.to) { @has(move.to.move(move.heading)) }
+  }
+}
+
+// How many of the grid's moves aren't passages.
+pub spec fn Passages.room_left(self) -> Int {
+  claim result >= 0
+
+  proof pigeonhole_in_range(
+    @moves.keys(),
+    move => 4 * (move.to.row * @grid.columns + move.to.column) + Int(move.heading),
+    0,
+    4 * @grid.columns * @grid.rows,
+  )
+
+  4 * @grid.columns * @grid.rows - @moves.size
 }
 
 // Opens a passage into fresh ground, or across a straight corridor. Returns false if it's neither.
 pub fn Passages.dig(edit self, move: Move) -> Bool {
   claim result == old @can_dig(move)
-  claim @extends(old self)
+  claim @extends(old self) and @moves.size == old @moves.size + (if result { 1 } else { 0 })
   claim every other: Move {
     @has(other) == ((old self).has(other) or (result and other == move))
   }
