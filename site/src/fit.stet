@@ -41,6 +41,9 @@ pub fn roomier_grid(points: [Point], grid: Grid, crowded: [Cell]) -> Grid? {
 }
 
 fn untangle(edit stops: List<Stop>, edit tracer: Tracer) {
+  proved require tracer.course().is_followed_by(stops)
+  claim tracer.course() == old tracer.course() and tracer.course().is_followed_by(stops)
+
   var repairs = 0, clashes = track.clashes(stops)
   for span in spans {
     if repairs >= most_repairs { return }
@@ -61,6 +64,9 @@ fn untangle(edit stops: List<Stop>, edit tracer: Tracer) {
 
 // Traces the stretch between two stops again. If it runs past an end, that end may move too.
 fn retrace(edit stops: List<Stop>, tracer: Tracer, first: Int, last: Int) {
+  proved require tracer.course().is_followed_by(stops) and first < stops.size and last >= 0
+  claim tracer.course().is_followed_by(stops)
+
   stretch = tracer.trace(stops.get(first), stops.get(last), track.traffic(stops, first, last))
   stops = stops[..max(first, 0)] + stretch + stops[min(last + 1, stops.size)..]
 }

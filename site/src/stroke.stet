@@ -13,10 +13,12 @@ pub fn Point.near(x: F64, y: F64) -> Point {
   }
 }
 
-pub fn Point.distance_to(self, other: Point) -> F64 {
+pub fn Point.squared_distance_to(self, other: Point) -> Int {
   (across, down) = (other.x - @x, other.y - @y)
-  F64(across * across + down * down).sqrt()
+  across * across + down * down
 }
+
+pub fn Point.distance_to(self, other: Point) -> F64 { F64(@squared_distance_to(other)).sqrt() }
 
 pub fn Point.cell(self, grid: Grid) -> Cell {
   Cell { column: min(@x / grid.pitch, grid.columns - 1), row: min(@y / grid.pitch, grid.rows - 1) }

@@ -1,12 +1,13 @@
 // Finds a cheap track along a stroke, by Dijkstra's search. At each step either the pen goes on to
 // its next sample, or the track goes on to a neighboring cell, and the two have to stay in reach.
+import ./following { Course, begins_at }
 import ./grid { Cell, Grid, Heading }
 import ./stroke { Point, center_of }
 import ./track { Stop, Use }
 
-// How far the track may be from the pen, in cells. Two diagonals that cross at the corner of a cell
-// need just over √2 to be squared up into a bridge.
-const reach = 1.5
+// How far the track may be from the pen. Two diagonals that cross at the corner of a cell need just
+// over √2 cells to be squared up into a bridge.
+const half_cells_of_reach = 3
 
 // Being one cell away from the pen costs 1, at each step.
 const bend_cost = 0.1
@@ -19,6 +20,8 @@ const lookback = 20
 // `heat` counts the times that each cell has had a clash, which makes the next one there dearer.
 pub data Tracer { grid: Grid, samples: List<Point>, heat: Map<Cell, Int> = Map() }
 
+pub spec fn Tracer.course(self) -> Course { Course { grid: @grid, samples: @samples } }
+
 // The tracks that a search has tried form a tree, in which `previous` is an index.
 type Branch { stop: Stop, previous: Int? }
 
@@ -26,9 +29,38 @@ type Branch { stop: Stop, previous: Int? }
 type Lead { cost: F64, branch: Int, sample: Int, is_done: Bool = false }
 
 type Search {
+  from: Stop?,
+  may_end: Bool,
   traffic: Map<Cell, List<Use>>,
   branches: List<Branch> = [],
   leads: Heap<Lead> = Heap(),
+}
+
+// Every track that a search holds has followed the stroke so far.
+spec fn Search.is_on_course(self, course: Course) -> Bool {
+  every branch in @branches { @can_hold(course, branch) }
+    and every lead in @leads.items() { @can_pursue(course, lead) }
+}
+
+spec fn Search.extends(self, earlier: Search) -> Bool {
+  @from == earlier.from
+    and @may_end == earlier.may_end
+    and @branches.size >= earlier.branches.size
+    and every i in 0..earlier.branches.size { @branches[i] == earlier.branches[i] }
+}
+
+spec fn Search.can_hold(self, course: Course, branch: Branch) -> Bool {
+  if branch.previous is some(at) {
+    0 <= at < @branches.size and course.leads_to(@branches[at].stop, branch.stop)
+  } else {
+    begins_at(branch.stop, @from)
+  }
+}
+
+spec fn Search.can_pursue(self, course: Course, lead: Lead) -> Bool {
+  0 <= lead.branch < @branches.size
+    and course.can_wait(@branches[lead.branch].stop, lead.sample)
+    and (not lead.is_done or (@may_end and lead.sample == course.samples.size - 1))
 }
 
 // A track between two stops that keeps clear of `traffic` if it can. It includes them both. With
@@ -39,23 +71,35 @@ pub fn Tracer.trace(
   to: Stop?,
   take traffic: Map<Cell, List<Use>>,
 ) -> List<Stop> {
-  var search = Search { traffic }, seen = Set<Stop>()
+  claim @course().is_stretch(result, from, to)
+
+  var search = Search { from, may_end: to is none, traffic }, seen = Set<Stop>()
   for stop in @first_stops(from) {
+    invariant search.is_on_course(@course())
+      and search.from == from
+      and search.may_end == (to is none)
+
     search.branch(stop, none, @strain(stop.cell, stop.sample) else continue)
   }
 
   // A track may always clash, or turn right round, so there's no stroke that it can't follow.
   loop {
+    invariant search.is_on_course(@course())
+      and search.from == from
+      and search.may_end == (to is none)
+
     lead = search.leads.pop(is_cheaper) else panic("the track lost the stroke")
     here = Stop { ..search.branches[lead.branch].stop, sample: lead.sample }
-    if lead.is_done or to == here { return search.stops_to(lead.branch) }
+    if lead.is_done or to == here { return @stops_to(search, lead.branch) }
     if seen.has(here) { continue }
     seen.add(here)
-    @extend(edit search, lead, here, may_end: to is none)
+    @extend(edit search, lead, here)
   }
 }
 
 fn Tracer.first_stops(self, from: Stop?) -> List<Stop> {
+  claim every stop in result { begins_at(stop, from) }
+
   if from is some(stop) { return [stop] }
   middle = @samples[0].cell(@grid)
   List.filled_by(9, i => {
@@ -64,17 +108,25 @@ fn Tracer.first_stops(self, from: Stop?) -> List<Stop> {
   })
 }
 
-fn Tracer.extend(self, edit search: Search, lead: Lead, here: Stop, may_end: Bool) {
+fn Tracer.extend(self, edit search: Search, lead: Lead, here: Stop) {
+  proved require search.is_on_course(@course())
+    and search.can_pursue(@course(), lead)
+    and not lead.is_done
+  proved require here == Stop { ..search.branches[lead.branch].stop, sample: lead.sample }
+  claim search.is_on_course(@course()) and search.extends(old search)
+
   if @strain(here.cell, here.sample + 1) is some(strain) {
     search.add(Lead { ..lead, cost: lead.cost + strain, sample: here.sample + 1 })
   }
 
   others = search.other_uses(lead.branch)
-  if may_end and here.sample == @samples.size - 1 {
+  if search.may_end and here.sample == @samples.size - 1 {
     search.add(Lead { ..lead, cost: lead.cost + @toll(here.cell, :whole, others), is_done: true })
   }
 
   for heading in Heading.all {
+    invariant search.is_on_course(@course()) and search.extends(old search)
+
     next = Stop { ..here, cell: here.cell.next(heading), heading }
     strain = @strain(next.cell, here.sample) else continue
     toll = @toll(here.cell, track.use_of(here.heading, heading), others)
@@ -84,9 +136,14 @@ fn Tracer.extend(self, edit search: Search, lead: Lead, here: Stop, may_end: Boo
 
 // What it costs to be in a cell while the pen is at a sample, or none if that's out of reach.
 fn Tracer.strain(self, cell: Cell, sample: Int) -> F64? {
+  claim (result is not none) == (@grid.has(cell) and @course().is_in_reach(cell, sample))
+
   if not @grid.has(cell) { return none }
-  cells_away = center_of(cell, @grid).distance_to(try @samples.get(sample)) / F64(@grid.pitch)
-  if cells_away <= reach { cells_away * cells_away } else { none }
+  squared = center_of(cell, @grid).squared_distance_to(try @samples.get(sample))
+  reach = half_cells_of_reach * @grid.pitch / 2
+  if squared > reach * reach { return none }
+  cells_away = F64(squared).sqrt() / F64(@grid.pitch)
+  cells_away * cells_away
 }
 
 // What it costs to use a cell that may have other uses. A clash is cheaper if this track goes
@@ -127,11 +184,19 @@ fn Search.other_uses(self, branch: Int) -> List<Use> {
   uses
 }
 
-fn Search.stops_to(self, branch: Int) -> List<Stop> {
-  var stops = List<Stop>(), at = some(branch)
-  while at is some(index) {
-    stops.push(@branches[index].stop)
-    at = @branches[index].previous
+fn Tracer.stops_to(self, search: Search, branch: Int) -> List<Stop> {
+  proved require search.is_on_course(@course()) and 0 <= branch < search.branches.size
+  claim result.last() == search.branches[branch].stop and begins_at(result[0], search.from)
+  claim every i in 1..result.size { @course().leads_to(result[i - 1], result[i]) }
+
+  var stops: List<Stop> = [search.branches[branch].stop], at = branch
+  while search.branches[at].previous is some(previous) {
+    invariant 0 <= at < search.branches.size and stops.last() == search.branches[at].stop
+    invariant stops.first() == search.branches[branch].stop
+    invariant every i in 1..stops.size { @course().leads_to(stops[i], stops[i - 1]) }
+
+    at = previous
+    stops.push(search.branches[at].stop)
   }
 
   stops.reversed()

@@ -1,0 +1,54 @@
+// What it means for a track to follow a stroke. Nothing here runs on the page.
+import ./grid { Cell, Grid }
+import ./stroke { Point }
+import ./track { Stop }
+
+// The points that were sampled along a stroke, and the grid that it's being fitted to.
+pub spec data Course { grid: Grid, samples: [Point] }
+
+// A track follows a stroke if someone could walk it from end to end while the pen goes from the
+// first sample to the last, with neither going back, and the two always in reach of each other.
+pub spec fn Course.is_followed_by(self, stops: [Stop]) -> Bool { @is_stretch(stops, none, none) }
+
+// The same for the part of a track between two stops, where none is that end of the stroke.
+pub spec fn Course.is_stretch(self, stops: [Stop], from: Stop?, to: Stop?) -> Bool {
+  stops.size > 0
+    and begins_at(stops[0], from)
+    and @ends_at(stops[stops.size - 1], to)
+    and every i in 1..stops.size { @leads_to(stops[i - 1], stops[i]) }
+}
+
+pub spec fn begins_at(stop: Stop, from: Stop?) -> Bool {
+  if from is some(first) { stop == first } else { stop.heading is none and stop.sample == 0 }
+}
+
+pub spec fn Course.ends_at(self, stop: Stop, to: Stop?) -> Bool {
+  if to is some(last) {
+    stop.cell == last.cell and stop.heading == last.heading and @can_wait(stop, last.sample)
+  } else {
+    @can_wait(stop, @samples.size - 1)
+  }
+}
+
+pub spec fn Course.leads_to(self, stop: Stop, next: Stop) -> Bool {
+  next.heading is some(heading)
+    and next.cell == stop.cell.next(heading)
+    and @can_wait(stop, next.sample)
+}
+
+// Whether the pen stays in reach of a stop while it goes on to a later sample.
+pub spec fn Course.can_wait(self, stop: Stop, until: Int) -> Bool {
+  stop.sample <= until
+    and @grid.has(stop.cell)
+    and every sample in stop.sample..=until { @is_in_reach(stop.cell, sample) }
+}
+
+// Whether a sample is within one and a half cells of the middle of a cell.
+pub spec fn Course.is_in_reach(self, cell: Cell, sample: Int) -> Bool {
+  opaque
+
+  if not (0 <= sample < @samples.size) { return false }
+  across = @samples[sample].x - (cell.column * @grid.pitch + @grid.pitch / 2)
+  down = @samples[sample].y - (cell.row * @grid.pitch + @grid.pitch / 2)
+  4 * (across * across + down * down) <= 9 * @grid.pitch * @grid.pitch
+}
