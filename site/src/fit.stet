@@ -1,7 +1,11 @@
 // Fits a stroke to a grid. A first track follows the stroke closely, and then each stretch that
 // clashes is traced again while the rest holds still, until the strands have made room for each
-// other. `Maze.around` has the last word on the line that comes out.
+// other.
+import ./following { Course }
 import ./grid { Cell, Grid, Line }
+import ./growth { Growth }
+import ./maze { Maze }
+import ./routes { is_route }
 import ./stroke { Point }
 import ./tracer { Tracer }
 import ./track { Stop }
@@ -21,16 +25,65 @@ const knot_stops = 3
 const knot_samples = 13
 
 pub fn fit(points: [Point], grid: Grid) -> Fit {
+  spec course = Course { grid, samples: stroke.samples(points, grid) }
+  claim if result is :fitted(line) { is_route(grid, line.start, line.moves()) }
+  claim if result is :fitted(line) { course.is_followed_by_route(line.start, line.moves()) }
+  claim if result is :crowded(cells) {
+    cells.size > 0 and every cell in cells { course.passes(cell) }
+  }
+
   if points.is_empty() { return :too_short }
   var tracer = Tracer { grid, samples: stroke.samples(points, grid) }
   var stops = tracer.trace(none, none, Map())
   untangle(edit stops, edit tracer)
+  proof following.a_track_stays_near_its_stroke(course, stops)
 
   var crowded = track.clashes(stops)
-  for cell in knots(stops, tracer.samples.size) { crowded.add(cell) }
+  for cell in knots(stops, tracer.samples.size) {
+    invariant every marked in crowded { course.passes(marked) }
+
+    crowded.add(cell)
+  }
+
   if crowded.size > 0 { return :crowded(crowded.keys()) }
   if stops.size <= fewest_steps { return :too_short }
-  :fitted(Line { start: stops[0].cell, headings: stops.filter_map(stop => stop.heading) })
+  line = line_along(stops)
+  proof is_along_its_line(course, stops, line)
+  proof following.an_untangled_track_is_a_route(course, stops, line.start, line.moves())
+  :fitted(line)
+}
+
+// So the page is never left with a fitted line and nothing to show for it.
+pub proof fn a_fitted_stroke_gets_a_maze_that_follows_it(
+  points: [Point],
+  grid: Grid,
+  growth: Growth,
+) {
+  spec course = Course { grid, samples: stroke.samples(points, grid) }
+  claim if fit(points, grid) returns :fitted(line) {
+    Maze.around(grid, line, growth) is some(maze)
+      and course.is_followed_by_route(maze.passages.entrance, maze.route)
+  }
+}
+
+fn line_along(stops: [Stop]) -> Line {
+  claim has_headings_of(result, stops)
+
+  headings = stops[1..].map(stop => stop.heading else panic("only the first stop has no heading"))
+  Line { start: stops[0].cell, headings }
+}
+
+spec fn has_headings_of(line: Line, stops: [Stop]) -> Bool {
+  stops.size == line.headings.size + 1
+    and line.start == stops[0].cell
+    and every i in 0..line.headings.size { stops[i + 1].heading == line.headings[i] }
+}
+
+proof fn is_along_its_line(course: Course, stops: [Stop], line: Line) {
+  require course.is_followed_by(stops) and has_headings_of(line, stops)
+  claim following.is_along(stops, line.start, line.moves())
+
+  prove every i in 0..line.headings.size { line.moves()[i].to == stops[i + 1].cell }
 }
 
 // The next finer grid that a crowded stroke fits. Trying them is slow for a scribble that crowds a
@@ -73,6 +126,8 @@ fn retrace(edit stops: List<Stop>, tracer: Tracer, first: Int, last: Int) {
 
 // The cells where the track has avoided a clash only by leaving out a curl or a scribble.
 fn knots(stops: [Stop], sample_count: Int) -> List<Cell> {
+  claim every cell in result { track.visits(stops, cell) }
+
   var cells = List<Cell>()
   for i, stop in stops {
     end = stops.get(i + knot_stops)?.sample else sample_count

@@ -1,5 +1,6 @@
-// What it means for a track to follow a stroke. Nothing here runs on the page.
-import ./grid { Cell, Grid }
+// What it means for a track or a route to follow a stroke. Nothing here runs on the page.
+import ./grid { Cell, Grid, Move }
+import ./routes { is_route }
 import ./stroke { Point }
 import ./track { Stop }
 
@@ -51,4 +52,41 @@ pub spec fn Course.is_in_reach(self, cell: Cell, sample: Int) -> Bool {
   across = @samples[sample].x - (cell.column * @grid.pitch + @grid.pitch / 2)
   down = @samples[sample].y - (cell.row * @grid.pitch + @grid.pitch / 2)
   4 * (across * across + down * down) <= 9 * @grid.pitch * @grid.pitch
+}
+
+// Whether a route and a track go through the same cells in the same way.
+pub spec fn is_along(stops: [Stop], start: Cell, moves: [Move]) -> Bool {
+  stops.size == moves.size + 1 and stops[0].cell == start and every i in 0..moves.size {
+    stops[i + 1].cell == moves[i].to and stops[i + 1].heading == moves[i].heading
+  }
+}
+
+pub spec fn Course.is_followed_by_route(self, start: Cell, moves: [Move]) -> Bool {
+  any stops: List<Stop> { is_along(stops, start, moves) and @is_followed_by(stops) }
+}
+
+// Whether a cell is on the grid, and in reach of some part of the stroke.
+pub spec fn Course.passes(self, cell: Cell) -> Bool {
+  @grid.has(cell) and any sample: Int { @is_in_reach(cell, sample) }
+}
+
+pub proof fn a_track_stays_near_its_stroke(course: Course, stops: [Stop]) {
+  require course.is_followed_by(stops)
+  claim every i in 0..stops.size { course.passes(stops[i].cell) } by {
+    prove i == stops.size - 1 or course.leads_to(stops[i], stops[i + 1])
+    prove course.is_in_reach(stops[i].cell, stops[i].sample)
+  }
+}
+
+pub proof fn an_untangled_track_is_a_route(
+  course: Course,
+  stops: [Stop],
+  start: Cell,
+  moves: [Move],
+) {
+  require course.is_followed_by(stops) and track.is_untangled(stops)
+  require is_along(stops, start, moves) and moves.size > 0
+  claim is_route(course.grid, start, moves)
+
+  a_track_stays_near_its_stroke(course, stops)
 }

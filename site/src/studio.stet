@@ -32,6 +32,9 @@ pub live maze: Maze? = if @fitted is :fitted(line) {
   none
 }
 
+// fit.stet proves that a fitted line gets a maze. This checks how the two are joined up here.
+tested claim (@fitted is :fitted(_)) == (@maze is not none)
+
 fn change(make_change: fn(edit Design)) {
   var next = copy @design
   make_change(edit next)
