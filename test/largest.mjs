@@ -1,0 +1,62 @@
+#!/usr/bin/env node
+// Gives the built page the longest strokes that the pen can draw. Nothing proves that fitting ends,
+// and these are the strokes that give it the most work.
+import assert from "node:assert/strict";
+import { test } from "node:test";
+import { withTab } from "./support/chromium.mjs";
+
+const ink = 40 * 30 * 24;
+
+// The slowest takes about two seconds, and the rest is room for a slow or busy machine.
+const timeout = 30_000;
+
+const scribbles = {
+  "all over the sheet": (i) => [(i * 577) % 960, (i * i * 131) % 719],
+  "in one small patch": (i) => [400 + ((i * 577) % 101), 300 + ((i * i * 131) % 97)],
+  "round and round": (i) => [480 + 100 * Math.cos(i / 8), 360 + 100 * Math.sin(i / 8)],
+  "back and forth": (i) => [100 + (i % 2) * 700, 360],
+};
+
+function untilDry(positionAt) {
+  const stroke = [];
+  for (let length = 0; length < ink; ) {
+    const [x, y] = positionAt(stroke.length).map(Math.round);
+    const last = stroke.at(-1) ?? { x, y };
+    length += Math.hypot(x - last.x, y - last.y);
+    stroke.push({ x, y });
+  }
+  return stroke;
+}
+
+async function outcome(tab, stroke, grid) {
+  await tab.restore({ design: { stroke, grid, growth: { seed: 1, has_decoy_bridges: true } } });
+  return tab.run(() => ({
+    verdict: document.querySelector(".verdict").textContent,
+    rings: document.querySelectorAll(".spot").length,
+    mazes: document.querySelectorAll(".board .maze").length,
+  }));
+}
+
+await withTab(async (tab) => {
+  for (const [name, positionAt] of Object.entries(scribbles)) {
+    for (const grid of ["gentle", "fiendish"]) {
+      await test(`a whole pen's ink ${name} is ringed on the ${grid} grid`, { timeout }, async () => {
+        const { verdict, rings, mazes } = await outcome(tab, untilDry(positionAt), grid);
+        assert.match(verdict, /^Too tight in 1 spot\./);
+        assert.deepEqual({ rings, mazes }, { rings: 1, mazes: 0 });
+      });
+    }
+  }
+
+  await test("a line through every cell is a maze with no false turns", { timeout }, async () => {
+    const stroke = Array.from({ length: 60 }, (_, i) => ({
+      x: [12, 948, 948, 12][i % 4],
+      y: 12 + 24 * Math.floor(i / 2),
+    }));
+    const { verdict, rings, mazes } = await outcome(tab, stroke, "fiendish");
+    assert.match(verdict, /It takes 1199 steps/);
+    assert.deepEqual({ rings, mazes }, { rings: 0, mazes: 1 });
+    await tab.click("Echo");
+    assert.equal(await tab.run(() => document.querySelector(".reading").textContent), "0 false turns");
+  });
+});
