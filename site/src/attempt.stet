@@ -5,10 +5,13 @@ import ./maze { Maze, route_is_the_only_way_through }
 import ./pencil { Pencil }
 import ./walks { is_walk }
 
-pub type Attempt { pub readonly maze: Maze, pub readonly pencil: Pencil }
+// The maze is frozen, so that copying an attempt doesn't copy it.
+pub type Attempt { pub readonly maze: Frozen<Maze>, pub readonly pencil: Pencil }
   claim is_walk(@maze.passages, @pencil.trail)
 
-pub fn Attempt.new(take maze: Maze) -> Attempt { Attempt { maze, pencil: Pencil() } }
+pub fn Attempt.new(take maze: Maze) -> Attempt {
+  Attempt { maze: Frozen.of(maze), pencil: Pencil() }
+}
 
 pub fn Attempt.tip(self) -> Cell { @pencil.tip(@maze.passages) }
 

@@ -12,7 +12,7 @@ pub view SolveStep(maze: Maze, children: view()) {
   var latest = Attempt(maze)
   var pointer: Int? = none
 
-  live attempt = if @latest.maze == maze { @latest } else { Attempt(maze) }
+  live attempt = if @latest.maze.value == maze { @latest } else { Attempt(maze) }
   live pencil = @attempt.pencil
   live is_solved = @attempt.is_solved()
 
