@@ -1,31 +1,16 @@
 import test_tabs { BrowserTab, css, open_tab, wait }
 import ./reading {
-  Place, board, drag_through, loop_cells, loop_corners, pieces, place_of, thread, ways_from,
+  Drawn, Place, board, drag_through, false_turns_among, loop_cells, loop_corners, pieces, place_of,
+  thread, ways_from,
 }
 
 with test_tabs
-
-// A false turn as it's drawn. `beyond` has each way to a dead end, from its first cell.
-type Drawn { fork: Int, beyond: List<List<Place>> }
-
-fn Drawn.reach(self) -> Int { @beyond.map(way => way.size).max() else 0 }
 
 fn ways(tab: BrowserTab) -> List<List<Place>> {
   ways_from(pieces(tab, ".board .floor"), (100, 380))
 }
 
-fn drawn_turns(tab: BrowserTab) -> List<Drawn> {
-  route = loop_cells()
-  var turns = Map<(Int, Place), Drawn>()
-  for way in ways(tab).filter(it => it != route) {
-    var shared = 0
-    while way[shared] == route[shared] { shared += 1 }
-    turns.get_or_insert((shared, way[shared]), Drawn { fork: shared - 1, beyond: [] }).beyond
-      .push(way[shared..])
-  }
-
-  turns.values()
-}
+fn drawn_turns(tab: BrowserTab) -> List<Drawn> { false_turns_among(ways(tab), loop_cells()) }
 
 fn lit(tab: BrowserTab, kinds: [Str]) -> Set<Place> {
   Set.of(kinds.flat_map(kind => thread(tab, ".board .{kind}")).map(piece => piece.cell))

@@ -122,3 +122,20 @@ pub fn solve(tab: BrowserTab, scope: Str, cell_count: Int) -> List<Place> {
   expect through.size == 1
   through[0]
 }
+
+// A false turn as it's drawn. `beyond` has each way to a dead end, from its first cell.
+pub data Drawn { fork: Int, beyond: List<List<Place>> }
+
+pub fn Drawn.reach(self) -> Int { @beyond.map(way => way.size).max() else 0 }
+
+pub fn false_turns_among(ways: [List<Place>], route: [Place]) -> List<Drawn> {
+  var turns = Map<(Int, Place), Drawn>()
+  for way in ways.filter(it => it != route) {
+    var shared = 0
+    while way[shared] == route[shared] { shared += 1 }
+    turns.get_or_insert((shared, way[shared]), Drawn { fork: shared - 1, beyond: [] }).beyond
+      .push(way[shared..])
+  }
+
+  turns.values()
+}
