@@ -4,11 +4,29 @@ import ./grid { Cell }
 // A block of cells, which includes both of its corners.
 pub data Spot { left: Int, top: Int, right: Int, bottom: Int }
 
+spec fn Spot.has(self, cell: Cell) -> Bool {
+  @left <= cell.column <= @right and @top <= cell.row <= @bottom
+}
+
+spec fn is_ringed(cell: Cell, spots: [Spot]) -> Bool {
+  any spot in spots { spot.has(cell) }
+}
+
 pub fn gather(cells: [Cell]) -> List<Spot> {
+  claim every cell in cells { is_ringed(cell, result) }
+  claim every spot in result {
+    any cell in cells { spot.has(cell) }
+  }
+
   var spots = List<Spot>()
-  for cell in cells {
+  for i, cell in cells {
+    invariant every done in cells[..i] { is_ringed(done, spots) }
+
     var spot = Spot { left: cell.column, top: cell.row, right: cell.column, bottom: cell.row }
     while spots.find_where(other => spot.is_near(other)) is some(at) {
+      invariant spot.has(cell)
+        and every done in cells[..i] { spot.has(done) or is_ringed(done, spots) }
+
       spot = spot.joined(spots.remove(at))
     }
 
