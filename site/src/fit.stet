@@ -48,7 +48,6 @@ pub fn fit(points: [Point], grid: Grid) -> Fit {
   if crowded.size > 0 { return :crowded(crowded.keys()) }
   if stops.size <= fewest_steps { return :too_short }
   line = line_along(stops)
-  proof is_along_its_line(course, stops, line)
   proof following.an_untangled_track_is_a_route(course, stops, line.start, line.moves())
   :fitted(line)
 }
@@ -77,13 +76,6 @@ spec fn has_headings_of(line: Line, stops: [Stop]) -> Bool {
   stops.size == line.headings.size + 1
     and line.start == stops[0].cell
     and every i in 0..line.headings.size { stops[i + 1].heading == line.headings[i] }
-}
-
-proof fn is_along_its_line(course: Course, stops: [Stop], line: Line) {
-  require course.is_followed_by(stops) and has_headings_of(line, stops)
-  claim following.is_along(stops, line.start, line.moves())
-
-  prove every i in 0..line.headings.size { line.moves()[i].to == stops[i + 1].cell }
 }
 
 // The next finer grid that a crowded stroke fits. Trying them is slow for a scribble that crowds a

@@ -73,7 +73,6 @@ pub spec fn Course.passes(self, cell: Cell) -> Bool {
 pub proof fn a_track_stays_near_its_stroke(course: Course, stops: [Stop]) {
   require course.is_followed_by(stops)
   claim every i in 0..stops.size { course.passes(stops[i].cell) } by {
-    prove i == stops.size - 1 or course.leads_to(stops[i], stops[i + 1])
     prove course.is_in_reach(stops[i].cell, stops[i].sample)
   }
 }

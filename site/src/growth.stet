@@ -42,6 +42,7 @@ pub fn fill(edit passages: Passages, route: [Move], exit: Cell, growth: Growth) 
   // Those then branch to fill the rest. The route only gets more forks for the pockets that it
   // has walled in, since a row of stubs along it would give it away.
   loop {
+    // Each round leaves the bridges whole, and digs at least one passage.
     invariant is_ready(passages, exit) and digger.exit == exit
     decreases passages.room_left()
 
@@ -86,6 +87,7 @@ fn openings(passages: Passages) -> List<Move> {
 
   var found = List<Move>()
   for row in 0..passages.grid.rows {
+    // If it has found none yet, the rows above have none.
     invariant if found.is_empty() {
       every move: Move {
         if is_opening(passages, move) { move.to.row >= row }

@@ -88,7 +88,6 @@ proof fn carries_on_from_the_last_move(passages: Passages, route: [Move], i: Int
 
   if not is_route(passages.grid, passages.entrance, route) or i == 0 { return }
   routes.goes_straight_where_it_meets(passages.grid, passages.entrance, route, i - 1)
-  prove route[i].from() == route[i - 1].to and passages.has(route[i - 1])
   if route[i].heading == route[i - 1].heading { return }
   prove every heading: Heading {
     passages.enters(route[i - 1].to, heading) == (heading == route[i - 1].heading)
@@ -103,11 +102,6 @@ proof fn has_room_for_the_next_move(passages: Passages, route: [Move], i: Int) {
 
   if not is_route(passages.grid, passages.entrance, route) { return }
   routes.comes_back_at_right_angles(passages.grid, passages.entrance, route, i)
-  prove every move, _ in passages.moves {
-    if move.to == route[i].to or move.from() == route[i].to {
-      move.heading.is_horizontal() != route[i].heading.is_horizontal()
-    }
-  }
 }
 
 proof fn ends_off_a_bridge(passages: Passages, route: [Move]) {

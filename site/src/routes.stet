@@ -40,7 +40,5 @@ pub proof fn comes_back_at_right_angles(grid: Grid, start: Cell, moves: [Move], 
     if moves[k].to == moves[i].to or moves[k].from() == moves[i].to {
       moves[k].heading.is_horizontal() != moves[i].heading.is_horizontal()
     }
-  } by {
-    prove moves[k].from() == (if k == 0 { start } else { moves[k - 1].to })
   }
 }

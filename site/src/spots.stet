@@ -20,8 +20,6 @@ pub fn gather(cells: [Cell]) -> List<Spot> {
 
   var spots = List<Spot>()
   for i, cell in cells {
-    invariant every done in cells[..i] { is_ringed(done, spots) }
-
     var spot = Spot { left: cell.column, top: cell.row, right: cell.column, bottom: cell.row }
     while spots.find_where(other => spot.is_near(other)) is some(at) {
       invariant spot.has(cell)

@@ -192,7 +192,6 @@ fn Tracer.stops_to(self, search: Search, branch: Int) -> List<Stop> {
   var stops: List<Stop> = [search.branches[branch].stop], at = branch
   while search.branches[at].previous is some(previous) {
     invariant 0 <= at < search.branches.size and stops.last() == search.branches[at].stop
-    invariant stops.first() == search.branches[branch].stop
     invariant every i in 1..stops.size { @course().leads_to(stops[i], stops[i - 1]) }
 
     at = previous

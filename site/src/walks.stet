@@ -66,6 +66,7 @@ pub proof fn only_one_walk(passages: Passages, one: [Move], other: [Move], cell:
   require not passages.is_bridge(cell)
   claim one == other
 
+  // Each is settled by its last move, and just one passage enters the cell.
   only_way_to(passages, one)
   only_way_to(passages, other)
 }
