@@ -9,31 +9,56 @@ Draw a secret picture in one stroke, and a maze grows around it with your line a
 
 To run it, with Node 22.15 or later:
 
-    stet run --watch    # serves it, and prints the address
-    stet prove          # proves the claims
-    stet test           # runs the tests, many of which need Chromium
-    stet release        # writes the site to site/dist
+    stet run --watch       # serves it, and prints the address
+    stet prove             # proves the claims
+    stet test              # runs the tests, many of which need Chromium
+    stet test --scripts    # also runs test/, with `chromium` from PATH, or CHROME_PATH
+    stet release           # writes the site to site/dist
 
 ## The rules that it keeps
 
 There's exactly one route from the entrance to the exit, and it follows the fitted stroke. Every cell can be reached. Where the stroke is too crowded for the grid, the page rings the spot, makes no maze, and asks for a redraw.
 
-**Proved,** for every maze that the page can hold, including one from a link:
+A link that's been sent always opens the same maze. It holds only the route and a seed, so a new way of growing side passages needs a new kind of link.
 
-- One walk leads from the entrance to the exit, and no other does. A walk crosses no wall, goes straight on at a bridge, and never turns right round (maze.stet, walks.stet).
+### Proved
+
+**Of every maze that the page can hold,** including one from a link (maze.stet, walks.stet):
+
+- One walk leads from the entrance to the exit, and no other does. A walk crosses no wall, goes straight on at a bridge, and never turns right round.
 - That walk is, step for step, the line that the maze was grown around.
-- Every cell of the grid can be walked to from the entrance.
-- A step of the solver's pencil never takes its trail through a wall or off the side of a bridge (pencil.stet).
+- Every cell of the grid can be walked to from the entrance, and no corridor stops on a bridge.
 
-**Only tested:**
+These are about the maze as data. Drawing it is only tested.
 
-- Fitting. The line follows the stroke in order and within two cells of it, crossings become bridges, and scribbles are marked where they are.
-- That a fitted line does get a maze, and that growing it comes to an end. The proofs are about the mazes that are made.
-- That side passages run straight round a boxy line and wind round a wiggly one, and that none stops on a bridge.
-- The echo's distances, and all that's drawn or printed. Page tests read the corridors back from the SVG, solve them with code of their own, and compare that with the route, the echo and the answer sheet.
-- Undo, saving, links, and gestures that are interrupted.
+**Of every stroke** (fit.stet, following.stet, routes.stet, spots.stet):
 
-That the two sheets come out on separate pages was checked by hand, in a PDF.
+- If it's fitted, it gets a maze. Growing that maze always ends, and never panics.
+- The maze's route follows the points that were sampled along the stroke: all of them, in order, and each within one and a half cells.
+- If it's called crowded, at least one cell is marked. Each marked cell is within one and a half cells of a sampled point, and is in one of the spots to be ringed.
+
+Sampling the stroke is only tested. So is that fitting comes to an answer at all, and which answer: a fitter that called every stroke crowded or too short would pass these proofs.
+
+**Of every attempt to solve a maze** (attempt.stet, pencil.stet):
+
+- The trail is always a walk, and it counts as solved just when it's the whole route.
+- A step moves the pencil one cell, unless a wall or a bridge's rail is in the way. A step back rubs out.
+- A drag takes the pencil to a cell if there's a way on which every step gets nearer to it, and otherwise changes nothing.
+- A press does the same, and also goes to any cell of the trail. That only rubs out, unless the cell is a bridge, where the pencil may go on to the other level.
+
+Turning a key into a direction, and a pointer into a cell, is only tested.
+
+### Only tested
+
+- **Fitting,** on generated strokes that are straight, curved, shaky or closed. The route stays within two cells of the ink itself, a roomy figure is fitted, crossings become bridges, and scribbles are marked where they are. test/largest.mjs gives the built page the longest strokes that the pen can draw.
+- That side passages run straight round a boxy line and wind round a wiggly one, and that none leads on from the exit.
+- **What's drawn.** Tests read the corridors back from the SVG and solve them with code of their own, on every grid: on screen, on both sheets and from a link. The echo's distances are compared with those corridors. test/pixels.mjs solves each grid from a screenshot alone, so the walls and rails have to show.
+- **Printing.** test/paper.mjs checks that the button asks the browser to print, and that a PDF has the puzzle on one sheet and the answer on a second, for both sizes on A4 and US Letter. No test opens the browser's own print dialog.
+- **Links.** A link reads back as it was written. gift.tests pins the mazes of four links by their plans, in site/src/sent, and of 480 more by digests.
+- That the page passes a fitted line on to be grown, which studio.stet checks after each event of a page test.
+- Undo, saving, and gestures that are interrupted.
+
+No rule relies on a check at run time, except that a link's line is checked as it's opened, and the page says so if it can't be a route.
 
 ## Where the brief was silent
 
@@ -46,14 +71,16 @@ That the two sheets come out on separate pages was checked by hand, in a PDF.
 
 ## The code
 
-It's all in site/src. Files in the first three rows have no vars or views.
+The page is all in site/src. Files in the first three rows have no vars or views.
 
 | Job | Files |
 |-|-|
-| From a stroke to a line | pen, stencils, stroke, track, tracer, fit, spots |
-| From a line to a maze | grid, passages, walks, bends, growth, maze |
-| From a maze to what's shown | paths, rings, false_turns, echo, pencil, gift |
+| From a stroke to a line | pen, stencils, stroke, track, following, tracer, fit, spots |
+| From a line to a maze | grid, routes, passages, walks, bends, growth, maze |
+| From a maze to what's shown | paths, rings, false_turns, echo, pencil, attempt, gift |
 | What's saved | studio, card |
 | Views | app, workshop, the four `_step` files, gift_page, board, draw_board, verdict, picture, sheets, motion |
 
-It uses Stet's look, icons, tabs, toasts, tooltips, shortcuts and extra/undo. It leaves extra/zoomable, since that pans on a drag, and a drag here draws or solves. It has no dialog, since Undo takes the place of "Are you sure?".
+The scripts in test/ are for Node, and drive Chromium themselves, since Stet's page tests can't read an SVG's pixels or split a page into sheets.
+
+The page uses Stet's look, icons, tabs, toasts, tooltips, shortcuts and extra/undo. It leaves extra/zoomable, since that pans on a drag, and a drag here draws or solves. It has no dialog, since Undo takes the place of "Are you sure?".
