@@ -82,6 +82,15 @@ test "neither hovering nor pressing the star moves the pencil" {
   expect progress(tab) == "0 steps from the dot."
 }
 
+test "pressing the star doesn't give away an L, though every step of it leads nearer the star" {
+  tab = open_still("/")
+  tab.type("An initial", "L")
+  tab.click("Solve")
+  (x, y) = place_of(tab, ".board .exit")
+  drag_through(tab, [(x, y), (x + each(0, 5), y)])
+  expect progress(tab) == "0 steps from the dot."
+}
+
 test "an attempt is dropped if another tab changes the maze" {
   tab = solving()
   drag_through(tab, loop_corners()[..5])
