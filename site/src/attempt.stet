@@ -35,8 +35,16 @@ pub fn Attempt.steer(edit self, heading: Heading) {
   _ = @pencil.step(@maze.passages, heading)
 }
 
+// The page mustn't solve the maze for anyone. So pointing at a cell earns only a few steps, or else
+// no more than the straight line to it.
+spec fn steps_earned(tip: Cell, cell: Cell) -> Int {
+  (across, down) = ((cell.column - tip.column).abs(), (cell.row - tip.row).abs())
+  if across == 0 or down == 0 { across + down } else { 4 }
+}
+
 pub fn Attempt.drag_to(edit self, cell: Cell) {
   claim identical(@maze, old @maze)
+  claim @pencil.trail.size <= old @pencil.trail.size + steps_earned(old @tip(), cell)
   claim if old @pencil.can_slide_to(@maze.passages, cell) {
     @tip() == cell
   } else {
@@ -51,6 +59,7 @@ pub fn Attempt.press(edit self, cell: Cell) {
   spec earlier = old @pencil.trail
   spec is_on_trail = old @pencil.has_passed(@maze.passages, cell)
   claim identical(@maze, old @maze)
+  claim @pencil.trail.size <= earlier.size + steps_earned(old @tip(), cell)
   claim if is_on_trail or old @pencil.can_slide_to(@maze.passages, cell) {
     @tip() == cell
   } else {
