@@ -43,8 +43,9 @@ Sampling the stroke is only tested. So is that fitting comes to an answer at all
 
 - The trail is always a walk, and it counts as solved just when it's the whole route.
 - A step moves the pencil one cell, unless a wall or a bridge's rail is in the way. A step back rubs out.
-- A drag takes the pencil to a cell if there's a way on which every step gets nearer to it, and otherwise changes nothing.
+- A drag takes the pencil to a cell that's within four steps or in a straight line, if there's a way on which every step gets nearer to it. Otherwise it changes nothing.
 - A press does the same, and also goes to any cell of the trail. That only rubs out, unless the cell is a bridge, where the pencil may go on to the other level.
+- Neither one solves the maze for anyone: pointing at a cell adds at most four steps to the trail, or else the straight line to that cell.
 
 Turning a key into a direction, and a pointer into a cell, is only tested.
 

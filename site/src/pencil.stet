@@ -4,6 +4,9 @@ import ./grid { Cell, Heading, Move }
 import ./passages { Passages }
 import ./walks { is_walk }
 
+// How many steps the pencil may slide at once, unless they're in a straight line.
+const longest_winding_slide = 4
+
 pub type Pencil { pub readonly trail: List<Move> }
 
 pub fn Pencil.new() -> Pencil { Pencil { trail: [] } }
@@ -64,11 +67,13 @@ spec fn can_reach(passages: Passages, trail: [Move], cell: Cell, steps: Int) -> 
 }
 
 pub spec fn Pencil.can_slide_to(self, passages: Passages, cell: Cell) -> Bool {
-  can_reach(passages, @trail, cell, distance(@tip(passages), cell))
+  tip = @tip(passages)
+  (distance(tip, cell) <= longest_winding_slide or tip.column == cell.column or tip.row == cell.row)
+    and can_reach(passages, @trail, cell, distance(tip, cell))
 }
 
-// Goes to a cell, if there's a way on which every step gets nearer to it. That keeps up with a
-// quick drag, but doesn't find the way round a wall for anyone.
+// Goes to a cell that's nearby or in a straight line, if there's a way on which every step gets
+// nearer to it. That keeps up with a quick drag, but doesn't find the way for anyone.
 pub fn Pencil.slide_to(edit self, passages: Passages, cell: Cell) -> Bool {
   proved require is_walk(passages, @trail)
   claim is_walk(passages, @trail)
@@ -78,6 +83,8 @@ pub fn Pencil.slide_to(edit self, passages: Passages, cell: Cell) -> Bool {
 
   tip = @tip(passages)
   if tip == cell { return true }
+  is_in_line = tip.column == cell.column or tip.row == cell.row
+  if not is_in_line and steps_between(tip, cell) > longest_winding_slide { return false }
   for heading in Heading.all {
     if steps_between(tip.next(heading), cell) > steps_between(tip, cell) { continue }
     var further = copy self

@@ -91,6 +91,14 @@ test "pressing the star doesn't give away an L, though every step of it leads ne
   expect progress(tab) == "0 steps from the dot."
 }
 
+test "a quick drag can skip four steps round a corner, but not five" {
+  tab = solving()
+  drag_through(tab, [(420, 380), (500, 260)])
+  expect progress(tab) == "8 steps from the dot."
+  drag_through(tab, [(420, 380), (500, 300)])
+  expect progress(tab) == "12 steps from the dot."
+}
+
 test "an attempt is dropped if another tab changes the maze" {
   tab = solving()
   drag_through(tab, loop_corners()[..5])
