@@ -36,6 +36,15 @@ test "a tap keeps the maze, and says how to draw" {
   expect solve(tab, ".board", 24 * 18) == loop_cells()
 }
 
+// Two pixels of a phone's screen are six of the sheet's units.
+test "a finger that rests on the sheet and trembles keeps the maze" {
+  tab = open_still("/")
+  drag_through(tab, loop_corners())
+  drag_through(tab, List.filled_by(10, i => (480 + i % 2 * 6, 360)))
+  expect tab.is_visible("Hold down and drag to draw a line.")
+  expect solve(tab, ".board", 24 * 18) == loop_cells()
+}
+
 test "a stroke that strays off the sheet runs along its edge" {
   tab = open_still("/")
   drag_through(tab, [(860, 100), (990, 100), (990, 220)])
