@@ -28,3 +28,20 @@ test "the ink runs out" {
 
   expect pen.points.size == 32
 }
+
+type Wobble = Int where -14 <= it <= 14
+
+test "a pen that stays in one place has slipped, until it has been somewhere else" (
+  wobbles: List<(Wobble, Wobble)>,
+) {
+  start = Point { x: 480, y: 360 }
+  var pen = Pen(1, start)
+  for (across, down) in wobbles {
+    pen.move_to(Point { x: start.x + across, y: start.y + down })
+  }
+
+  expect pen.is_slip()
+  pen.move_to(Point { x: 530, y: 360 })
+  pen.move_to(start)
+  expect not pen.is_slip()
+}
