@@ -19,8 +19,8 @@ pub fn Pen.move_to(edit self, point: Point) {
   @length += distance
 }
 
-// Whether it has moved so little that this is a tap or a slip, and not a drawing.
-pub fn Pen.is_slip(self) -> Bool { @length < 40.0 }
+// Whether it has stayed so near its start that this is a tap or a resting hand, and not a drawing.
+pub fn Pen.is_slip(self) -> Bool { @points.all(point => point.distance_to(@points[0]) < 40.0) }
 
 test "the ink runs out" {
   var pen = Pen(1, Point { x: 0, y: 0 })
