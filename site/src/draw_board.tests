@@ -1,6 +1,7 @@
 import test_tabs { css, open_tab, wait }
 import ./reading {
-  open_still, board, drag_through, loop_cells, loop_corners, pieces, solve, thread, ways_from,
+  open_still, board, drag_through, loop_cells, loop_corners, pieces, points_of, solve, thread,
+  ways_from,
 }
 
 with test_tabs
@@ -50,6 +51,19 @@ test "a stroke that strays off the sheet runs along its edge" {
   drag_through(tab, [(860, 100), (990, 100), (990, 220)])
   expect solve(tab, ".board", 24 * 18)
     == [(860, 100), (900, 100), (940, 100), (940, 140), (940, 180), (940, 220)]
+}
+
+const dry_notice = "The pen ran out of ink, so the end of your line is missing."
+
+test "a line from edge to edge along every row of the finest grid isn't cut short in silence" {
+  set_time_limit(120s)
+  tab = open_still("/")
+  tab.click("Clear")
+  tab.click("Fiendish")
+  rows = List.filled_by(59, i => ([4, 956, 956, 4][i % 4], 12 + i / 2 * 24))
+  drag_through(tab, rows + [(400, 708), (4, 708)])
+  expect points_of(tab, ".sketch").last() == (400, 708)
+  expect tab.is_visible(dry_notice)
 }
 
 test "a touch that's interrupted keeps the maze" {
