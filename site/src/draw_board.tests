@@ -66,6 +66,16 @@ test "a line from edge to edge along every row of the finest grid isn't cut shor
   expect tab.is_visible(dry_notice)
 }
 
+test "however long a line is, the page keeps all of it or else says that it hasn't" {
+  set_time_limit(120s)
+  tab = open_still("/")
+  tab.click("Gentle")
+  line = List.filled_by(each(2, 32, 33, 40), i => (i % 2 * 950 + 5, 10 + 18 * i))
+  drag_through(tab, line)
+  is_whole = points_of(tab, ".board polyline").size == line.size
+  expect tab.is_visible(dry_notice) != is_whole
+}
+
 test "a touch that's interrupted keeps the maze" {
   tab = open_still("/")
   drag_through(tab, loop_corners())
