@@ -67,7 +67,7 @@ No rule relies on a check at run time, except that a link's line is checked as i
 - A stroke is nudged to make room before it's called crowded. A line that's gone over twice becomes two corridors side by side, and a sharp tip or a tiny loop may be trimmed. Ink within half a cell of the sheet's edge counts as being half a cell in.
 - The fitter is a search with a budget, so it may ring a tight spot that a cleverer one could have fitted. It offers a finer grid if it finds one that works.
 - Side passages have bridges too, so that the line's own don't give it away. "Decoy bridges" turns those off.
-- A tap or a resting finger doesn't replace the drawing. A line needs three steps, and the pen runs dry after enough ink to fill the finest grid.
+- A tap or a resting finger doesn't replace the drawing. A line needs three steps. The pen runs dry after enough ink to fill the finest grid, and the page then says that the line's end is missing.
 - A link doesn't show the answer, but it isn't encrypted: the route is spelled out in it.
 
 ## The code

@@ -34,6 +34,9 @@ pub view DrawBoard(shows_line: Bool) {
       toasts.show("Hold down and drag to draw a line.")
     } else {
       studio.draw(lifted.points)
+      if lifted.is_cut_short {
+        toasts.show("The pen ran out of ink, so the end of your line is missing.")
+      }
     }
   }
 

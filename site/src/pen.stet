@@ -7,14 +7,25 @@ const ink = F64(Grid.fiendish.columns * Grid.fiendish.rows * Grid.fiendish.pitch
 
 const least_move = 3.0
 
-// `pointer` is the finger or mouse that holds the pen.
-pub type Pen { pub readonly pointer: Int, pub readonly points: List<Point>, length: F64 }
+// `pointer` is the finger or mouse that holds the pen. The stroke `is_cut_short` if the pen has
+// moved on since its ink ran out.
+pub type Pen {
+  pub readonly pointer: Int,
+  pub readonly points: List<Point>,
+  pub readonly is_cut_short: Bool = false,
+  length: F64,
+}
 
 pub fn Pen.new(pointer: Int, start: Point) -> Pen { Pen { pointer, points: [start], length: 0.0 } }
 
 pub fn Pen.move_to(edit self, point: Point) {
   distance = point.distance_to(@points[@points.size - 1])
-  if distance < least_move or @length > ink { return }
+  if distance < least_move { return }
+  if @length > ink {
+    @is_cut_short = true
+    return
+  }
+
   @points.push(point)
   @length += distance
 }
