@@ -50,6 +50,15 @@ test "a line that's gone over twice becomes two corridors" {
   expect bridges(stroke_through([(100, 100), (500, 100), (100, 100)]), :classic).is_empty()
 }
 
+test "a Y whose arm is gone over twice isn't braided" {
+  letter = stroke_through([(250, 80), (480, 350), (720, 80), (480, 350), (480, 660)])
+  expect bridges(letter, :fiendish).size == 0
+}
+
+test "a slanting line that's gone over twice isn't crowded on an empty sheet" {
+  expect fit(stroke_through([(220, 150), (740, 300), (220, 150)]), :classic) is :fitted(_)
+}
+
 test "a scribble is marked, and the rest of its line isn't" {
   :crowded(cells) = fit(scribbled(), :classic) else panic("it fitted")
   expect cells.size > 0 and cells.all(cell => 9 <= cell.column <= 14 and 5 <= cell.row <= 11)
