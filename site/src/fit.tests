@@ -12,6 +12,16 @@ fn bridges(points: [Point], grid: Grid) -> List<Point> {
     .map(cell => center_of(cell, grid))
 }
 
+// A shape, turned about the middle of the sheet.
+fn turned(corners: [(F64, F64)], angle: F64) -> List<Point> {
+  corners.map(
+    ((x, y)) => Point.near(
+      480.0 + x * angle.cos() - y * angle.sin(),
+      360.0 + x * angle.sin() + y * angle.cos(),
+    )
+  )
+}
+
 test "a stroke along the middles of cells is fitted exactly" {
   points = stroke_through([(100, 100), (260, 100), (260, 220), (180, 220), (180, 20)])
   expect fit(points, :classic) == :fitted(line_from(2, 2, "eeeessswwnnnnn"))
@@ -24,12 +34,7 @@ test "a tremor is smoothed away" {
 
 test "a crossing gets one bridge beside it, at any angle" {
   (grid, angle) = (each(Grid.gentle, Grid.tricky), F64(each(0..12) * 15).to_radians())
-  points = [(-200.0, 0.0), (200.0, 0.0), (200.0, 200.0), (-200.0, -200.0)].map(
-    ((x, y)) => Point.near(
-      480.0 + x * angle.cos() - y * angle.sin(),
-      360.0 + x * angle.sin() + y * angle.cos(),
-    )
-  )
+  points = turned([(-200.0, 0.0), (200.0, 0.0), (200.0, 200.0), (-200.0, -200.0)], angle)
   found = bridges(points, grid)
   expect found.size == 1
   expect found[0].distance_to(Point { x: 480, y: 360 }) <= 2.0 * F64(grid.pitch)
@@ -57,6 +62,16 @@ test "a Y whose arm is gone over twice isn't braided" {
 
 test "a slanting line that's gone over twice isn't crowded on an empty sheet" {
   expect fit(stroke_through([(220, 150), (740, 300), (220, 150)]), :classic) is :fitted(_)
+}
+
+test "strands that run together but don't cross get no ring and no bridge, at any slant" {
+  set_time_limit(120s)
+  (grid, gap) = (Grid.all[each(0..4)], each(0.0, 10.0, 30.0, 60.0))
+  for degrees in 0..360 by 11 {
+    angle = F64(degrees).to_radians()
+    hairpin = [(-280.0, gap / 2.0), (280.0, 0.0), (-280.0, -gap / 2.0)]
+    expect bridges(turned(hairpin, angle), grid).size == 0
+  }
 }
 
 test "a scribble is marked, and the rest of its line isn't" {
