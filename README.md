@@ -51,7 +51,7 @@ Turning a key into a direction, and a pointer into a cell, is only tested.
 
 ### Only tested
 
-- **Fitting,** on generated strokes that are straight, curved, shaky or closed. The route stays within two cells of the ink itself, a roomy figure is fitted, crossings become bridges, and scribbles are marked where they are. test/largest.mjs gives the built page the longest strokes that the pen can draw.
+- **Fitting,** on generated strokes that are straight, curved, shaky or closed. The route stays within two cells of the ink itself, a roomy figure is fitted, crossings become bridges, a hairpin at any slant gets none, and scribbles are marked where they are. test/largest.mjs gives the built page the longest strokes that the pen can draw.
 - That side passages run straight round a boxy line and wind round a wiggly one, and that none leads on from the exit.
 - **What's drawn.** Tests read the corridors back from the SVG and solve them with code of their own, on every grid: on screen, on both sheets and from a link. The echo's distances are compared with those corridors. test/pixels.mjs solves each grid from a screenshot alone, so the walls and rails have to show.
 - **Printing.** test/paper.mjs checks that the button asks the browser to print, and that a PDF has the puzzle on one sheet and the answer on a second, for both sizes on A4 and US Letter. No test opens the browser's own print dialog.
@@ -64,7 +64,7 @@ No rule relies on a check at run time, except that a link's line is checked as i
 ## Where the brief was silent
 
 - The entrance (a dot) and the exit (a star) are at the stroke's own ends, so no tail spoils the picture.
-- A stroke is nudged to make room before it's called crowded. A line that's gone over twice becomes two corridors side by side, and a sharp tip or a tiny loop may be trimmed. Ink within half a cell of the sheet's edge counts as being half a cell in.
+- A stroke is nudged to make room before it's called crowded. A line that's gone over twice becomes two corridors side by side, though they may cross by bridges, mostly where a third strand meets them. A sharp tip or a tiny loop may be trimmed. Ink within half a cell of the sheet's edge counts as being half a cell in.
 - The fitter is a search with a budget, so it may ring a tight spot that a cleverer one could have fitted. It offers a finer grid if it finds one that works.
 - Side passages have bridges too, so that the line's own don't give it away. "Decoy bridges" turns those off.
 - A tap or a resting finger doesn't replace the drawing. A line needs three steps. The pen runs dry after enough ink to fill the finest grid, and the page then says that the line's end is missing.
@@ -76,7 +76,7 @@ The page is all in site/src. Files in the first three rows have no vars or views
 
 | Job | Files |
 |-|-|
-| From a stroke to a line | pen, stencils, stroke, track, following, tracer, fit, spots |
+| From a stroke to a line | pen, stencils, stroke, track, following, tracer, lanes, fit, spots |
 | From a line to a maze | grid, routes, passages, walks, bends, growth, maze |
 | From a maze to what's shown | paths, rings, false_turns, echo, pencil, attempt, gift |
 | What's saved | studio, card |

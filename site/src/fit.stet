@@ -1,9 +1,10 @@
 // Fits a stroke to a grid. A first track follows the stroke closely, and then each stretch that
 // clashes is traced again while the rest holds still, until the strands have made room for each
-// other.
+// other. If that's crowded, or has more bridges than the ink has crossings, lanes are tried too.
 import ./following { Course }
 import ./grid { Cell, Grid, Line }
 import ./growth { Growth }
+import ./lanes
 import ./maze { Maze }
 import ./routes { is_route }
 import ./stroke { Point }
@@ -33,7 +34,34 @@ pub fn fit(points: [Point], grid: Grid) -> Fit {
   }
 
   if points.is_empty() { return :too_short }
-  var tracer = Tracer { grid, samples: stroke.samples(points, grid) }
+  samples = stroke.samples(points, grid)
+  on_ink = fit_toward(samples, samples, grid)
+  if on_ink is :too_short or not lanes.could_help(samples, grid) { return on_ink }
+  crossings = lanes.crossings(samples)
+  surplus = on_ink.bridges().map(count => count - crossings)
+  if surplus is some(count) and count <= 0 { return on_ink }
+
+  // Lanes take room, and can undo a thin loop, so they have to do better to be used.
+  in_lanes = fit_toward(lanes.aims(samples, grid), samples, grid)
+  bridges = in_lanes.bridges() else return on_ink
+  if surplus is some(count) and count <= (bridges - crossings).abs() { on_ink } else { in_lanes }
+}
+
+// This is none unless the stroke was fitted.
+fn Fit.bridges(self) -> Int? {
+  :fitted(line) = self else return none
+  line.headings.size - Set.of(line.moves().map(move => move.to)).size
+}
+
+fn fit_toward(aims: [Point], samples: [Point], grid: Grid) -> Fit {
+  spec course = Course { grid, samples }
+  claim if result is :fitted(line) { is_route(grid, line.start, line.moves()) }
+  claim if result is :fitted(line) { course.is_followed_by_route(line.start, line.moves()) }
+  claim if result is :crowded(cells) {
+    cells.size > 0 and every cell in cells { course.passes(cell) }
+  }
+
+  var tracer = Tracer { grid, samples, aims }
   var stops = tracer.trace(none, none, Map())
   untangle(edit stops, edit tracer)
   proof following.a_track_stays_near_its_stroke(course, stops)

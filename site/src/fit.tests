@@ -74,6 +74,15 @@ test "strands that run together but don't cross get no ring and no bridge, at an
   }
 }
 
+test "thin loops keep their bridges, though their strands run together" {
+  loops = List.filled_by(201, i => {
+    angle = (5.4 * F64(i)).to_radians()
+    Point.near(200.0 + 2.5 * F64(i) + 52.0 * angle.sin(), 360.0 + 150.0 * angle.cos())
+  })
+
+  expect bridges(loops, :classic).size == 3
+}
+
 test "a scribble is marked, and the rest of its line isn't" {
   :crowded(cells) = fit(scribbled(), :classic) else panic("it fitted")
   expect cells.size > 0 and cells.all(cell => 9 <= cell.column <= 14 and 5 <= cell.row <= 11)

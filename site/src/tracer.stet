@@ -9,7 +9,7 @@ import ./track { Stop, Use }
 // over √2 cells to be squared up into a bridge.
 const half_cells_of_reach = 3
 
-// Being one cell away from the pen costs 1, at each step.
+// Being one cell away from the aim costs 1, at each step.
 const bend_cost = 0.1
 const bridge_cost = 1.5
 const clash_cost = 8.0
@@ -17,8 +17,9 @@ const clash_cost = 8.0
 // How far back a track looks for cells that it has just been through.
 const lookback = 20
 
+// A track has to stay in reach of each sample, and is cheapest if it keeps to that sample's aim.
 // `heat` counts the times that each cell has had a clash, which makes the next one there dearer.
-pub data Tracer { grid: Grid, samples: List<Point>, heat: Map<Cell, Int> = Map() }
+pub data Tracer { grid: Grid, samples: List<Point>, aims: List<Point>, heat: Map<Cell, Int> = Map() }
 
 pub spec fn Tracer.course(self) -> Course { Course { grid: @grid, samples: @samples } }
 
@@ -139,10 +140,11 @@ fn Tracer.strain(self, cell: Cell, sample: Int) -> F64? {
   claim (result is not none) == (@grid.has(cell) and @course().is_in_reach(cell, sample))
 
   if not @grid.has(cell) { return none }
-  squared = center_of(cell, @grid).squared_distance_to(try @samples.get(sample))
+  center = center_of(cell, @grid)
+  squared = center.squared_distance_to(try @samples.get(sample))
   reach = half_cells_of_reach * @grid.pitch / 2
   if squared > reach * reach { return none }
-  cells_away = F64(squared).sqrt() / F64(@grid.pitch)
+  cells_away = center.distance_to(@aims[sample]) / F64(@grid.pitch)
   cells_away * cells_away
 }
 

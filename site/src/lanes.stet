@@ -1,0 +1,132 @@
+// Where a stroke runs along itself, each of its two strands needs a lane. A repair sees only a few
+// cells, so repairs alone would braid the strands. This chooses their sides for a whole stretch.
+import ./grid { Grid }
+import ./stroke { Point }
+
+// Two strands run together if they're this near, and the cosine between them is this large.
+const cells_apart = 1.5
+const least_cosine = 0.8
+
+// A lane is a little wider than a cell, or two of them could touch once they're rounded to cells.
+const lane_cells = 1.1
+
+// A strand that doesn't get this many of the sheet's units past another has only wobbled over it.
+const least_clearance = 2.0
+
+// A strand is a sample and this many on each side of it.
+const strand_samples = 3
+
+// A line puts about two samples in each of its cells, so this many is a line gone over three times.
+const most_samples_per_cell = 6
+
+type Vector { x: F64, y: F64 }
+
+fn Vector.new(from: Point, to: Point) -> Vector {
+  Vector { x: F64(to.x - from.x), y: F64(to.y - from.y) }
+}
+
+fn Vector.dot(self, other: Vector) -> F64 { @x * other.x + @y * other.y }
+
+// One unit at right angles to this, or nothing if this is nothing.
+fn Vector.across(self) -> Vector {
+  length = max(@dot(self).sqrt(), 1.0)
+  Vector { x: -@y / length, y: @x / length }
+}
+
+// Lanes are no use to a scribble, which is also the slowest kind of stroke to fit again.
+pub fn could_help(samples: [Point], grid: Grid) -> Bool {
+  samples.size <= most_samples_per_cell * Set.of(samples.map(it => it.cell(grid))).size
+}
+
+// How many times the stroke plainly crosses itself.
+pub fn crossings(samples: [Point]) -> Int {
+  var count = 0
+  for later in 1..samples.size {
+    for earlier in 1..later - 1 {
+      if cuts_across(samples, later, earlier) and cuts_across(samples, earlier, later) {
+        count += 1
+      }
+    }
+  }
+
+  count
+}
+
+// Whether the step to one sample cuts the line of the step to another, and is clear of it on both
+// sides.
+fn cuts_across(samples: [Point], one: Int, other: Int) -> Bool {
+  (from, to) = (samples[other - 1], samples[other])
+  if is_left(from, to, samples[one - 1]) == is_left(from, to, samples[one]) { return false }
+  across = Vector(from, to).across()
+  before = across.dot(Vector(from, at_or_end(samples, one - 2)))
+  after = across.dot(Vector(from, at_or_end(samples, one + 1)))
+  min(before, after) <= -least_clearance and max(before, after) >= least_clearance
+}
+
+fn is_left(from: Point, to: Point, point: Point) -> Bool {
+  (to.x - from.x) * (point.y - from.y) < (to.y - from.y) * (point.x - from.x)
+}
+
+// Two samples that are side by side, and the direction at right angles to the later one's strand.
+type Pair { earlier: Int, later: Int, across: Vector }
+
+// The samples, with those that run together moved a lane's width apart.
+pub fn aims(samples: [Point], grid: Grid) -> List<Point> {
+  var found = samples.list()
+  for stretch in doubled_stretches(samples, grid) {
+    // The strands keep to the sides that they were mostly drawn on. That's judged a little way
+    // along them, since if one lies exactly on the other, only the places where they part can tell.
+    lean = stretch.sum(it => it.gap(samples, -strand_samples) + it.gap(samples, strand_samples))
+    side = if lean < 0.0 { -1.0 } else { 1.0 }
+    for pair in stretch {
+      // On a slant, a corridor is a staircase, which takes a wider lane.
+      width = lane_cells * F64(grid.pitch) * (pair.across.x.abs() + pair.across.y.abs())
+      push = side * max(width - side * pair.gap(samples, 0), 0.0) / 2.0
+      found[pair.later] = moved(samples[pair.later], pair.across, push)
+      found[pair.earlier] = moved(samples[pair.earlier], pair.across, -push)
+    }
+  }
+
+  found
+}
+
+// How far across it is from the earlier strand to the later, `offset` samples further along each.
+fn Pair.gap(self, samples: [Point], offset: Int) -> F64 {
+  @across.dot(Vector(at_or_end(samples, @earlier + offset), at_or_end(samples, @later + offset)))
+}
+
+fn doubled_stretches(samples: [Point], grid: Grid) -> List<List<Pair>> {
+  var stretches = List<List<Pair>>()
+  for later in 0..samples.size {
+    pair = pair_at(samples, later, grid) else continue
+    if stretches.last()?.last()?.later != later - 1 { stretches.push([]) }
+    stretches[stretches.size - 1].push(pair)
+  }
+
+  stretches
+}
+
+// Pairs a sample with the nearest earlier one that runs alongside it, in either direction.
+fn pair_at(samples: [Point], later: Int, grid: Grid) -> Pair? {
+  across = across_at(samples, later)
+  var nearest = cells_apart * F64(grid.pitch), found: Pair? = none
+  for earlier in 0..later - strand_samples {
+    distance = samples[later].distance_to(samples[earlier])
+    if distance < nearest and across.dot(across_at(samples, earlier)).abs() >= least_cosine {
+      nearest = distance
+      found = Pair { earlier, later, across }
+    }
+  }
+
+  found
+}
+
+fn across_at(samples: [Point], i: Int) -> Vector {
+  Vector(at_or_end(samples, i - 1), at_or_end(samples, i + 1)).across()
+}
+
+fn at_or_end(samples: [Point], i: Int) -> Point { samples[i.clamp(0, samples.size - 1)] }
+
+fn moved(point: Point, direction: Vector, distance: F64) -> Point {
+  Point.near(F64(point.x) + distance * direction.x, F64(point.y) + distance * direction.y)
+}
