@@ -57,13 +57,6 @@ pub fn Cell.next(self, heading: Heading) -> Cell {
   Cell { column: @column +% heading.across, row: @row +% heading.down }
 }
 
-// The way to a cell that shares a side with this one, or none for any other cell.
-pub fn Cell.heading_to(self, other: Cell) -> Heading? {
-  claim every heading: Heading { (result == heading) == (@next(heading) == other) }
-
-  Heading.all.first_where(heading => @next(heading) == other)
-}
-
 // A step into the cell `to`, from the one behind it.
 pub data Move { to: Cell, heading: Heading }
 
