@@ -15,6 +15,15 @@ To run it, with Node 22.15 or later:
     stet test --scripts    # also runs test/, with `chromium` from PATH, or CHROME_PATH
     stet release           # writes the site to site/dist
 
+## Open questions for the owner
+
+1. **Should a detail that's too fine be ringed?** Today it can be smoothed away without a mark: a zigzag a little over two cells high may become a straight line, and a loop a cell and a half across may vanish. Ringing those would refuse more drawings.
+2. **Should more be kept after a reload?** A new stroke, a borrowed shape, or a swipe or pinch on a phone's sheet replaces the drawing, and Undo brings it back only until a reload. A solver's trail is lost on a reload, or on leaving the Solve step. Both could be saved.
+3. **Does the answer need its own paper on a two-sided printer?** It's page 2, so such a printer would put it on the back of the puzzle. A blank page between them would prevent that, and cost everyone else a sheet.
+4. **Should a link hide and check its route?** It's spelled out as n, e, s and w, and a link that's altered in the middle may open another maze without a warning. A new kind of link could scramble it and add a checksum.
+5. **Should a keyboard be able to draw?** It can borrow a shape or an initial and do all the rest, but a line of one's own needs a pointer.
+6. **Is a pause acceptable for the worst scribbles?** A whole pen's ink in a small patch holds the page for about two seconds. Fitting in a worker would avoid that.
+
 ## The rules that it keeps
 
 There's exactly one route from the entrance to the exit, and it follows the fitted stroke. Every cell can be reached. Where the stroke is too crowded for the grid, the page rings the spot, makes no maze, and asks for a redraw.
@@ -37,7 +46,7 @@ These are about the maze as data. Drawing it is only tested.
 - The maze's route follows the points that were sampled along the stroke: all of them, in order, and each within one and a half cells.
 - If it's called crowded, at least one cell is marked. Each marked cell is within one and a half cells of a sampled point, and is in one of the spots to be ringed.
 
-Sampling the stroke is only tested. So is that fitting comes to an answer at all, and which answer: a fitter that called every stroke crowded or too short would pass these proofs.
+Sampling the stroke is only tested. So is that fitting comes to an answer at all, and which answer: a fitter that called every stroke crowded or too short would pass these proofs. So would one that put bridges where the ink doesn't cross, or left out any detail under three cells across.
 
 **Of every attempt to solve a maze** (attempt.stet, pencil.stet):
 
@@ -57,7 +66,7 @@ Turning a key into a direction, and a pointer into a cell, is only tested.
 - **Printing.** test/paper.mjs checks that the button asks the browser to print, and that a PDF has the puzzle on one sheet and the answer on a second, for both sizes on A4 and US Letter. No test opens the browser's own print dialog.
 - **Links.** A link reads back as it was written. gift.tests pins the mazes of four links by their plans, in site/src/sent, and of 480 more by digests.
 - That the page passes a fitted line on to be grown, which studio.stet checks after each event of a page test.
-- Undo, saving, and gestures that are interrupted.
+- Undo, saving, gestures that are interrupted, telling a tap from a line, and the notice that the pen has run dry.
 
 No rule relies on a check at run time, except that a link's line is checked as it's opened, and the page says so if it can't be a route.
 
