@@ -19,7 +19,12 @@ const lookback = 20
 
 // A track has to stay in reach of each sample, and is cheapest if it keeps to that sample's aim.
 // `heat` counts the times that each cell has had a clash, which makes the next one there dearer.
-pub data Tracer { grid: Grid, samples: List<Point>, aims: List<Point>, heat: Map<Cell, Int> = Map() }
+pub data Tracer {
+  grid: Grid,
+  samples: List<Point>,
+  aims: List<Point>,
+  heat: Map<Cell, Int> = Map(),
+}
 
 pub spec fn Tracer.course(self) -> Course { Course { grid: @grid, samples: @samples } }
 
