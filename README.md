@@ -54,7 +54,7 @@ Sampling the stroke is only tested. So is that fitting comes to an answer at all
 - A step moves the pencil one cell, unless a wall or a bridge's rail is in the way. A step back rubs out.
 - A drag takes the pencil to a cell that's within four steps or in a straight line, if there's a way on which every step gets nearer to it. Otherwise it changes nothing.
 - A press does the same, and also goes to any cell of the trail. That only rubs out, unless the cell is a bridge, where the pencil may go on to the other level.
-- Neither one solves the maze for anyone: pointing at a cell adds at most four steps to the trail, or else the straight line to that cell.
+- Pressing or dragging onto a cell adds at most four steps to the trail, or else no more than the straight line to that cell.
 
 Turning a key into a direction, and a pointer into a cell, is only tested.
 
