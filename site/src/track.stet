@@ -87,3 +87,14 @@ pub fn clashes(stops: [Stop]) -> Set<Cell> {
 fn is_clash(uses: [Use]) -> Bool {
   uses.size > 2 or (uses is [one, other] and not make_a_bridge(one, other))
 }
+
+// The two stops of each cell that a track goes through twice.
+pub fn bridges(stops: [Stop]) -> List<(Stop, Stop)> {
+  var earlier = Map<Cell, Stop>(), found = List<(Stop, Stop)>()
+  for stop in stops {
+    if earlier.get(stop.cell) is some(first) { found.push((first, stop)) }
+    earlier[stop.cell] = stop
+  }
+
+  found
+}

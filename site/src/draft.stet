@@ -1,0 +1,86 @@
+// A draft of the route. A first track follows the stroke closely, and then each stretch that
+// clashes is traced again while the rest holds still, until the strands have made room.
+import ./following { Course }
+import ./grid { Cell }
+import ./tracer { Tracer }
+import ./track { Stop }
+
+pub data Draft { stops: List<Stop>, crowded: List<Cell> }
+
+// How many cells on each side of a clash are traced again, in each round.
+const spans = [4, 6, 3, 8, 5, 10, 4, 7, 12, 5, 9, 6]
+
+// No round begins after this many repairs, so that a scribble can't freeze the page.
+const most_repairs = 150
+
+// A knot is a stretch of `knot_stops` cells that stands for over twice its length of ink.
+const knot_stops = 3
+const knot_samples = 13
+
+pub spec fn Draft.follows(self, course: Course) -> Bool {
+  course.is_followed_by(@stops)
+    and every cell in @crowded { course.passes(cell) }
+    and (@crowded.size > 0 or track.is_untangled(@stops))
+}
+
+pub fn Draft.new(take tracer: Tracer) -> Draft {
+  spec course = old tracer.course()
+  claim result.follows(course)
+
+  var stops = tracer.trace(none, none, Map())
+  untangle(edit stops, edit tracer)
+  proof following.a_track_stays_near_its_stroke(course, stops)
+
+  var crowded = track.clashes(stops)
+  for cell in knots(stops, tracer.samples.size) {
+    invariant every marked in crowded { course.passes(marked) }
+
+    crowded.add(cell)
+  }
+
+  Draft { stops, crowded: crowded.keys() }
+}
+
+fn untangle(edit stops: List<Stop>, edit tracer: Tracer) {
+  proved require tracer.course().is_followed_by(stops)
+  claim tracer.course() == old tracer.course() and tracer.course().is_followed_by(stops)
+
+  var repairs = 0, clashes = track.clashes(stops)
+  for span in spans {
+    if repairs >= most_repairs { return }
+    for cell in clashes { tracer.heat.get_or_insert(cell, 0) += 1 }
+    var at = 0
+    while at < stops.size {
+      if clashes.has(stops[at].cell) {
+        retrace(edit stops, tracer, at - span, at + span)
+        clashes = track.clashes(stops)
+        repairs += 1
+        at += span
+      }
+
+      at += 1
+    }
+  }
+}
+
+// Traces the stretch between two stops again. If it runs past an end, that end may move too.
+fn retrace(edit stops: List<Stop>, tracer: Tracer, first: Int, last: Int) {
+  proved require tracer.course().is_followed_by(stops) and first < stops.size and last >= 0
+  claim tracer.course().is_followed_by(stops)
+
+  stretch = tracer.trace(stops.get(first), stops.get(last), track.traffic(stops, first, last))
+  stops = stops[..max(first, 0)] + stretch + stops[min(last + 1, stops.size)..]
+}
+
+// The cells where the track has avoided a clash only by leaving out a curl or a scribble.
+fn knots(stops: [Stop], sample_count: Int) -> List<Cell> {
+  claim every cell in result { track.visits(stops, cell) }
+
+  var cells = List<Cell>()
+  for i, stop in stops {
+    end = stops.get(i + knot_stops)?.sample else sample_count
+    if end - stop.sample > knot_samples { cells.push((stops.get(i + 1) else stop).cell) }
+  }
+
+  cells
+}
