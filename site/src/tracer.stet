@@ -42,6 +42,22 @@ type Search {
   leads: Heap<Lead> = Heap(),
 }
 
+// The stops that a search has gone on from. A Set would do, but a scribble would wait for it.
+// Each sample from `first` on has a mask of 5 by 5 cells, for each of the 5 ways to be in one.
+type Seen { first: Int, masks: List<u32> }
+
+fn Seen.new(first: Int) -> Seen { Seen { first, masks: [] } }
+
+// Returns false if the stop was there already. `middle` is the cell that its sample is in.
+fn Seen.add(edit self, stop: Stop, middle: Cell) -> Bool {
+  at = 5 * (stop.sample - @first) + (stop.heading.map(heading => Int(heading)) else 4)
+  bit = u32(1) << (5 * (stop.cell.row - middle.row + 2) + stop.cell.column - middle.column + 2)
+  while @masks.size <= at { @masks.push(0) }
+  is_new = (@masks[at] & bit) == 0
+  @masks[at] |= bit
+  is_new
+}
+
 // Every track that a search holds has followed the stroke so far.
 spec fn Search.is_on_course(self, course: Course) -> Bool {
   every branch in @branches { @can_hold(course, branch) }
@@ -79,7 +95,7 @@ pub fn Tracer.trace(
 ) -> List<Stop> {
   claim @course().is_stretch(result, from, to)
 
-  var search = Search { from, may_end: to is none, traffic }, seen = Set<Stop>()
+  var search = Search { from, may_end: to is none, traffic }, seen = Seen(from?.sample else 0)
   for stop in @first_stops(from) {
     invariant search.is_on_course(@course())
       and search.from == from
@@ -97,8 +113,7 @@ pub fn Tracer.trace(
     lead = search.leads.pop(is_cheaper) else panic("the track lost the stroke")
     here = Stop { ..search.branches[lead.branch].stop, sample: lead.sample }
     if lead.is_done or to == here { return @stops_to(search, lead.branch) }
-    if seen.has(here) { continue }
-    seen.add(here)
+    if not seen.add(here, @samples[here.sample].cell(@grid)) { continue }
     @extend(edit search, lead, here)
   }
 }
