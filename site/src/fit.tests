@@ -1,26 +1,10 @@
 import ./growth { Growth }
 import ./hands { Figure, Hand }
-import ./lines { cells_astray, cells_from_ink, line_from, scribbled, stroke_through }
+import ./lines {
+  bridges, cells_astray, cells_from_ink, centers_of, line_from, scribbled, stroke_through, turned,
+}
 import ./maze { Maze }
 import ./stroke { center_of }
-
-fn bridges(points: [Point], grid: Grid) -> List<Point> {
-  :fitted(line) = fit(points, grid) else panic("it didn't fit")
-  cells = line.moves().map(move => move.to)
-  Set.of(cells.filter(cell => cells.count(it => it == cell) > 1))
-    .keys()
-    .map(cell => center_of(cell, grid))
-}
-
-// A shape, turned about the middle of the sheet.
-fn turned(corners: [(F64, F64)], angle: F64) -> List<Point> {
-  corners.map(
-    ((x, y)) => Point.near(
-      480.0 + x * angle.cos() - y * angle.sin(),
-      360.0 + x * angle.sin() + y * angle.cos(),
-    )
-  )
-}
 
 test "a stroke along the middles of cells is fitted exactly" {
   points = stroke_through([(100, 100), (260, 100), (260, 220), (180, 220), (180, 20)])
@@ -114,9 +98,7 @@ fn expect_a_maze_or_a_mark(points: [Point], grid: Grid) {
   match fit(points, grid) {
     :fitted(line) => {
       expect Maze.around(grid, line, Growth {}) is not none
-      centers =
-        ([line.start] + line.moves().map(move => move.to)).map(cell => center_of(cell, grid))
-      expect cells_astray(centers, points, grid.pitch) <= 2.0
+      expect cells_astray(centers_of(line, grid), points, grid.pitch) <= 2.0
     }
     :crowded(cells) => {
       expect cells.size > 0

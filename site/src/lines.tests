@@ -1,6 +1,7 @@
 // Lines for the tests to share.
-import ./grid { Cell, Heading, Line }
-import ./stroke { Point }
+import ./fit { fit }
+import ./grid { Cell, Grid, Heading, Line }
+import ./stroke { Point, center_of }
 
 // Each letter of `headings` is one step: n, e, s or w.
 pub fn line_from(column: Int, row: Int, headings: Str) -> Line {
@@ -14,6 +15,27 @@ pub fn line_from(column: Int, row: Int, headings: Str) -> Line {
 
 pub fn stroke_through(corners: [(Int, Int)]) -> List<Point> {
   corners.map(((x, y)) => Point { x, y })
+}
+
+// A shape, turned about a place on the sheet, which is its middle unless another is given.
+pub fn turned(corners: [(F64, F64)], angle: F64, about: (Int, Int) = (480, 360)) -> List<Point> {
+  corners.map(
+    ((x, y)) => Point.near(
+      F64(about.0) + x * angle.cos() - y * angle.sin(),
+      F64(about.1) + x * angle.sin() + y * angle.cos(),
+    )
+  )
+}
+
+// The middles of the cells that a line passes through, in order.
+pub fn centers_of(line: Line, grid: Grid) -> List<Point> {
+  ([line.start] + line.moves().map(move => move.to)).map(cell => center_of(cell, grid))
+}
+
+pub fn bridges(points: [Point], grid: Grid) -> List<Point> {
+  :fitted(line) = fit(points, grid) else panic("it didn't fit")
+  centers = centers_of(line, grid)
+  Set.of(centers.filter(center => centers.count(it => it == center) > 1)).keys()
 }
 
 // A long line with a scribble in the middle, round (480, 340).
