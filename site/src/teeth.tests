@@ -1,6 +1,6 @@
 import ./fit { fit }
 import ./grid { Grid }
-import ./lines { centers_of, stroke_through }
+import ./lines { centers_of, stroke_through, turned }
 import ./stroke { Point }
 
 // How many times some places rise and fall by `rise`, where up is turned by `angle`.
@@ -37,4 +37,62 @@ test "a level line that trembles by 8 units is one straight corridor" {
   (grid, y) = (Grid.all[each(0..4)], each(300, 340))
   line = stroke_through(List.filled_by(60, i => (180 + 10 * i, y + i % 2 * 8)))
   expect Set.of(route(line, grid).map(it => it.y)).size == 1
+}
+
+// Sizes are in tenths of a cell. A tooth's two sides are each `width` across.
+type Height = Int where 20 <= it <= 30
+type Width = Int where 0 <= it <= 15
+type Count = Int where 1 <= it <= 3
+type Degrees = Int where 0 <= it < 360
+type Offset = Int where 0 <= it < 60
+
+// A row of teeth that face up, with a cell of level line at each end, in the sheet's units.
+fn row_of_teeth(count: Int, width: Int, height: Int, grid: Grid) -> List<(F64, F64)> {
+  teeth = List.filled_by(2 * count + 1, i => ((i - count) * width, -(i % 2) * height))
+  ([(-count * width - 10, 0)] + teeth + [(count * width + 10, 0)]).map(
+    ((x, y)) => (F64(x * grid.pitch) / 10.0, F64(y * grid.pitch) / 10.0)
+  )
+}
+
+// A slanting tooth may be a twentieth of a cell short, since the grid doesn't slant with it.
+fn expect_teeth_or_a_mark(points: [Point], count: Int, angle: F64, grid: Grid) {
+  match fit(points, grid) {
+    :fitted(line) => expect peaks(centers_of(line, grid), 0.95 * F64(grid.pitch), angle) >= count
+    :crowded(cells) => expect cells.size > 0
+    :too_short => panic("it's too short")
+  }
+}
+
+test "teeth that are two cells high show in the route or are marked, whichever way they face" (
+  count: Count,
+  width: Width,
+  height: Height,
+  degrees: Degrees,
+  across: Offset,
+  down: Offset,
+  grid: Grid,
+) {
+  set_time_limit(120s)
+  angle = F64(degrees).to_radians()
+  points =
+    turned(row_of_teeth(count, width, height, grid), angle, about: (450 + across, 330 + down))
+  expect_teeth_or_a_mark(points, count, angle, grid)
+}
+
+test "teeth that have room aren't marked, wherever they lie on the grid" {
+  set_time_limit(120s)
+  (grid, angle) = (Grid.all[each(0..4)], F64(90 * each(0..4)).to_radians())
+  for offset in 0..grid.pitch by 3 {
+    points =
+      turned(row_of_teeth(3, 10, 20, grid), angle, about: (450 + offset, 330 + 7 * offset % 60))
+    expect peaks(route(points, grid), 0.99 * F64(grid.pitch), angle) == 3
+  }
+}
+
+test "a point keeps its height at the sheet's edge, and on top of a box" {
+  (x, top) = (460 + 5 * each(0..8), each(0, 10, 200, 210, 220, 230))
+  (base, floor) = (top + 80, top + 300)
+  sides = [(300, base), (x, base), (x + 5, top), (x + 10, base), (660, base)]
+  box = stroke_through([(300, floor)] + sides + [(660, floor)])
+  expect peaks(route(box, :classic).filter(it => 360 < it.x < 600), 40.0) == 1
 }
