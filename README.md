@@ -85,7 +85,7 @@ The page is all in site/src. Files in the first three rows have no vars or views
 
 | Job | Files |
 |-|-|
-| From a stroke to a line | pen, stencils, stroke, track, following, tracer, draft, lanes, fit, spots |
+| From a stroke to a line | pen, stencils, stroke, vector, track, following, tracer, draft, lanes, fit, spots |
 | From a line to a maze | grid, routes, passages, walks, bends, growth, maze |
 | From a maze to what's shown | paths, rings, false_turns, echo, pencil, attempt, gift |
 | What's saved | studio, card |

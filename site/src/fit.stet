@@ -16,7 +16,7 @@ pub type Fit = fitted(Line) | crowded(List<Cell>) | too_short
 const fewest_steps = 3
 
 pub fn fit(points: [Point], grid: Grid) -> Fit {
-  spec course = Course { grid, samples: stroke.samples(points, grid) }
+  spec course = Course { grid, samples: stroke.ink(points, grid).samples }
   claim if result is :fitted(line) { is_route(grid, line.start, line.moves()) }
   claim if result is :fitted(line) { course.is_followed_by_route(line.start, line.moves()) }
   claim if result is :crowded(cells) {
@@ -24,7 +24,8 @@ pub fn fit(points: [Point], grid: Grid) -> Fit {
   }
 
   if points.is_empty() { return :too_short }
-  best = first_draft(stroke.samples(points, grid), grid)
+  ink = stroke.ink(points, grid)
+  best = first_draft(ink.samples, grid)
   if best.crowded.size > 0 { return :crowded(best.crowded) }
   if best.stops.size <= fewest_steps { return :too_short }
   line = line_along(best.stops)
@@ -60,7 +61,7 @@ pub proof fn a_fitted_stroke_gets_a_maze_that_follows_it(
   grid: Grid,
   growth: Growth,
 ) {
-  spec course = Course { grid, samples: stroke.samples(points, grid) }
+  spec course = Course { grid, samples: stroke.ink(points, grid).samples }
   claim if fit(points, grid) returns :fitted(line) {
     Maze.around(grid, line, growth) is some(maze)
       and course.is_followed_by_route(maze.passages.entrance, maze.route)

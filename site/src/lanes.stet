@@ -2,6 +2,7 @@
 // cells, so repairs alone would braid the strands. This chooses their sides for a whole stretch.
 import ./grid { Grid }
 import ./stroke { Point }
+import ./vector { Vector, moved }
 
 // Two strands run together if they're this near, and the cosine between them is this large.
 const cells_apart = 1.5
@@ -18,20 +19,6 @@ const strand_samples = 3
 
 // A line puts about two samples in each of its cells, so this many is a line gone over three times.
 const most_samples_per_cell = 6
-
-type Vector { x: F64, y: F64 }
-
-fn Vector.new(from: Point, to: Point) -> Vector {
-  Vector { x: F64(to.x - from.x), y: F64(to.y - from.y) }
-}
-
-fn Vector.dot(self, other: Vector) -> F64 { @x * other.x + @y * other.y }
-
-// One unit at right angles to this, or nothing if this is nothing.
-fn Vector.across(self) -> Vector {
-  length = max(@dot(self).sqrt(), 1.0)
-  Vector { x: -@y / length, y: @x / length }
-}
 
 // Lanes are no use to a scribble, which is also the slowest kind of stroke to fit again.
 pub fn could_help(samples: [Point], grid: Grid) -> Bool {
@@ -126,7 +113,3 @@ fn across_at(samples: [Point], i: Int) -> Vector {
 }
 
 fn at_or_end(samples: [Point], i: Int) -> Point { samples[i.clamp(0, samples.size - 1)] }
-
-fn moved(point: Point, direction: Vector, distance: F64) -> Point {
-  Point.near(F64(point.x) + distance * direction.x, F64(point.y) + distance * direction.y)
-}

@@ -39,22 +39,38 @@ pub fn between(from: Point, to: Point, gap: F64) -> List<Point> {
   })
 }
 
-// Points along the stroke that are half a cell apart as the crow flies, so that neither the pen's
-// speed nor a tremor matters. None is nearer to the sheet's edge than the middle of a cell is.
-pub fn samples(stroke: [Point], grid: Grid) -> List<Point> {
+// A stroke as the fitter sees it. A route follows its `samples`, which are half a cell apart as the
+// crow flies, so that neither the pen's speed nor a tremor matters. None is nearer to the sheet's
+// edge than the middle of a cell is. Samples cut corners, so details are measured on its `dabs`.
+pub data Ink { samples: List<Point>, dabs: List<Dab> }
+
+// A point of the stroke just as it was drawn, and the last sample that the pen had passed by then.
+pub data Dab { point: Point, sample: Int }
+
+pub const dab_gap = 2.0
+
+pub fn ink(stroke: [Point], grid: Grid) -> Ink {
   half = grid.pitch / 2
   inside = stroke.map(point => Point {
     x: point.x.clamp(half, sheet_width - half),
     y: point.y.clamp(half, sheet_height - half),
   })
 
-  var kept: List<Point> = [inside.first() else return []]
+  start = stroke.first() else return Ink { samples: [], dabs: [] }
+  var samples: List<Point> = [inside[0]], dabs: List<Dab> = [Dab { point: start, sample: 0 }]
   for i in 1..inside.size {
+    var passed = List<Int>()
     for point in between(inside[i - 1], inside[i], 1.0) {
-      if point.distance_to(kept[kept.size - 1]) >= F64(half) { kept.push(point) }
+      if point.distance_to(samples[samples.size - 1]) >= F64(half) { samples.push(point) }
+      passed.push(samples.size - 1)
+    }
+
+    drawn = between(stroke[i - 1], stroke[i], dab_gap)
+    for at, point in drawn {
+      dabs.push(Dab { point, sample: passed[((at + 1) * passed.size - 1) / drawn.size] })
     }
   }
 
-  kept.push(inside[inside.size - 1])
-  kept
+  samples.push(inside[inside.size - 1])
+  Ink { samples, dabs }
 }
