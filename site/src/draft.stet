@@ -5,13 +5,17 @@ import ./grid { Cell }
 import ./tracer { Tracer }
 import ./track { Stop }
 
-pub data Draft { stops: List<Stop>, crowded: List<Cell> }
+// `work` is what the draft cost to make, counted in repairs.
+pub data Draft { stops: List<Stop>, crowded: List<Cell>, work: Int }
 
 // How many cells on each side of a clash are traced again, in each round.
 const spans = [4, 6, 3, 8, 5, 10, 4, 7, 12, 5, 9, 6]
 
 // No round begins after this many repairs, so that a scribble can't freeze the page.
 const most_repairs = 150
+
+// Tracing this many samples takes about as long as a repair.
+const samples_per_repair = 25
 
 // A knot is a stretch of `knot_stops` cells that stands for over twice its length of ink.
 const knot_stops = 3
@@ -28,32 +32,43 @@ pub fn Draft.new(take tracer: Tracer) -> Draft {
   claim result.follows(course)
 
   var stops = tracer.trace(none, none, Map())
-  untangle(edit stops, edit tracer)
+  repairs = untangle(edit stops, edit tracer)
   proof following.a_track_stays_near_its_stroke(course, stops)
 
-  var crowded = track.clashes(stops)
+  var crowded = snags(stops, tracer)
   for cell in knots(stops, tracer.samples.size) {
     invariant every marked in crowded { course.passes(marked) }
 
     crowded.add(cell)
   }
 
-  Draft { stops, crowded: crowded.keys() }
+  Draft { stops, crowded: crowded.keys(), work: repairs + tracer.samples.size / samples_per_repair }
 }
 
-fn untangle(edit stops: List<Stop>, edit tracer: Tracer) {
+// The cells where a track clashes, or has a bridge that it may not have.
+fn snags(stops: [Stop], tracer: Tracer) -> Set<Cell> {
+  claim if result.size == 0 { track.is_untangled(stops) }
+  claim every cell in result { track.visits(stops, cell) }
+
+  var cells = track.clashes(stops)
+  if not tracer.no_bridges.is_empty() { cells.extend(track.shared_among(stops, tracer.no_bridges)) }
+  cells
+}
+
+// Returns how many repairs it made.
+fn untangle(edit stops: List<Stop>, edit tracer: Tracer) -> Int {
   proved require tracer.course().is_followed_by(stops)
   claim tracer.course() == old tracer.course() and tracer.course().is_followed_by(stops)
 
-  var repairs = 0, clashes = track.clashes(stops)
+  var repairs = 0, clashes = snags(stops, tracer)
   for span in spans {
-    if repairs >= most_repairs { return }
+    if repairs >= most_repairs { break }
     for cell in clashes { tracer.heat.get_or_insert(cell, 0) += 1 }
     var at = 0
     while at < stops.size {
       if clashes.has(stops[at].cell) {
         retrace(edit stops, tracer, at - span, at + span)
-        clashes = track.clashes(stops)
+        clashes = snags(stops, tracer)
         repairs += 1
         at += span
       }
@@ -61,6 +76,8 @@ fn untangle(edit stops: List<Stop>, edit tracer: Tracer) {
       at += 1
     }
   }
+
+  repairs
 }
 
 // Traces the stretch between two stops again. If it runs past an end, that end may move too.

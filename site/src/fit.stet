@@ -1,11 +1,12 @@
 // Fits a stroke to a grid. A first draft keeps to the ink. If that's crowded, or has more bridges
-// than the ink has crossings, lanes are tried too.
+// than the ink has crossings, lanes are tried too. Then the better one is checked, and mended.
 import ./draft { Draft }
 import ./following { Course }
 import ./grid { Cell, Grid, Line }
 import ./growth { Growth }
 import ./lanes
 import ./maze { Maze }
+import ./mending
 import ./routes { is_route }
 import ./stroke { Point }
 import ./tracer { Tracer }
@@ -25,7 +26,7 @@ pub fn fit(points: [Point], grid: Grid) -> Fit {
 
   if points.is_empty() { return :too_short }
   ink = stroke.ink(points, grid)
-  best = first_draft(ink.samples, grid)
+  best = mending.mended(first_draft(ink.samples, grid), ink, grid)
   if best.crowded.size > 0 { return :crowded(best.crowded) }
   if best.stops.size <= fewest_steps { return :too_short }
   line = line_along(best.stops)

@@ -70,6 +70,20 @@ pub spec fn Course.passes(self, cell: Cell) -> Bool {
   @grid.has(cell) and any sample: Int { @is_in_reach(cell, sample) }
 }
 
+pub proof fn passes_the_cell_of_a_sample(course: Course, sample: Int) {
+  require 0 <= sample < course.samples.size
+
+  spec cell = course.samples[sample].cell(course.grid)
+  claim course.passes(cell)
+
+  spec pitch = course.grid.pitch
+  spec across = course.samples[sample].x - (cell.column * pitch + pitch / 2)
+  spec down = course.samples[sample].y - (cell.row * pitch + pitch / 2)
+  prove -pitch <= across <= pitch and -pitch <= down <= pitch
+  prove across * across <= pitch * pitch and down * down <= pitch * pitch
+  prove course.is_in_reach(cell, sample)
+}
+
 pub proof fn a_track_stays_near_its_stroke(course: Course, stops: [Stop]) {
   require course.is_followed_by(stops)
   claim every i in 0..stops.size { course.passes(stops[i].cell) } by {

@@ -4,7 +4,7 @@ import ./grid { Cell }
 // A block of cells, which includes both of its corners.
 pub data Spot { left: Int, top: Int, right: Int, bottom: Int }
 
-spec fn Spot.has(self, cell: Cell) -> Bool {
+fn Spot.has(self, cell: Cell) -> Bool {
   @left <= cell.column <= @right and @top <= cell.row <= @bottom
 }
 
@@ -32,6 +32,14 @@ pub fn gather(cells: [Cell]) -> List<Spot> {
   }
 
   spots
+}
+
+// Those of `cells` that would share a spot with one of `others`.
+pub fn joining(cells: [Cell], others: [Cell]) -> List<Cell> {
+  claim every cell in result { cells.has(cell) }
+
+  shared = gather(cells + others).filter(spot => others.any(cell => spot.has(cell)))
+  cells.filter(cell => shared.any(spot => spot.has(cell)))
 }
 
 // Whether the rings round two spots would touch.

@@ -1,7 +1,7 @@
-import ./fit { fit }
+import ./fit { fit, roomier_grid }
 import ./grid { Grid }
-import ./lines { centers_of, stroke_through, turned }
-import ./stroke { Point }
+import ./lines { bridges, centers_of, stroke_through, turned }
+import ./stroke { Point, center_of }
 
 // How many times some places rise and fall by `rise`, where up is turned by `angle`.
 fn peaks(places: [Point], rise: F64, angle: F64 = 0.0) -> Int {
@@ -95,4 +95,23 @@ test "a point keeps its height at the sheet's edge, and on top of a box" {
   sides = [(300, base), (x, base), (x + 5, top), (x + 10, base), (660, base)]
   box = stroke_through([(300, floor)] + sides + [(660, floor)])
   expect peaks(route(box, :classic).filter(it => 360 < it.x < 600), 40.0) == 1
+}
+
+test "teeth that can't fit are marked at their tips, and a finer grid is offered" {
+  zigzag = stroke_through(List.filled_by(13, i => (210 + 48 * i, 390 - i % 2 * 120)))
+  :crowded(cells) = fit(zigzag, :gentle) else panic("it fitted")
+  for tip in zigzag.filter(it => it.y == 270) {
+    expect cells.any(cell => center_of(cell, :gentle).distance_to(tip) <= 90.0)
+  }
+
+  expect roomier_grid(zigzag, :gentle, cells) == :classic
+}
+
+test "a narrow point that's drawn out to keep it doesn't curl into a loop" {
+  set_time_limit(120s)
+  grid = Grid.all[each(0..4)]
+  for degrees in 0..360 by 7 {
+    points = turned(row_of_teeth(1, 2, 22, grid), F64(degrees).to_radians())
+    expect bridges(points, grid).is_empty()
+  }
 }

@@ -19,10 +19,12 @@ const lookback = 20
 
 // A track has to stay in reach of each sample, and is cheapest if it keeps to that sample's aim.
 // `heat` counts the times that each cell has had a clash, which makes the next one there dearer.
+// In the cells of `no_bridges`, even a bridge is a clash.
 pub data Tracer {
   grid: Grid,
   samples: List<Point>,
   aims: List<Point>,
+  no_bridges: Set<Cell> = Set(),
   heat: Map<Cell, Int> = Map(),
 }
 
@@ -175,7 +177,10 @@ fn Tracer.toll(self, cell: Cell, use: Use, others: [Use]) -> F64 {
     return if use == :whole { bend_cost } else { 0.0 }
   }
 
-  if others is [other] and track.make_a_bridge(use, other) { return bridge_cost }
+  if others is [other] and track.make_a_bridge(use, other) and not @no_bridges.has(cell) {
+    return bridge_cost
+  }
+
   toll = clash_cost * F64(others.size + (@heat.get(cell) else 0))
   if use == :whole { 1.5 * toll } else { toll }
 }

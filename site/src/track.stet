@@ -88,6 +88,12 @@ fn is_clash(uses: [Use]) -> Bool {
   uses.size > 2 or (uses is [one, other] and not make_a_bridge(one, other))
 }
 
+// The stops that a track is at, while the pen goes from one sample to another.
+pub fn during(stops: [Stop], from: Int, to: Int) -> [Stop] {
+  first = max(stops.partition_point(stop => stop.sample < from) - 1, 0)
+  stops[first..stops.partition_point(stop => stop.sample <= to)]
+}
+
 // The two stops of each cell that a track goes through twice.
 pub fn bridges(stops: [Stop]) -> List<(Stop, Stop)> {
   var earlier = Map<Cell, Stop>(), found = List<(Stop, Stop)>()
@@ -97,4 +103,11 @@ pub fn bridges(stops: [Stop]) -> List<(Stop, Stop)> {
   }
 
   found
+}
+
+// Those of `cells` that a track goes through twice.
+pub fn shared_among(stops: [Stop], cells: Set<Cell>) -> List<Cell> {
+  claim every cell in result { visits(stops, cell) }
+
+  traffic(stops).filter((cell, uses) => uses.size > 1 and cells.has(cell)).keys()
 }

@@ -51,6 +51,17 @@ test "a finer grid is offered if the stroke fits it" {
   expect verdict(tab).starts_with("The line is the only way through.")
 }
 
+test "teeth that the grid can't show are ringed, and not dropped in silence" {
+  tab = open_still("/")
+  tab.click("Gentle")
+  drag_through(tab, List.filled_by(9, i => (270 + 42 * i, 390 - i % 2 * 120)))
+  expect verdict(tab).starts_with("Too tight in 1 spot.") and tab.count(css(".floor")) == 0
+  expect ring(tab, "x") < 312 and 564 < ring(tab, "x") + ring(tab, "width")
+  expect ring(tab, "y") < 270 < ring(tab, "y") + ring(tab, "height")
+  tab.click("Or use the Classic grid, where it fits")
+  expect verdict(tab).starts_with("The line is the only way through.")
+}
+
 test "a short line and a blank sheet each get a hint" {
   tab = open_still("/")
   drag_through(tab, [(100, 100), (160, 100)])

@@ -1,0 +1,82 @@
+// A draft may follow its stroke and still leave out a detail. This drafts it again, with one nudge
+// after another, and marks the place as crowded if none of them helps.
+import ./details { Details }
+import ./draft { Draft }
+import ./following { Course }
+import ./grid { Cell, Grid }
+import ./nudges
+import ./spots
+import ./stroke { Ink }
+import ./tracer { Tracer }
+import ./track
+
+const most_nudges = 16
+
+// No nudge is tried after this much work, so that a long stroke can't freeze the page.
+const most_work = 250
+
+// How many cells a nudge may move a bridge.
+const bridge_play = 2
+
+pub fn mended(take first: Draft, ink: Ink, grid: Grid) -> Draft {
+  spec course = Course { grid, samples: ink.samples }
+  proved require first.follows(course)
+  claim result.follows(course)
+
+  // A scribble is past mending, and slow to measure.
+  if first.crowded.size > 0 and first.work > most_work / 2 { return first }
+
+  wanted = Details(ink, grid)
+  var lost = wanted.lost_by(first.stops), work = first.work
+  first_losses = cells_of(lost, ink, grid)
+  proof following.a_track_stays_near_its_stroke(course, first.stops)
+  var fewest_faults = if first.crowded.is_empty() { first_losses } else { first.crowded }
+  if fewest_faults.is_empty() { return first }
+
+  // An exaggerated point mustn't curl into a loop.
+  no_bridges = far_from(track.bridges(first.stops).map(it => it.0.cell), grid)
+
+  // Repairs have done what they can for a tight spot.
+  is_tight = first.crowded.size > 0
+  for seed in 0..most_nudges {
+    invariant fewest_faults.size > 0 and every cell in fewest_faults { course.passes(cell) }
+
+    if is_tight or work >= most_work { break }
+    aims = nudges.aims(ink.samples, grid, lost, seed)
+    next = Draft(Tracer { grid, samples: ink.samples, aims, no_bridges })
+    losses = wanted.lost_by(next.stops)
+    faults = next.crowded + cells_of(losses, ink, grid)
+    if faults.is_empty() { return next }
+    if faults.size < fewest_faults.size { fewest_faults = faults }
+    lost.append(losses)
+    work += next.work
+  }
+
+  // Details that lie together compete for room, so they're marked together.
+  marked = Set.of(fewest_faults + spots.joining(first_losses, fewest_faults))
+  Draft { ..first, crowded: marked.keys() }
+}
+
+fn cells_of(samples: [Int], ink: Ink, grid: Grid) -> List<Cell> {
+  spec course = Course { grid, samples: ink.samples }
+  claim every cell in result { course.passes(cell) }
+
+  var cells = List<Cell>()
+  for at in samples {
+    cells.push(ink.samples[at].cell(grid))
+    proof following.passes_the_cell_of_a_sample(course, at)
+  }
+
+  cells
+}
+
+fn far_from(bridges: [Cell], grid: Grid) -> Set<Cell> {
+  all = List.filled_by(grid.columns * grid.rows, i => Cell {
+    column: i % grid.columns,
+    row: i / grid.columns,
+  })
+
+  Set.of(all.filter(cell => bridges.all(it => {
+    max((it.column - cell.column).abs(), (it.row - cell.row).abs()) > bridge_play
+  })))
+}
