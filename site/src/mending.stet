@@ -34,7 +34,8 @@ pub fn mended(take first: Draft, ink: Ink, grid: Grid) -> Draft {
   if fewest_faults.is_empty() { return first }
 
   // An exaggerated point mustn't curl into a loop.
-  no_bridges = far_from(track.bridges(first.stops).map(it => it.0.cell), grid)
+  bridges = track.bridges(first.stops).map(it => it.0.cell) + cells_of(wanted.crossings(), ink, grid)
+  no_bridges = far_from(bridges, grid)
 
   // Repairs have done what they can for a tight spot.
   is_tight = first.crowded.size > 0
