@@ -73,9 +73,10 @@ No rule relies on a check at run time, except that a link's line is checked as i
 ## Where the brief was silent
 
 - The entrance (a dot) and the exit (a star) are at the stroke's own ends, so no tail spoils the picture.
-- A stroke is nudged to make room before it's called crowded. A line that's gone over twice becomes two corridors side by side, though they may cross by bridges, mostly where a third strand meets them. A sharp tip or a tiny loop may be trimmed. Ink within half a cell of the sheet's edge counts as being half a cell in.
+- A stroke is nudged to make room before it's called crowded. A sharp tip may be trimmed. Ink within half a cell of the sheet's edge counts as being half a cell in.
 - **A point or a tooth counts if it's two cells high:** in some direction, the ink rises by 1.9 cells to its tip, and falls by as much again. Directions are tried every 5°, and a point faces the one in which it's steepest. Along that same piece of ink, the route has to rise and fall by a cell in that direction (0.98, for a slant), or else the tip is ringed. Anything lower may be smoothed away.
 - **A loop counts if it's two cells wide or high** (1.9 again), and its sides get more than a cell apart. It keeps its bridge, or else the crossing is ringed. A smaller loop or a sliver may be smoothed away, and so may a crossing where the strands only graze, or where an end gets less than half a cell past the other strand.
+- **A line that's gone over twice becomes two corridors side by side.** If it's gone over exactly, they have no bridge more than three cells from where another strand meets them, or else the place is ringed. Exactly means to within 3 of the sheet's 960 units. A hand that shakes by more really does cross its own line, and may get bridges anywhere along it.
 - The fitter is a search with a budget, so it may ring a tight spot that a cleverer one could have fitted. It offers a finer grid if it finds one that works.
 - Side passages have bridges too, so that the line's own don't give it away. "Decoy bridges" turns those off.
 - A tap or a resting finger doesn't replace the drawing. A line needs three steps. The pen runs dry after enough ink to fill the finest grid, and the page then says that the line's end is missing.
@@ -87,7 +88,7 @@ The page is all in site/src. Files in the first three rows have no vars or views
 
 | Job | Files |
 |-|-|
-| From a stroke to a line | pen, stencils, stroke, vector, track, following, tracer, draft, lanes, teeth, loops, details, nudges, mending, fit, spots |
+| From a stroke to a line | pen, stencils, stroke, vector, track, following, tracer, draft, lanes, teeth, loops, arms, details, nudges, mending, fit, spots |
 | From a line to a maze | grid, routes, passages, walks, bends, growth, maze |
 | From a maze to what's shown | paths, rings, false_turns, echo, pencil, attempt, gift |
 | What's saved | studio, card |

@@ -57,14 +57,20 @@ fn is_left(from: Point, to: Point, point: Point) -> Bool {
 // Two samples that are side by side, and the direction at right angles to the later one's strand.
 type Pair { earlier: Int, later: Int, across: Vector }
 
-// The samples, with those that run together moved a lane's width apart.
-pub fn aims(samples: [Point], grid: Grid) -> List<Point> {
-  var found = samples.list()
+// The samples, with those that run together moved a lane's width apart. `swaps` says which of the
+// long stretches have their strands change sides, and it repeats if there are more of those.
+pub fn aims(samples: [Point], grid: Grid, swaps: [Bool] = [false]) -> List<Point> {
+  var found = samples.list(), long_ones = 0
   for stretch in doubled_stretches(samples, grid) {
     // The strands keep to the sides that they were mostly drawn on. That's judged a little way
     // along them, since if one lies exactly on the other, only the places where they part can tell.
     lean = stretch.sum(it => it.gap(samples, -strand_samples) + it.gap(samples, strand_samples))
-    side = if lean < 0.0 { -1.0 } else { 1.0 }
+    var side = if lean < 0.0 { -1.0 } else { 1.0 }
+    if stretch.size >= 2 * strand_samples {
+      if swaps[long_ones % swaps.size] { side = -side }
+      long_ones += 1
+    }
+
     for pair in stretch {
       // On a slant, a corridor is a staircase, which takes a wider lane.
       width = lane_cells * F64(grid.pitch) * (pair.across.x.abs() + pair.across.y.abs())

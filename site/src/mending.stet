@@ -1,5 +1,6 @@
-// A draft may follow its stroke and still leave out a detail. This drafts it again, with one nudge
-// after another, and marks the place as crowded if none of them helps.
+// A draft may follow its stroke and still leave out a detail, or braid a doubled arm. This drafts
+// it again, with one nudge after another, and marks the place as crowded if none of them helps.
+import ./arms
 import ./details { Details }
 import ./draft { Draft }
 import ./following { Course }
@@ -27,23 +28,30 @@ pub fn mended(take first: Draft, ink: Ink, grid: Grid) -> Draft {
   if first.crowded.size > 0 and first.work > most_work / 2 { return first }
 
   wanted = Details(ink, grid)
+  along_arms = arms.cells_along(ink.dabs, grid)
+  braids = track.shared_among(first.stops, along_arms)
   var lost = wanted.lost_by(first.stops), work = first.work
   first_losses = cells_of(lost, ink, grid)
   proof following.a_track_stays_near_its_stroke(course, first.stops)
-  var fewest_faults = if first.crowded.is_empty() { first_losses } else { first.crowded }
+  var fewest_faults = if first.crowded.is_empty() { first_losses + braids } else { first.crowded }
   if fewest_faults.is_empty() { return first }
 
-  // An exaggerated point mustn't curl into a loop.
-  bridges = track.bridges(first.stops).map(it => it.0.cell) + cells_of(wanted.crossings(), ink, grid)
-  no_bridges = far_from(bridges, grid)
+  // An exaggerated point mustn't curl into a loop. Unbraiding may move bridges a long way, though.
+  bridges =
+    track.bridges(first.stops).map(it => it.0.cell) + cells_of(wanted.crossings(), ink, grid)
+  no_bridges = if braids.is_empty() {
+    far_from(bridges, grid).union(along_arms)
+  } else {
+    along_arms
+  }
 
-  // Repairs have done what they can for a tight spot.
-  is_tight = first.crowded.size > 0
+  // Repairs have done what they can for a tight spot, unless it's only a twist in an arm.
+  is_tight = first.crowded.size > 0 and braids.is_empty()
   for seed in 0..most_nudges {
     invariant fewest_faults.size > 0 and every cell in fewest_faults { course.passes(cell) }
 
     if is_tight or work >= most_work { break }
-    aims = nudges.aims(ink.samples, grid, lost, seed)
+    aims = nudges.aims(ink.samples, grid, lost, braids.size > 0, seed)
     next = Draft(Tracer { grid, samples: ink.samples, aims, no_bridges })
     losses = wanted.lost_by(next.stops)
     faults = next.crowded + cells_of(losses, ink, grid)
