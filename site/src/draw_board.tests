@@ -1,7 +1,7 @@
 import test_tabs { css, open_tab, wait }
 import ./reading {
-  open_still, board, drag_through, loop_cells, loop_corners, pieces, points_of, solve, thread,
-  ways_from,
+  open_still, board, drag_through, loop_cells, loop_corners, pieces, pinch, points_of, solve,
+  thread, ways_from,
 }
 
 with test_tabs
@@ -96,4 +96,13 @@ test "a second finger doesn't take the pen" {
   tab.finger_move(board(), 220.0, 100.0)
   tab.finger_up()
   expect solve(tab, ".board", 24 * 18) == [(100, 100), (140, 100), (180, 100), (220, 100)]
+}
+
+test "a pinch keeps the maze, and adds nothing to Undo" {
+  tab = open_still("/")
+  drag_through(tab, loop_corners())
+  pinch(tab, ((400, 340), (560, 380)), ((200, 260), (760, 460)), first_up: each(1, 2))
+  expect solve(tab, ".board", 24 * 18) == loop_cells() and tab.count(css(".wet")) == 0
+  tab.click("Undo")
+  expect tab.is_disabled("Undo")
 }

@@ -25,6 +25,22 @@ pub fn drag_through(tab: BrowserTab, places: [Place]) {
   tab.pointer_up()
 }
 
+// Puts two fingers down at the first pair of places, and moves them together to the second.
+pub fn pinch(tab: BrowserTab, from: (Place, Place), to: (Place, Place), first_up: Int = 1) {
+  tab.finger_down(board(), F64(from.0.0), F64(from.0.1))
+  tab.finger_down(board(), F64(from.1.0), F64(from.1.1), finger: 2)
+  for quarters in 1..=4 {
+    for (finger, start, end) in [(1, from.0, to.0), (2, from.1, to.1)] {
+      x = start.0 + (end.0 - start.0) * quarters / 4
+      y = start.1 + (end.1 - start.1) * quarters / 4
+      tab.finger_move(board(), F64(x), F64(y), finger: finger)
+    }
+  }
+
+  tab.finger_up(finger: first_up)
+  tab.finger_up(finger: 3 - first_up)
+}
+
 // A loop along the middles of the classic grid's cells. It has 40 steps, and crosses itself once.
 pub fn loop_corners() -> List<Place> {
   [(100, 380), (500, 380), (500, 180), (300, 180), (300, 580), (700, 580)]

@@ -1,6 +1,6 @@
 import test_tabs { BrowserTab, css }
 import ./reading {
-  Place, board, drag_through, loop_cells, loop_corners, open_still, pieces, place_of, thread,
+  Place, board, drag_through, loop_cells, loop_corners, open_still, pieces, pinch, place_of, thread,
   ways_from,
 }
 
@@ -105,4 +105,11 @@ test "an attempt is dropped if another tab changes the maze" {
   expect progress(tab) == "30 steps from the dot."
   open_still("/").click("Gentle")
   expect progress(tab) == "0 steps from the dot."
+}
+
+test "a pinch that begins on the trail doesn't rub it out" {
+  tab = solving()
+  drag_through(tab, loop_corners()[..2])
+  pinch(tab, ((260, 380), (560, 380)), ((100, 380), (760, 460)), first_up: each(1, 2))
+  expect progress(tab) == "10 steps from the dot."
 }
