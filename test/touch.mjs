@@ -1,0 +1,60 @@
+#!/usr/bin/env node
+// Touches the built page as a phone does, since Stet's page tests can't tell how far it's zoomed.
+import assert from "node:assert/strict";
+import { test } from "node:test";
+import { withTab } from "./support/chromium.mjs";
+
+const corners = [[100, 380], [500, 380], [500, 180], [300, 180], [300, 580], [700, 580]];
+const design = { stroke: corners.map(([x, y]) => ({ x, y })), grid: "classic" };
+
+// Each finger has a list of places on the sheet, and they all go along their lists together.
+async function touch(tab, ...fingers) {
+  const { left, top, unit } = await tab.run(() => {
+    const { x, y, width } = document.querySelector(".board > svg").getBoundingClientRect();
+    const { offsetLeft, offsetTop } = visualViewport;
+    return { left: x - offsetLeft, top: y - offsetTop, unit: width / 960 };
+  });
+  const steps = 10;
+  for (let at = 0; at <= steps * (fingers[0].length - 1); at++) {
+    const touchPoints = fingers.map((places, id) => {
+      const [from, to] = [Math.floor, Math.ceil].map((round) => places[round(at / steps)]);
+      const [x, y] = [0, 1].map((i) => from[i] + ((to[i] - from[i]) * (at % steps)) / steps);
+      return { id, x: left + unit * x, y: top + unit * y };
+    });
+    await tab.send("Input.dispatchTouchEvent", { type: at ? "touchMove" : "touchStart", touchPoints });
+    await tab.run(() => new Promise(requestAnimationFrame));
+  }
+  await tab.send("Input.dispatchTouchEvent", { type: "touchEnd", touchPoints: [] });
+  await tab.run(() => new Promise(requestAnimationFrame));
+}
+
+const zoomIn = (tab) => touch(tab, [[420, 380], [330, 380]], [[580, 380], [670, 380]]);
+const scale = (tab) => tab.run(() => visualViewport.scale);
+const note = (tab) => tab.run(() => document.querySelector(".panel .note").textContent);
+
+await withTab(async (tab) => {
+  const phone = { width: 390, height: 800, deviceScaleFactor: 1, mobile: true };
+  await tab.send("Emulation.setDeviceMetricsOverride", phone);
+  await tab.send("Emulation.setTouchEmulationEnabled", { enabled: true, maxTouchPoints: 5 });
+
+  await test("a pinch zooms the drawing, and then one finger draws on it", async () => {
+    await tab.restore({ design });
+    await zoomIn(tab);
+    assert.ok((await scale(tab)) > 1.2);
+    assert.match(await note(tab), /It takes 40 steps/);
+    await touch(tab, [[420, 300], [580, 300], [580, 420]]);
+    assert.match(await note(tab), /It takes 7 steps/);
+  });
+
+  await test("a pinch zooms the trail, and then one finger goes on with it", async () => {
+    await tab.restore({ design });
+    await tab.click("Solve");
+    assert.equal(await scale(tab), 1);
+    await touch(tab, [[100, 380], [500, 380]]);
+    await zoomIn(tab);
+    assert.ok((await scale(tab)) > 1.2);
+    assert.match(await note(tab), /^10 steps from the dot/);
+    await touch(tab, [[500, 380], [500, 260]]);
+    assert.match(await note(tab), /^13 steps from the dot/);
+  });
+});
