@@ -66,6 +66,7 @@ Turning a key into a direction, and a pointer into a cell, is only tested.
 - **Printing.** test/paper.mjs checks that the button asks the browser to print, and that a PDF has the puzzle on one sheet and the answer on a second, for both sizes on A4 and US Letter. No test opens the browser's own print dialog.
 - **Links.** A link reads back as it was written. gift.tests pins the mazes of four links by their plans, in site/src/sent, and of 480 more by digests.
 - That the page passes a fitted line on to be grown, which studio.stet checks after each event of a page test.
+- **Pinching.** test/touch.mjs checks that a pinch zooms a phone's screen, and that one finger then still draws and solves.
 - Undo, saving, gestures that are interrupted, telling a tap from a line, and the notice that the pen has run dry.
 
 No rule relies on a check at run time, except that a link's line is checked as it's opened, and the page says so if it can't be a route.
@@ -79,6 +80,7 @@ No rule relies on a check at run time, except that a link's line is checked as i
 - **A line that's gone over twice becomes two corridors side by side.** If it's gone over exactly, they have no bridge more than three cells from where another strand meets them, or else the place is ringed. Exactly means to within 3 of the sheet's 960 units. A hand that shakes by more really does cross its own line, and may get bridges anywhere along it.
 - The fitter is a search with a budget, so it may ring a tight spot that a cleverer one could have fitted. It offers a finer grid if it finds one that works.
 - Side passages have bridges too, so that the line's own don't give it away. "Decoy bridges" turns those off.
+- Two fingers make a pinch once each has moved 40 of the sheet's units, which is as far as a tap may. A pinch zooms the page, and changes neither the drawing nor the trail. If only one of them moves, the first still draws, and nothing zooms. To allow that, the page holds the browser's zoom back until both have moved, which Safari may take as a refusal to zoom at all.
 - A tap or a resting finger doesn't replace the drawing. A line needs three steps. The pen runs dry after enough ink to fill the finest grid, and the page then says that the line's end is missing.
 - A link doesn't show the answer, but it isn't encrypted: the route is spelled out in it.
 
@@ -88,12 +90,12 @@ The page is all in site/src. Files in the first three rows have no vars or views
 
 | Job | Files |
 |-|-|
-| From a stroke to a line | pen, stencils, stroke, vector, track, following, tracer, draft, lanes, teeth, loops, arms, details, nudges, mending, fit, spots |
+| From a stroke to a line | pen, fingers, stencils, stroke, vector, track, following, tracer, draft, lanes, teeth, loops, arms, details, nudges, mending, fit, spots |
 | From a line to a maze | grid, routes, passages, walks, bends, growth, maze |
 | From a maze to what's shown | paths, rings, false_turns, echo, pencil, attempt, gift |
 | What's saved | studio, card |
 | Views | app, workshop, the four `_step` files, gift_page, board, draw_board, verdict, picture, sheets, motion |
 
-The scripts in test/ are for Node, and drive Chromium themselves, since Stet's page tests can't read an SVG's pixels or split a page into sheets.
+The scripts in test/ are for Node, and drive Chromium themselves, since Stet's page tests can't read an SVG's pixels, tell a zoom or split a page into sheets.
 
 The page uses Stet's look, icons, tabs, toasts, tooltips, shortcuts and extra/undo. It leaves extra/zoomable, since that pans on a drag, and a drag here draws or solves. It has no dialog, since Undo takes the place of "Are you sure?".

@@ -2,6 +2,7 @@
 // Touches the built page as a phone does, since Stet's page tests can't tell how far it's zoomed.
 import assert from "node:assert/strict";
 import { test } from "node:test";
+import { setTimeout as sleep } from "node:timers/promises";
 import { withTab } from "./support/chromium.mjs";
 
 const corners = [[100, 380], [500, 380], [500, 180], [300, 180], [300, 580], [700, 580]];
@@ -24,37 +25,53 @@ async function touch(tab, ...fingers) {
     await tab.send("Input.dispatchTouchEvent", { type: at ? "touchMove" : "touchStart", touchPoints });
     await tab.run(() => new Promise(requestAnimationFrame));
   }
+
+  // The fingers stop before they lift, or the page would go on sliding.
+  await sleep(300);
   await tab.send("Input.dispatchTouchEvent", { type: "touchEnd", touchPoints: [] });
   await tab.run(() => new Promise(requestAnimationFrame));
 }
 
-const zoomIn = (tab) => touch(tab, [[420, 380], [330, 380]], [[580, 380], [670, 380]]);
+const zoomIn = (tab) => touch(tab, [[300, 380], [200, 380]], [[660, 380], [760, 380]]);
 const scale = (tab) => tab.run(() => visualViewport.scale);
 const note = (tab) => tab.run(() => document.querySelector(".panel .note").textContent);
 
-await withTab(async (tab) => {
-  const phone = { width: 390, height: 800, deviceScaleFactor: 1, mobile: true };
-  await tab.send("Emulation.setDeviceMetricsOverride", phone);
-  await tab.send("Emulation.setTouchEmulationEnabled", { enabled: true, maxTouchPoints: 5 });
+// Each test has a browser of its own, since a tab that's been touched and reloaded hears no touches.
+function onAPhone(title, steps) {
+  return test(title, () =>
+    withTab(async (tab) => {
+      const phone = { width: 390, height: 800, deviceScaleFactor: 1, mobile: true };
+      await tab.send("Emulation.setDeviceMetricsOverride", phone);
+      await tab.send("Emulation.setTouchEmulationEnabled", { enabled: true, maxTouchPoints: 5 });
+      await tab.restore({ design });
+      await steps(tab);
+    }),
+  );
+}
 
-  await test("a pinch zooms the drawing, and then one finger draws on it", async () => {
-    await tab.restore({ design });
-    await zoomIn(tab);
-    assert.ok((await scale(tab)) > 1.2);
-    assert.match(await note(tab), /It takes 40 steps/);
-    await touch(tab, [[420, 300], [580, 300], [580, 420]]);
-    assert.match(await note(tab), /It takes 7 steps/);
-  });
+await onAPhone("a pinch zooms the drawing, and then one finger draws on it", async (tab) => {
+  await zoomIn(tab);
+  assert.ok((await scale(tab)) > 1.2);
+  assert.match(await note(tab), /It takes 40 steps/);
+  await touch(tab, [[420, 300], [580, 300], [580, 420]]);
+  assert.match(await note(tab), /It takes 7 steps/);
+});
 
-  await test("a pinch zooms the trail, and then one finger goes on with it", async () => {
-    await tab.restore({ design });
-    await tab.click("Solve");
-    assert.equal(await scale(tab), 1);
-    await touch(tab, [[100, 380], [500, 380]]);
-    await zoomIn(tab);
-    assert.ok((await scale(tab)) > 1.2);
-    assert.match(await note(tab), /^10 steps from the dot/);
-    await touch(tab, [[500, 380], [500, 260]]);
-    assert.match(await note(tab), /^13 steps from the dot/);
-  });
+await onAPhone("a pinch zooms the trail, and then one finger goes on with it", async (tab) => {
+  await tab.click("Solve");
+  await touch(tab, [[100, 380], [500, 380]]);
+  assert.equal(await scale(tab), 1);
+  await zoomIn(tab);
+  assert.ok((await scale(tab)) > 1.2);
+  assert.match(await note(tab), /^10 steps from the dot/);
+  await touch(tab, [[500, 380], [500, 260]]);
+  assert.match(await note(tab), /^13 steps from the dot/);
+});
+
+await onAPhone("a pinch with one finger below the sheet zooms, and keeps the trail", async (tab) => {
+  await tab.click("Solve");
+  await touch(tab, [[100, 380], [500, 380]]);
+  await touch(tab, [[300, 380], [300, 280]], [[300, 800], [300, 900]]);
+  assert.ok((await scale(tab)) > 1.2);
+  assert.match(await note(tab), /^10 steps from the dot/);
 });

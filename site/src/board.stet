@@ -1,9 +1,44 @@
 // The sheet of paper that each step of the page works on.
+import browser
+import ./fingers { Fingers }
 import ./grid { sheet_height, sheet_width }
 import ./stroke { Point }
+import ./vector { Vector }
+
+// A pinch may have just one finger on the sheet, so these are all the page's. They hear of an event
+// after the Board's own handlers have.
+pub var fingers = Fingers()
+
+pub live is_pinching = @fingers.touch == :pinch
+
+fn follow_fingers(board: HTMLElement) {
+  @fingers = Fingers()
+  document.on_pointerdown(it => if it.pointer_type == "touch" {
+    @fingers.press(it.pointer_id, position(it, board))
+  })
+
+  document.on_pointermove(it => if it.pointer_type == "touch" {
+    @fingers.move(it.pointer_id, position(it, board))
+  })
+
+  document.on_pointerup(it => @fingers.lift(it.pointer_id))
+  document.on_pointercancel(it => @fingers.lift(it.pointer_id))
+}
+
+// Where a finger is on the page, in the sheet's units.
+fn position(event: MouseEvent, board: HTMLElement) -> Vector {
+  scale = F64(sheet_width) / board.get_bounding_client_rect().width
+  Vector { x: event.client_x * scale, y: event.client_y * scale }
+}
+
+// A browser would zoom as soon as either of two fingers moved, so it's held back until both have.
+// That lets one finger draw while another rests.
+pub fn hold_back_zoom(event: BasicEvent) {
+  if @fingers.touch == :several { event.prevent_default() }
+}
 
 pub view Board(children: view(), ...svg) {
-  <div class="board">
+  <div class="board" on.mount={follow_fingers(element)}>
     <svg viewBox="0 0 {sheet_width} {sheet_height}" ...>children()</svg>
   </div>
 }

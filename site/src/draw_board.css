@@ -1,4 +1,4 @@
-.drawing { cursor: crosshair; touch-action: none }
+.drawing { cursor: crosshair; touch-action: pinch-zoom }
 .grid-lines { stroke: var(--ground); stroke-width: 1.5 }
 
 .outcome { transition: opacity 0.2s; pointer-events: none }

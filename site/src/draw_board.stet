@@ -24,12 +24,14 @@ pub view DrawBoard(shows_line: Bool) {
   }
 
   fn move(event: PointerEvent) {
+    if board.is_pinching { @pen = none }
     if edit @pen is some(held) and held.pointer == event.id { held.move_to(point_of(event)) }
   }
 
   fn lift(event: PointerEvent) {
     if @pen?.pointer != event.id { return }
     lifted = @pen.take() else return
+    if board.is_pinching { return }
     if lifted.is_slip() {
       toasts.show("Hold down and drag to draw a line.")
     } else {
@@ -48,6 +50,7 @@ pub view DrawBoard(shows_line: Bool) {
     on.pointermove={move(event)}
     on.pointerup={lift(event)}
     on.pointercancel={if @pen?.pointer == event.id { @pen = none }}
+    on.touchmove={board.hold_back_zoom(event)}
   >
     <path class="grid-lines" d={paths.grid_lines(studio.design.grid)}/>
     <g class="outcome" class.faded={@pen is not none}>

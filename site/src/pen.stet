@@ -7,6 +7,9 @@ const ink = F64(Grid.fiendish.columns * Grid.fiendish.rows * Grid.fiendish.pitch
 
 const least_move = 3.0
 
+// A tap stays within this distance of where it began.
+pub const tap_reach = 40.0
+
 // `pointer` is the finger or mouse that holds the pen. The stroke `is_cut_short` if the pen has
 // moved on since its ink ran out.
 pub type Pen {
@@ -31,7 +34,9 @@ pub fn Pen.move_to(edit self, point: Point) {
 }
 
 // Whether it has stayed so near its start that this is a tap or a resting hand, and not a drawing.
-pub fn Pen.is_slip(self) -> Bool { @points.all(point => point.distance_to(@points[0]) < 40.0) }
+pub fn Pen.is_slip(self) -> Bool {
+  @points.all(point => point.distance_to(@points[0]) < tap_reach)
+}
 
 test "the ink runs out" {
   var pen = Pen(1, Point { x: 0, y: 0 })

@@ -1,4 +1,4 @@
-.solving { cursor: pointer; touch-action: none }
+.solving { cursor: pointer; touch-action: pinch-zoom }
 .solving:not(:focus-visible) { outline: none }
 .tip { fill: var(--ink); stroke: var(--paper); stroke-width: 0.07 }
 .searching { background: #8882 }

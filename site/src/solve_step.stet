@@ -9,9 +9,13 @@ import ./picture { Picture }
 
 // `children` go at the bottom of the panel.
 pub view SolveStep(maze: Maze, children: view()) {
-  var latest = Attempt(maze)
+  var kept = Attempt(maze)
   var pointer: Int? = none
 
+  // What a gesture has done so far. It isn't kept yet, since it may turn out to be a pinch.
+  var pending: Attempt? = none
+
+  live latest = @pending else @kept
   live attempt = if @latest.maze.value == maze { @latest } else { Attempt(maze) }
   live pencil = @attempt.pencil
   live is_solved = @attempt.is_solved()
@@ -20,33 +24,53 @@ pub view SolveStep(maze: Maze, children: view()) {
     if @is_solved { return }
     var moved = copy @attempt
     act(edit moved)
-    if moved.pencil != @pencil { @latest = moved }
+    if moved.pencil != @pencil { @pending = moved }
+  }
+
+  fn keep() {
+    if @pending.take() is some(moved) { @kept = moved }
   }
 
   fn cell_at(event: PointerEvent) -> Cell { point_of(event).cell(maze.passages.grid) }
 
   fn press(event: PointerEvent) {
+    // Steps that one finger took before a second came down are no part of a pinch.
+    if board.fingers.is_stroke() { keep() }
     if event.button != 0 or @pointer is not none { return }
     @pointer = event.id
     use_pencil(it => it.press(cell_at(event)))
   }
 
   fn drag(event: PointerEvent) {
-    if @pointer == event.id { use_pencil(it => it.drag_to(cell_at(event))) }
+    if board.is_pinching {
+      @pending = none
+    } else if @pointer == event.id {
+      use_pencil(it => it.drag_to(cell_at(event)))
+    }
   }
 
   fn release(event: PointerEvent) {
-    if @pointer == event.id { @pointer = none }
+    if @pointer != event.id { return }
+    @pointer = none
+    if board.is_pinching { @pending = none } else { keep() }
+  }
+
+  // The browser takes the fingers away as soon as it begins to zoom.
+  fn cancel(event: PointerEvent) {
+    if board.fingers.touch != :single { @pending = none }
+    release(event)
   }
 
   fn steer(event: KeyEvent) {
     heading = arrow(event.key) else return
     event.prevent_default()
     use_pencil(it => it.steer(heading))
+    keep()
   }
 
   fn start_again() {
-    @latest = Attempt(maze)
+    @pending = Attempt(maze)
+    keep()
     Window.focus("solving")
   }
 
@@ -60,7 +84,8 @@ pub view SolveStep(maze: Maze, children: view()) {
     on.pointerdown={press(event)}
     on.pointermove={drag(event)}
     on.pointerup={release(event)}
-    on.pointercancel={release(event)}
+    on.pointercancel={cancel(event)}
+    on.touchmove={board.hold_back_zoom(event)}
     on.keydown={steer(event)}
   >
     trail = Highlight {
