@@ -82,6 +82,7 @@ No rule relies on a check at run time, except that a link's line is checked as i
 - Side passages have bridges too, so that the line's own don't give it away. "Decoy bridges" turns those off.
 - Two fingers make a pinch once each has moved 40 of the sheet's units, which is as far as a tap may. A pinch zooms the page, and changes neither the drawing nor the trail. If only one of them moves, the first still draws, and nothing zooms. To allow that, the page holds the browser's zoom back until both have moved, which Safari may take as a refusal to zoom at all.
 - A tap or a resting finger doesn't replace the drawing. A line needs three steps. The pen runs dry after enough ink to fill the finest grid, and the page then says that the line's end is missing.
+- Undo goes back a hundred changes, and ten after a reload, which also ends Redo. Each tab has its own Undo, which it loses when it's closed or another tab changes the drawing.
 - A link doesn't show the answer, but it isn't encrypted: the route is spelled out in it.
 
 ## The code

@@ -72,6 +72,62 @@ test "two tabs share a drawing, and neither can undo the other's work" {
   expect one.is_disabled("Undo") and other.is_enabled("Undo")
 }
 
+test "after a reload, Undo brings back the drawing that a swipe replaced" {
+  tab = open_still("/")
+  drag_through(tab, loop_corners())
+  tab.click("Regrow")
+  drawn = floor(tab)
+  drag_through(tab, [(480, 600), (480, 200)])
+  tab.reload()
+  expect floor(tab) != drawn
+  tab.click("Undo")
+  expect floor(tab) == drawn
+}
+
+test "Undo goes back ten changes from wherever it was at each reload" {
+  set_time_limit(120s)
+  tab = open_still("/")
+  tab.click("Gentle")
+  var floors = List<Text?>()
+  for _ in 0..13 {
+    floors.push(floor(tab))
+    tab.click("Regrow")
+  }
+
+  for i in reverse 1..13 {
+    if i is 10 | 5 { tab.reload() }
+    tab.click("Undo")
+    expect floor(tab) == floors[i]
+  }
+}
+
+test "a reload doesn't let one tab undo another's work" {
+  (one, other) = (open_still("/"), open_still("/"))
+  one.click("Cat")
+  other.reload()
+  expect other.is_disabled("Undo")
+
+  // The design ends up as the first tab left it, but it's the other's work now.
+  for shape in ["Star", "Cat"] { other.click(shape) }
+
+  for tab in [one, other] { tab.reload() }
+
+  expect one.is_disabled("Undo") and other.is_enabled("Undo")
+}
+
+test "Undo is forgotten if the drawing changed while the tab was away, or if it's damaged" {
+  tab = open_still("/")
+  tab.click("Cat")
+  if each(true, false) {
+    tab.store(:local, "design", `{"grid":"gentle"}`, is_heard: false)
+  } else {
+    tab.store(:session, "past", `{"earlier":[7`, is_heard: false)
+  }
+
+  tab.reload()
+  expect tab.is_disabled("Undo")
+}
+
 test "a saved drawing that's damaged gives way to the heart" {
   tab = open_still("/")
   tab.store(:local, "design", `{"stroke":[{"x":-5,"y":9999}]}`)
@@ -84,4 +140,6 @@ test "drawing still works when nothing can be saved" {
   tab.set_storage_full(true)
   tab.type("An initial", "L")
   expect solve(tab, ".board", 24 * 18).size == 22
+  tab.click("Undo")
+  expect floor(tab) == floor(open_still("/", browser: "fresh"))
 }

@@ -17,8 +17,29 @@ var history = undo.History<Design>.new(max_steps: 100)
 live saved = storage.slot(
   "design",
   Design { stroke: Shape.heart.stroke() },
-  on.outside_change: @history.clear(),
+  on.outside_change: forget_history(),
 )
+
+// This many of the longest strokes take under half of what a browser will store.
+const steps_after_reload = 10
+
+// The designs that Undo would go back to from `latest`, with the nearest first.
+data Past { latest: Design? = none, earlier: List<Design> = [] }
+Past is Json
+
+// Each tab has its own. If it can't be saved, Undo still works until a reload.
+live past = storage.slot("past", Past {}, area: :session, shows_notice: false)
+
+task restore_history {
+  // If another tab has changed the design since, these steps would undo its work.
+  if @past.value.latest != @design { return }
+  for step in reverse @past.value.earlier { @history.record(step) }
+}
+
+fn forget_history() {
+  @history.clear()
+  @past.set(Past {})
+}
 
 pub live design = @saved.value
 pub live can_undo = @history.can_undo()
@@ -40,7 +61,14 @@ fn change(make_change: fn(edit Design)) {
   make_change(edit next)
   if next == @design { return }
   @history.record(@design)
-  @saved.set(next)
+  save(next)
+}
+
+fn save(latest: Design) {
+  var rewound = copy @history, step = copy latest, earlier = List<Design>()
+  while earlier.size < steps_after_reload and rewound.undo(edit step) { earlier.push(step) }
+  @saved.set(latest)
+  @past.set(Past { latest, earlier })
 }
 
 pub fn draw(points: [Point]) { change(it => it.stroke = points) }
@@ -53,10 +81,10 @@ pub fn regrow() { change(it => it.growth.seed = it.growth.seed +% 1) }
 
 pub fn go_back() {
   var next = copy @design
-  if @history.undo(edit next) { @saved.set(next) }
+  if @history.undo(edit next) { save(next) }
 }
 
 pub fn go_forward() {
   var next = copy @design
-  if @history.redo(edit next) { @saved.set(next) }
+  if @history.redo(edit next) { save(next) }
 }
