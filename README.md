@@ -4,7 +4,7 @@ Draw a secret picture in one stroke, and a maze grows around it with your line a
 
 1. **Draw** on the sheet with a mouse, a finger or a pen, or borrow a shape or an initial. Choose one of four grids, and regrow the side passages until you like them. Ctrl+Z undoes a change, and the drawing is kept in your browser.
 2. **Echo** sends a wave through the corridors, and shows how many steps each false turn leads.
-3. **Solve** lets you try it, by dragging or with the arrow keys.
+3. **Solve** lets you try it, by dragging or with the arrow keys. Your trail is kept too.
 4. **Print** gives the puzzle on one sheet and the answer on another, with your title and message. It also copies a link, for a friend to solve the puzzle on their screen.
 
 To run it, with Node 22.15 or later:
@@ -48,15 +48,16 @@ These are about the maze as data. Drawing it is only tested.
 
 Sampling the stroke is only tested. So is that fitting comes to an answer at all, and which answer: a fitter that called every stroke crowded or too short would pass these proofs. So would one that put bridges where the ink doesn't cross, or left out any detail under three cells across.
 
-**Of every attempt to solve a maze** (attempt.stet, pencil.stet):
+**Of every attempt to solve a maze** (attempt.stet, pencil.stet, bookmark.stet):
 
 - The trail is always a walk, and it counts as solved just when it's the whole route.
 - A step moves the pencil one cell, unless a wall or a bridge's rail is in the way. A step back rubs out.
 - A drag takes the pencil to a cell that's within four steps or in a straight line, if there's a way on which every step gets nearer to it. Otherwise it changes nothing.
 - A press does the same, and also goes to any cell of the trail. That only rubs out, unless the cell is a bridge, where the pencil may go on to the other level.
 - Pressing or dragging onto a cell adds at most four steps to the trail, or else no more than the straight line to that cell.
+- A trail that comes back is a walk from the dot in the maze that it's brought back for, and has exactly the steps that were saved, or else none.
 
-Turning a key into a direction, and a pointer into a cell, is only tested.
+Turning a key into a direction, and a pointer into a cell, is only tested. So is that the right steps are saved, that they do come back, and that their seal tells one maze from another.
 
 ### Only tested
 
@@ -83,6 +84,7 @@ No rule relies on a check at run time, except that a link's line is checked as i
 - Two fingers make a pinch once each has moved 40 of the sheet's units, which is as far as a tap may. A pinch zooms the page, and changes neither the drawing nor the trail. If only one of them moves, the first still draws, and nothing zooms. To allow that, the page holds the browser's zoom back until both have moved, which Safari may take as a refusal to zoom at all.
 - A tap or a resting finger doesn't replace the drawing. A line needs three steps. The pen runs dry after enough ink to fill the finest grid, and the page then says that the line's end is missing.
 - Undo goes back a hundred changes, and ten after a reload, which also ends Redo. Each tab has its own Undo, which it loses when it's closed or another tab changes the drawing.
+- A trail is saved when a drag ends or a key moves it. The browser keeps the maker's, and that of the last link on which a step was taken. Each is sealed with a digest of its steps and its maze, so on any other maze, or if it's damaged, the solver starts from the dot. If nothing can be saved, a trail lasts until a reload, and there's no notice.
 - A link doesn't show the answer, but it isn't encrypted: the route is spelled out in it.
 
 ## The code
@@ -93,8 +95,8 @@ The page is all in site/src. Files in the first three rows have no vars or views
 |-|-|
 | From a stroke to a line | pen, fingers, stencils, stroke, vector, track, following, tracer, draft, lanes, teeth, loops, arms, details, nudges, mending, fit, spots |
 | From a line to a maze | grid, routes, passages, walks, bends, growth, maze |
-| From a maze to what's shown | paths, rings, false_turns, echo, pencil, attempt, gift |
-| What's saved | studio, card |
+| From a maze to what's shown | paths, rings, false_turns, echo, pencil, attempt, bookmark, gift |
+| What's saved | studio, card, trails |
 | Views | app, workshop, the four `_step` files, gift_page, board, draw_board, verdict, picture, sheets, motion |
 
 The scripts in test/ are for Node, and drive Chromium themselves, since Stet's page tests can't read an SVG's pixels, tell a zoom or split a page into sheets.

@@ -1,6 +1,6 @@
 // Someone's attempt at a maze, and what each gesture does to it. The pencil is kept with its maze,
 // so that its trail is never drawn on another.
-import ./grid { Cell, Heading }
+import ./grid { Cell, Heading, Line }
 import ./maze { Maze, route_is_the_only_way_through }
 import ./pencil { Pencil }
 import ./walks { is_walk }
@@ -11,6 +11,26 @@ pub type Attempt { pub readonly maze: Frozen<Maze>, pub readonly pencil: Pencil 
 
 pub fn Attempt.new(take maze: Maze) -> Attempt {
   Attempt { maze: Frozen.of(maze), pencil: Pencil() }
+}
+
+// An attempt that has taken just these steps from the dot, or none at all if they aren't a walk.
+pub fn Attempt.along(maze: Maze, headings: [Heading]) -> Attempt {
+  spec moves = Line { start: maze.passages.entrance, headings }.moves()
+  claim identical(result.maze.value, maze)
+  claim if is_walk(maze.passages, moves) {
+    result.pencil.trail == moves
+  } else {
+    result.pencil.trail.is_empty()
+  }
+
+  var pencil = Pencil()
+  for i, heading in headings {
+    invariant pencil.trail == moves[..i] and is_walk(maze.passages, pencil.trail)
+
+    if not pencil.step(maze.passages, heading) or pencil.trail.size <= i { return Attempt(maze) }
+  }
+
+  Attempt { maze: Frozen.of(maze), pencil }
 }
 
 pub fn Attempt.tip(self) -> Cell { @pencil.tip(@maze.passages) }

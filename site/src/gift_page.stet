@@ -30,7 +30,7 @@ pub view GiftPage(code: Str) {
           </p>
         </hgroup>
       </header>
-      <div class="step"><SolveStep maze={maze}><MakeYourOwn/></SolveStep></div>
+      <div class="step"><SolveStep maze={maze} solver={:friend}><MakeYourOwn/></SolveStep></div>
       <div class="printout">
         <PuzzleSheet maze={maze} words={Card { title: gift.title, message: gift.message }}/>
       </div>

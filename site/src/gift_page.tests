@@ -21,7 +21,7 @@ test "a friend gets the same maze and the words, but not the answer" {
   expect pieces(friend, ".board .floor") == made and pieces(friend, ".printout .floor") == made
   expect friend.count(css(".route")) == 0
   drag_through(friend, loop_corners())
-  expect friend.is_visible("You found it!") and friend.stored_keys(:local).is_empty()
+  expect friend.is_visible("You found it!") and friend.stored_keys(:local) == ["link-trail"]
   friend.click("Make a maze of your own")
   expect friend.is_visible("Draw one line")
 }

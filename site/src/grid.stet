@@ -26,6 +26,8 @@ pub table Heading | across: Int | down: Int {
   west            | -1          | 0
 }
 
+Heading is Json
+
 pub fn Heading.opposite(self) -> Heading {
   match self {
     :north => :south

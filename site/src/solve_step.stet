@@ -6,10 +6,11 @@ import ./grid { Cell, Heading }
 import ./maze { Maze }
 import ./paths { Highlight, Thread }
 import ./picture { Picture }
+import ./trails { Solver }
 
 // `children` go at the bottom of the panel.
-pub view SolveStep(maze: Maze, children: view()) {
-  var kept = Attempt(maze)
+pub view SolveStep(maze: Maze, solver: Solver, children: view()) {
+  var kept = trails.resume(solver, maze)
   var pointer: Int? = none
 
   // What a gesture has done so far. It isn't kept yet, since it may turn out to be a pinch.
@@ -20,6 +21,12 @@ pub view SolveStep(maze: Maze, children: view()) {
   live pencil = @attempt.pencil
   live is_solved = @attempt.is_solved()
 
+  task resume {
+    restart on maze
+
+    if @kept.maze.value != maze { (@kept, @pending) = (trails.resume(solver, maze), none) }
+  }
+
   fn use_pencil(act: fn(edit Attempt)) {
     if @is_solved { return }
     var moved = copy @attempt
@@ -28,7 +35,9 @@ pub view SolveStep(maze: Maze, children: view()) {
   }
 
   fn keep() {
-    if @pending.take() is some(moved) { @kept = moved }
+    moved = @pending.take() else return
+    trails.save(solver, moved)
+    @kept = moved
   }
 
   fn cell_at(event: PointerEvent) -> Cell { point_of(event).cell(maze.passages.grid) }

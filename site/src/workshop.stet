@@ -66,7 +66,7 @@ pub view Workshop() {
         (:echo, some(maze)) => <EchoStep maze={maze}>
           <Onward to={:solve} step={edit @step}/>
         </EchoStep>
-        (:solve, some(maze)) => <SolveStep maze={maze}>
+        (:solve, some(maze)) => <SolveStep maze={maze} solver={:maker}>
           <Onward to={:print} step={edit @step}/>
         </SolveStep>
         (:print, some(maze)) => <PrintStep maze={maze}/>
