@@ -5,7 +5,7 @@ Draw a secret picture in one stroke, and a maze grows around it with your line a
 1. **Draw** on the sheet with a mouse, a finger or a pen, or borrow a shape or an initial. Choose one of four grids, and regrow the side passages until you like them. Ctrl+Z undoes a change, and the drawing is kept in your browser.
 2. **Echo** sends a wave through the corridors, and shows how many steps each false turn leads.
 3. **Solve** lets you try it, by dragging or with the arrow keys. Your trail is kept too.
-4. **Print** gives the puzzle on one sheet and the answer on another, with your title and message. It also copies a link, for a friend to solve the puzzle on their screen.
+4. **Print** gives the puzzle on one sheet and the answer on another, with your title and message, or either alone for a two-sided printer. It also copies a link, for a friend to solve the puzzle on their screen.
 
 To run it, with Node 22.15 or later:
 
@@ -64,7 +64,7 @@ Turning a key into a direction, and a pointer into a cell, is only tested. So is
 - **Fitting,** on generated strokes that are straight, curved, shaky or closed. The route stays within two cells of the ink itself, a roomy figure is fitted, crossings become bridges, a hairpin at any slant gets none, and scribbles are marked where they are. test/largest.mjs gives the built page the longest strokes that the pen can draw.
 - That side passages run straight round a boxy line and wind round a wiggly one, and that none leads on from the exit.
 - **What's drawn.** Tests read the corridors back from the SVG and solve them with code of their own, on every grid: on screen, on both sheets and from a link. The echo's distances are compared with those corridors. test/pixels.mjs solves each grid from a screenshot alone, so the walls and rails have to show.
-- **Printing.** test/paper.mjs checks that the button asks the browser to print, and that a PDF has the puzzle on one sheet and the answer on a second, for both sizes on A4 and US Letter. No test opens the browser's own print dialog.
+- **Printing.** test/paper.mjs checks that the button asks the browser to print, and that a PDF has the puzzle on one sheet and the answer on a second, for both sizes on A4 and US Letter. Each alone is one sheet, and the next print has both again. No test opens the browser's own print dialog.
 - **Links.** A link reads back as it was written. gift.tests pins the mazes of four links by their plans, in site/src/sent, and of 480 more by digests.
 - That the page passes a fitted line on to be grown, which studio.stet checks after each event of a page test.
 - **Pinching.** test/touch.mjs checks that a pinch zooms a phone's screen, and that one finger then still draws and solves.

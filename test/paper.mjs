@@ -23,10 +23,13 @@ function colorsIn(pdf, command) {
   return [...colors].map((it) => it.slice(1).map((share) => 255 * share));
 }
 
-async function printedSheets(tab, paper) {
+// `choose` is called before each time that it prints, since a choice of sheets lasts for just one.
+async function printedSheets(tab, paper, choose = () => {}) {
+  await choose();
   const count = (await tab.pdf(paper)).toString("latin1").match(/\/Type \/Page\b/g).length;
   const sheets = [];
   for (let number = 1; number <= count; number++) {
+    await choose();
     const sheet = await tab.pdf(paper, `${number}`);
     sheets.push({
       dots: colorsIn(sheet, "rg").filter(isGreen).length,
@@ -59,6 +62,29 @@ await withTab(async (tab) => {
           await tab.click("Print");
           assert.equal(await tab.run((it) => document.querySelectorAll(it).length, `.size-${size}`), 4);
           assert.deepEqual(await printedSheets(tab, paper), [puzzle, answer]);
+        });
+      }
+    }
+  }
+
+  const buttons = { "Print the puzzle alone": puzzle, "Print the answer alone": answer };
+  for (const [button, sheet] of Object.entries(buttons)) {
+    for (const size of ["page", "card"]) {
+      for (const [name, paper] of Object.entries(papers)) {
+        await test(`“${button}” gives a ${size} on one sheet of ${name}, just once`, async () => {
+          await tab.restore({ card: { ...wordings["the longest words"], size } });
+          await tab.run(() => {
+            window.print = () => (window.sheets = document.querySelectorAll(".printout .sheet").length);
+          });
+          await tab.click("Print");
+          assert.deepEqual(await printedSheets(tab, paper, () => tab.click(button)), [sheet]);
+          assert.equal(await tab.run(() => window.sheets), 1);
+          assert.deepEqual(await printedSheets(tab, paper), [puzzle, answer]);
+
+          // This time the browser never prints what it's first asked to.
+          await tab.click(button);
+          await tab.click("Print both sheets");
+          assert.equal(await tab.run(() => window.sheets), 2);
         });
       }
     }

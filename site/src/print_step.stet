@@ -8,6 +8,23 @@ import ./studio
 import ./maze { Maze }
 import ./sheets { AnswerSheet, PuzzleSheet }
 
+type Sheets = both | puzzle | answer
+
+var to_print = Sheets.both
+
+fn print(sheets: Sheets) {
+  @to_print = sheets
+  Window.print()
+}
+
+// So the browser's own Print gives both. If it never began to print, a key or a press has to tell.
+task go_back_to_both {
+  loop {
+    await Window.wait_for(["afterprint", "keydown", "pointerdown"])
+    @to_print = :both
+  }
+}
+
 pub view PrintStep(maze: Maze) {
   <div class="preview">
     <PuzzleSheet maze={maze} words={card.current}/>
@@ -47,9 +64,16 @@ pub view PrintStep(maze: Maze) {
         }
       </div>
     </fieldset>
-    <button class="primary" on.click={Window.print()}>
+    <button class="primary" on.click={print(:both)}>
       <Icon name={icons.printer}/>"Print both sheets"
     </button>
+    <div class="alone">
+      <button on.click={print(:puzzle)}>"Print the puzzle alone"</button>
+      <button on.click={print(:answer)}>"Print the answer alone"</button>
+      <small class="muted">
+        "A two-sided printer needs these, or it will put the answer on the back of the puzzle."
+      </small>
+    </div>
     <button on.click={copy_link()}><Icon name={icons.link}/>"Copy a link to the puzzle"</button>
     <small class="muted">
       "The link lets a friend solve it on their screen, and doesn't show them the answer."
@@ -80,8 +104,8 @@ action copy_link() {
 pub view Printout(maze: Maze?) {
   <div class="printout">
     if maze is some(shown) {
-      <PuzzleSheet maze={shown} words={card.current}/>
-      <AnswerSheet maze={shown} words={card.current}/>
+      if @to_print != :answer { <PuzzleSheet maze={shown} words={card.current}/> }
+      if @to_print != :puzzle { <AnswerSheet maze={shown} words={card.current}/> }
     } else {
       <p>"There's no maze to print yet. Draw a line that fits the grid first."</p>
     }

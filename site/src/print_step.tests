@@ -65,3 +65,19 @@ test "with no maze, the printout says so" {
   tab.set_printing(true)
   expect tab.has_text(css(".printout"), "There's no maze to print yet.")
 }
+
+test "either sheet can be printed alone, and after that the browser prints both" {
+  tab = open_tab("/")
+  tab.click("Print")
+  expect tab.has_text(css(".panel"), "A two-sided printer needs these")
+  (button, title, routes) = each(
+    ("Print the puzzle alone", "A maze for you", 0),
+    ("Print the answer alone", "The answer", 1),
+  )
+  tab.click(button)
+  tab.set_printing(true)
+  expect tab.texts(css("h1, h2")) == [title] and tab.count(css(".printout .route.low")) == routes
+  tab.set_printing(false)
+  tab.set_printing(true)
+  expect tab.texts(css("h1, h2")) == ["A maze for you", "The answer"]
+}

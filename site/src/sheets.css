@@ -28,5 +28,5 @@ svg { display: block; width: 100% }
 
 @media print {
   .sheet { width: 18cm; max-width: 100%; margin-inline: auto; padding-top: 1cm }
-  .answer { break-before: page }
+  .puzzle + .answer { break-before: page }
 }
