@@ -48,6 +48,17 @@ await withTab(async (tab) => {
     }
   }
 
+  // They're just over two cells high, so the stroke is drafted again and again before it's given up.
+  await test("a sheet full of teeth that are too fine is ringed", { timeout }, async () => {
+    const stroke = untilDry((i) => {
+      const [row, along] = [Math.floor(i / 44), i % 44];
+      return [20 + 21 * (row % 2 ? 43 - along : along), 12 + 62 * row + 50 * (i % 2)];
+    });
+    const { verdict, mazes } = await outcome(tab, stroke.filter((it) => it.y <= 720), "fiendish");
+    assert.match(verdict, /^Too tight/);
+    assert.equal(mazes, 0);
+  });
+
   await test("a line through every cell is a maze with no false turns", { timeout }, async () => {
     const stroke = Array.from({ length: 60 }, (_, i) => ({
       x: [12, 948, 948, 12][i % 4],

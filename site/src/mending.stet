@@ -5,6 +5,7 @@ import ./details { Details }
 import ./draft { Draft }
 import ./following { Course }
 import ./grid { Cell, Grid }
+import ./lanes
 import ./nudges
 import ./spots
 import ./stroke { Ink }
@@ -25,7 +26,8 @@ pub fn mended(take first: Draft, ink: Ink, grid: Grid) -> Draft {
   claim result.follows(course)
 
   // A scribble is past mending, and slow to measure.
-  if first.crowded.size > 0 and first.work > most_work / 2 { return first }
+  is_scribble = first.work > most_work / 2 or not lanes.could_help(ink.samples, grid)
+  if first.crowded.size > 0 and is_scribble { return first }
 
   wanted = Details(ink, grid)
   along_arms = arms.cells_along(ink.dabs, grid)
