@@ -15,18 +15,13 @@ To run it, with Node 22.15 or later:
     stet test --scripts    # also runs test/, with `chromium` from PATH, or CHROME_PATH
     stet release           # writes the site to site/dist
 
-## Open questions for the owner
-
-1. **Should a detail that's too fine be ringed?** Today it can be smoothed away without a mark: a zigzag a little over two cells high may become a straight line, and a loop a cell and a half across may vanish. Ringing those would refuse more drawings.
-2. **Should more be kept after a reload?** A new stroke, a borrowed shape, or a swipe or pinch on a phone's sheet replaces the drawing, and Undo brings it back only until a reload. A solver's trail is lost on a reload, or on leaving the Solve step. Both could be saved.
-3. **Does the answer need its own paper on a two-sided printer?** It's page 2, so such a printer would put it on the back of the puzzle. A blank page between them would prevent that, and cost everyone else a sheet.
-4. **Should a link hide and check its route?** It's spelled out as n, e, s and w, and a link that's altered in the middle may open another maze without a warning. A new kind of link could scramble it and add a checksum.
-5. **Should a keyboard be able to draw?** It can borrow a shape or an initial and do all the rest, but a line of one's own needs a pointer.
-6. **Is a pause acceptable for the worst scribbles?** A whole pen's ink in a small patch holds the page for about two seconds. Fitting in a worker would avoid that.
-
 ## The rules that it keeps
 
 There's exactly one route from the entrance to the exit, and it follows the fitted stroke. Every cell can be reached. Where the stroke is too crowded for the grid, the page rings the spot, makes no maze, and asks for a redraw.
+
+A point or a loop of two cells shows in the route, or else it's ringed. An arm that's gone over twice exactly has no bridge far from other strands. "Limits", below, says how those are measured.
+
+A trail that comes back is a walk from the dot in the maze that's shown, and has no step that the solver didn't take. No printed puzzle shows a route or a trail.
 
 A link that's been sent always opens the same maze. It holds only the route and a seed, so a new way of growing side passages needs a new kind of link.
 
@@ -46,7 +41,7 @@ These are about the maze as data. Drawing it is only tested.
 - The maze's route follows the points that were sampled along the stroke: all of them, in order, and each within one and a half cells.
 - If it's called crowded, at least one cell is marked. Each marked cell is within one and a half cells of a sampled point, and is in one of the spots to be ringed.
 
-Sampling the stroke is only tested. So is that fitting comes to an answer at all, and which answer: a fitter that called every stroke crowded or too short would pass these proofs. So would one that put bridges where the ink doesn't cross, or left out any detail under three cells across.
+Sampling the stroke is only tested. So is that fitting comes to an answer at all, and which answer: a fitter that called every stroke crowded or too short would pass these proofs. So would one that put bridges where the ink doesn't cross, or left out any detail under three cells across. The rules for points, loops and doubled arms aren't proved. They're checked on every fit, and that check is tested.
 
 **Of every attempt to solve a maze** (attempt.stet, pencil.stet, bookmark.stet):
 
@@ -62,30 +57,36 @@ Turning a key into a direction, and a pointer into a cell, is only tested. So is
 ### Only tested
 
 - **Fitting,** on generated strokes that are straight, curved, shaky or closed. The route stays within two cells of the ink itself, a roomy figure is fitted, crossings become bridges, a hairpin at any slant gets none, and scribbles are marked where they are. test/largest.mjs gives the built page the longest strokes that the pen can draw.
+- **Points, loops and doubled arms,** on generated ones of every slant and on every grid. The tests count the route's peaks and find its bridges with code of their own.
 - That side passages run straight round a boxy line and wind round a wiggly one, and that none leads on from the exit.
 - **What's drawn.** Tests read the corridors back from the SVG and solve them with code of their own, on every grid: on screen, on both sheets and from a link. The echo's distances are compared with those corridors. test/pixels.mjs solves each grid from a screenshot alone, so the walls and rails have to show.
 - **Printing.** test/paper.mjs checks that the button asks the browser to print, and that a PDF has the puzzle on one sheet and the answer on a second, for both sizes on A4 and US Letter. Each alone is one sheet, and the next print has both again. No test opens the browser's own print dialog.
 - **Links.** A link reads back as it was written. gift.tests pins the mazes of four links by their plans, in site/src/sent, and of 480 more by digests.
 - That the page passes a fitted line on to be grown, which studio.stet checks after each event of a page test.
 - **Pinching.** test/touch.mjs checks that a pinch zooms a phone's screen, and that one finger then still draws and solves.
-- Undo, saving, gestures that are interrupted, telling a tap from a line, and the notice that the pen has run dry.
+- Undo, saving, what's kept after a reload, gestures that are interrupted, telling a tap from a line, and the notice that the pen has run dry.
 
-No rule relies on a check at run time, except that a link's line is checked as it's opened, and the page says so if it can't be a route.
+Besides the check of each fit, two more are made at run time. A link's line is checked as it's opened, and the page says so if it can't be a route. A saved trail's seal is checked as it comes back.
+
+## Limits
+
+- **A point or a tooth counts if it's two cells high:** in some direction, the ink rises by 1.9 cells to its tip, and falls by as much again. Directions are tried every 5°, and a point faces the one in which it's steepest. Along that same piece of ink, the route has to rise and fall by a cell in that direction (0.98, for a slant), or else the tip is ringed. Anything lower may be smoothed away.
+- **A loop counts if it's two cells wide or high** (1.9 again), and its sides get more than a cell apart. It keeps its bridge, or else the crossing is ringed. A smaller loop or a sliver may be smoothed away, and so may a crossing where the strands only graze, or where an end gets less than half a cell past the other strand.
+- **A line that's gone over twice becomes two corridors side by side.** If it's gone over exactly, they have no bridge more than three cells from where another strand meets them, or else the place is ringed. Exactly means to within 3 of the sheet's 960 units. A hand that shakes by more really does cross its own line, and may get bridges anywhere along it.
+- The fitter is a search with a budget, so it may ring a tight spot that a cleverer one could have fitted. It offers a finer grid if it finds one that works.
+- The worst scribbles, such as a whole pen's ink in a small patch, hold the page for up to about two seconds.
+- A link doesn't show the answer, but it isn't encrypted: the route is spelled out in it. It has no checksum, so one that's altered in the middle may open another maze without a warning.
+- A keyboard can borrow a shape or an initial and do all the rest, but a line of one's own needs a pointer.
 
 ## Where the brief was silent
 
 - The entrance (a dot) and the exit (a star) are at the stroke's own ends, so no tail spoils the picture.
 - A stroke is nudged to make room before it's called crowded. A sharp tip may be trimmed. Ink within half a cell of the sheet's edge counts as being half a cell in.
-- **A point or a tooth counts if it's two cells high:** in some direction, the ink rises by 1.9 cells to its tip, and falls by as much again. Directions are tried every 5°, and a point faces the one in which it's steepest. Along that same piece of ink, the route has to rise and fall by a cell in that direction (0.98, for a slant), or else the tip is ringed. Anything lower may be smoothed away.
-- **A loop counts if it's two cells wide or high** (1.9 again), and its sides get more than a cell apart. It keeps its bridge, or else the crossing is ringed. A smaller loop or a sliver may be smoothed away, and so may a crossing where the strands only graze, or where an end gets less than half a cell past the other strand.
-- **A line that's gone over twice becomes two corridors side by side.** If it's gone over exactly, they have no bridge more than three cells from where another strand meets them, or else the place is ringed. Exactly means to within 3 of the sheet's 960 units. A hand that shakes by more really does cross its own line, and may get bridges anywhere along it.
-- The fitter is a search with a budget, so it may ring a tight spot that a cleverer one could have fitted. It offers a finer grid if it finds one that works.
 - Side passages have bridges too, so that the line's own don't give it away. "Decoy bridges" turns those off.
 - Two fingers make a pinch once each has moved 40 of the sheet's units, which is as far as a tap may. A pinch zooms the page, and changes neither the drawing nor the trail. If only one of them moves, the first still draws, and nothing zooms. To allow that, the page holds the browser's zoom back until both have moved, which Safari may take as a refusal to zoom at all.
 - A tap or a resting finger doesn't replace the drawing. A line needs three steps. The pen runs dry after enough ink to fill the finest grid, and the page then says that the line's end is missing.
 - Undo goes back a hundred changes, and ten after a reload, which also ends Redo. Each tab has its own Undo, which it loses when it's closed or another tab changes the drawing.
 - A trail is saved when a drag ends or a key moves it. The browser keeps the maker's, and that of the last link on which a step was taken. Each is sealed with a digest of its steps and its maze, so on any other maze, or if it's damaged, the solver starts from the dot. If nothing can be saved, a trail lasts until a reload, and there's no notice.
-- A link doesn't show the answer, but it isn't encrypted: the route is spelled out in it.
 
 ## The code
 
@@ -101,4 +102,4 @@ The page is all in site/src. Files in the first three rows have no vars or views
 
 The scripts in test/ are for Node, and drive Chromium themselves, since Stet's page tests can't read an SVG's pixels, tell a zoom or split a page into sheets.
 
-The page uses Stet's look, icons, tabs, toasts, tooltips, shortcuts and extra/undo. It leaves extra/zoomable, since that pans on a drag, and a drag here draws or solves. It has no dialog, since Undo takes the place of "Are you sure?".
+The page uses Stet's look, icons, tabs, toasts, tooltips, shortcuts and extra/undo. It leaves extra/zoomable, since that pans on a drag, and a drag here draws or solves. A pinch zooms the whole page instead. It has no dialog, since Undo takes the place of "Are you sure?".
