@@ -2,7 +2,7 @@
 
 Draw a secret picture in one stroke, and a maze grows around it with your line as the only way through. It's a web page with no server, written in Stet. Stet's pages are experimental, and this one has been tried only in Chromium.
 
-1. **Draw** on the sheet with a mouse, a finger or a pen, or borrow a shape or an initial. Choose one of four grids, and regrow the side passages until you like them. Ctrl+Z undoes a change, and the drawing is kept in your browser.
+1. **Draw** on the sheet with a mouse, a finger or a pen, borrow a shape or an initial, or write a name or an age. Choose one of four grids, and regrow the side passages until you like them. Ctrl+Z undoes a change, and the drawing is kept in your browser.
 2. **Echo** sends a wave through the corridors, and shows how many steps each false turn leads.
 3. **Solve** lets you try it, by dragging or with the arrow keys. Your trail is kept too.
 4. **Print** gives the puzzle on one sheet and the answer on another, with your title and message, or either alone for a two-sided printer. It also copies a link, for a friend to solve the puzzle on their screen.
@@ -20,6 +20,8 @@ To run it, with Node 22.15 or later:
 There's exactly one route from the entrance to the exit, and it follows the fitted stroke. Every cell can be reached. Where the stroke is too crowded for the grid, the page rings the spot, makes no maze, and asks for a redraw.
 
 A point or a loop of two cells shows in the route, or else it's ringed. An arm that's gone over twice exactly has no bridge far from other strands. "Limits", below, says how those are measured.
+
+Words that the page accepts always get a maze, whose route spells every character in order. They're never ringed or cut short. The answer sheet says what they are, and the page never puts them, as text, in anything that a solver is given. "Words", below, says which it accepts.
 
 A trail that comes back is a walk from the dot in the maze that's shown, and has no step that the solver didn't take. No printed puzzle shows a route or a trail.
 
@@ -68,6 +70,27 @@ Turning a key into a direction, and a pointer into a cell, is only tested. So is
 
 Besides the check of each fit, two more are made at run time. A link's line is checked as it's opened, and the page says so if it can't be a route. A saved trail's seal is checked as it comes back.
 
+## Words
+
+The field takes one or two words of A to Z and 0 to 9. Small letters become capitals, and extra spaces are dropped. Any other character is refused, even a tab or a no-break space, and that's said before a third word is.
+
+Each word is a row. Gentle and Classic hold one row, and Tricky and Fiendish two. A row fits a grid if either of these is true:
+
+- It has at most 2 characters on Gentle, 3 on Classic, 4 on Tricky or 6 on Fiendish.
+- Its characters, with one column between each two, take no more columns than the grid has: 16, 24, 32 or 40. A second row that has an L takes three more.
+
+| Columns | Characters |
+|-|-|
+| 4 | A D E F I L O P 0 1 |
+| 6 | K M Q T V W X Y |
+| 5 | All the rest |
+
+So MIA fits Gentle, OSCAR fits Tricky, and GRANDMA, which takes 39 columns, fits Fiendish. Words that fit a grid fit every finer one. If they don't fit the chosen grid, the page moves to the first finer one that holds them, and the grids that can't are disabled for as long as the line is words.
+
+The characters are as large as the grid allows, and fill at least two thirds of the sheet's width or height. Each row is centered, and neighbors have a clear column between them. The route goes once round each character's outline, and gets to the next by a rail that's clear of them both.
+
+Writing is one change for Undo, along with any move of grid. Drawing, borrowing or Clear replaces the words, and empties the field.
+
 ## Limits
 
 - **A point or a tooth counts if it's two cells high:** in some direction, the ink rises by 1.9 cells to its tip, and falls by as much again. Directions are tried every 5°, and a point faces the one in which it's steepest. Along that same piece of ink, the route has to rise and fall by a cell in that direction (0.98, for a slant), or else the tip is ringed. Anything lower may be smoothed away.
@@ -75,12 +98,13 @@ Besides the check of each fit, two more are made at run time. A link's line is c
 - **A line that's gone over twice becomes two corridors side by side.** If it's gone over exactly, they have no bridge more than three cells from where another strand meets them, or else the place is ringed. Exactly means to within 3 of the sheet's 960 units. A hand that shakes by more really does cross its own line, and may get bridges anywhere along it.
 - The fitter is a search with a budget, so it may ring a tight spot that a cleverer one could have fitted. It offers a finer grid if it finds one that works.
 - The worst scribbles, such as a whole pen's ink in a small patch, hold the page for up to about two seconds.
+- Fiendish as a card insert has corridors under 2 mm wide. Print says so and offers Full page, but will still print it.
 - A link doesn't show the answer, but it isn't encrypted: the route is spelled out in it. It has no checksum, so one that's altered in the middle may open another maze without a warning.
-- A keyboard can borrow a shape or an initial and do all the rest, but a line of one's own needs a pointer.
+- A keyboard can write words, borrow a shape or an initial and do all the rest, but a line of one's own needs a pointer.
 
 ## Where the brief was silent
 
-- The entrance (a dot) and the exit (a star) are at the stroke's own ends, so no tail spoils the picture.
+- The entrance (a dot) and the exit (a star) are at the stroke's own ends, so no tail spoils the picture. In a cell at the sheet's edge, the star is a little smaller, so that it shows whole.
 - A stroke is nudged to make room before it's called crowded. A sharp tip may be trimmed. Ink within half a cell of the sheet's edge counts as being half a cell in.
 - Side passages have bridges too, so that the line's own don't give it away. "Decoy bridges" turns those off.
 - Two fingers make a pinch once each has moved 40 of the sheet's units, which is as far as a tap may. A pinch zooms the page, and changes neither the drawing nor the trail. If only one of them moves, the first still draws, and nothing zooms. To allow that, the page holds the browser's zoom back until both have moved, which Safari may take as a refusal to zoom at all.
