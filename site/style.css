@@ -80,7 +80,10 @@ h1 em { color: var(--primary-text) }
   user-select: none;
 }
 
-.board > svg { display: block; width: 100%; border-radius: 8px }
+.board > svg { display: block; width: 100% }
+
+/* Rounding the whole picture would clip a star in a corner. */
+.board .ground { rx: 8px }
 
 .panel {
   display: grid;

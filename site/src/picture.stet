@@ -1,5 +1,5 @@
 // Draws a maze inside an <svg>.
-import ./grid { Cell, Grid, sheet_height, sheet_width }
+import ./grid { Cell, Grid, Heading, sheet_height, sheet_width }
 import ./maze { Maze }
 import ./paths { Highlight, Thread }
 import ./rings { rings }
@@ -30,11 +30,17 @@ pub view Picture(maze: Maze, highlights: [Highlight] = [], percent_grown: Int = 
       <path class="thread high {highlight.kind}" d={highlight.thread.high}/>
     }
     <circle class="entrance" r="0.36" transform={in_cell(maze.passages.entrance, grid)}/>
-    <polygon class="exit" points={star} transform={in_cell(maze.exit, grid)}/>
+    <polygon class="exit" points={star} transform={star_in(maze.exit, grid)}/>
   </g>
 }
 
 const star = "0,-.56 .17,-.23 .53,-.17 .27,.09 .33,.45 0,.28 -.33,.45 -.27,.09 -.53,-.17 -.17,-.23"
+
+// The star's points reach out of its cell, so at the sheet's edge it has to be smaller.
+fn star_in(cell: Cell, grid: Grid) -> Text {
+  is_at_edge = Heading.all.any(side => not grid.has(cell.next(side)))
+  in_cell(cell, grid) + if is_at_edge { " scale(0.8)" } else { "" }
+}
 
 // A transform for a shape that's measured in cells, from the middle of this one.
 pub fn in_cell(cell: Cell, grid: Grid) -> Text {
