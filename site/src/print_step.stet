@@ -58,10 +58,17 @@ pub view PrintStep(maze: Maze) {
       </legend>
       <div class="segmented">
         for size in PrintSize.all {
-          <button aria-pressed={size == card.current.size} on.click={card.set_size(size)}>
+          <button
+            id="size-{size.name}"
+            aria-pressed={size == card.current.size}
+            on.click={card.set_size(size)}
+          >
             {size.label}
           </button>
         }
+      </div>
+      <div role="status">
+        if card.current.size == :card and maze.passages.grid == :fiendish { <NarrowCorridors/> }
       </div>
     </fieldset>
     <button class="primary" on.click={print(:both)}>
@@ -79,6 +86,21 @@ pub view PrintStep(maze: Maze) {
       "The link lets a friend solve it on their screen, and doesn't show them the answer."
     </small>
   </aside>
+}
+
+view NarrowCorridors() {
+  <div class="note trouble narrow-corridors">
+    <p>"On a card insert, Fiendish has corridors under 2 mm wide, which are hard to color."</p>
+    <button
+      class="link"
+      on.click={
+        card.set_size(:page)
+        Window.focus("size-page")
+      }
+    >
+      "Use Full page"
+    </button>
+  </div>
 }
 
 action copy_link() {

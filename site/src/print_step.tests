@@ -49,6 +49,21 @@ test "a card insert is about 12 cm wide" {
   expect centimeters.is_near(12.0, 0.3)
 }
 
+test "only Fiendish as a card insert has a note about narrow corridors, which offers Full page" {
+  tab = open_tab("/")
+  tab.click("Tricky")
+  for button in ["Print", "Card insert"] { tab.click(button) }
+
+  expect not tab.has_text(css(".panel"), "corridors under 2 mm wide")
+  for button in ["Draw", "Fiendish", "Print"] { tab.click(button) }
+
+  expect tab.has_text(css(".panel"), "corridors under 2 mm wide")
+  expect tab.is_enabled("Print both sheets") and tab.count(css(".printout .size-card")) == 2
+  tab.click("Use Full page")
+  expect tab.attribute("Full page", "aria-pressed") == "true" and tab.is_focused("Full page")
+  expect not tab.has_text(css(".panel"), "corridors under 2 mm wide")
+}
+
 test "the puzzle only explains bridges if it has some" {
   tab = open_tab("/")
   tab.type("An initial", "L")
