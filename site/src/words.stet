@@ -1,0 +1,39 @@
+// A name or an age, for a route to spell.
+import json { Json }
+import unicode
+
+pub fn is_character(byte: u8) -> Bool { byte is 'A'..='Z' | '0'..='9' }
+
+pub type Word = Text where it.size > 0 and it.bytes.all(byte => is_character(byte))
+
+pub data Words { first: Word, second: Word? = none }
+Words is Json
+
+pub fn Words.text(self) -> Text {
+  if @second is some(second) { "{@first} {second}" } else { @first }
+}
+
+// `stray` has the first character that can't be written, just as it was typed.
+pub type Reading = words(Words) | blank | stray(Text) | third_word
+
+pub fn read(typed: Str) -> Reading {
+  capitals = typed.upper_ascii()
+  if not is_writable(capitals) { return :stray(first_stray(typed)) }
+  match capitals.words().list() {
+    [] => :blank
+    [first] => :words(Words { first })
+    [first, second] => :words(Words { first, second })
+    else => :third_word
+  }
+}
+
+fn is_writable(text: Str) -> Bool { text.bytes.all(byte => byte == ' ' or is_character(byte)) }
+
+// An accent may be typed apart from its letter, so this goes by the characters that a person sees.
+fn first_stray(typed: Str) -> Text {
+  for character in unicode.graphemes(typed) {
+    if not is_writable(character.upper_ascii()) { return character }
+  }
+
+  panic("every character can be written")
+}
