@@ -1,0 +1,39 @@
+   ╭╮     ╭─────╮   ╭──────╮  ╭───╮     ╭──────╮  ╭──────╮  ╭──────╮  ╭╮    ╭╮  ╭──────╮        ╭╮  ╭╮   ╭─╮  ╭╮
+  ╭╯╰╮    │     ╰╮  │╭────╮│  │   ╰╮    │╭─────╯  │╭─────╯  │╭────╮│  ││    ││  ╰──╮╭──╯        ││  ││  ╭╯ │  ││
+ ╭╯  ╰╮   │      │  ││    ╰╯  │    ╰╮   ││        ││        ││    ╰╯  ││    ││     ││           ││  ││ ╭╯ ╭╯  ││
+╭╯    ╰╮  │      │  ││        │     ╰╮  ││        ││        ││        ││    ││     ││           ││  ││╭╯ ╭╯   ││
+│      │  │     ╭╯  ││        │      │  ││        │╰────╮   ││        ││    ││     ││           ││  │╰╯ ╭╯    ││
+│      │  │╭────╯   ││        │      │  │╰────╮   │╭────╯   ││        │╰────╯│     ││           ││  │  ╭╯     ││
+│╭────╮│  │╰────╮   ││        │      │  │╭────╯   ││        ││ ╭───╮  │╭────╮│     ││           ││  │  ╰╮     ││
+││    ││  │     ╰╮  ││        │      │  ││        ││        ││ ╰──╮│  ││    ││     ││     ╭╮    ││  │   ╰╮    ││
+││    ││  │      │  ││        │     ╭╯  ││        ││        ││    ││  ││    ││     ││     ││    ││  │╭─╮ ╰╮   ││
+││    ││  │      │  ││    ╭╮  │    ╭╯   ││        ││        ││    ││  ││    ││     ││     ││    ││  ││ ╰╮ ╰╮  ││
+││    ││  │     ╭╯  │╰────╯│  │   ╭╯    │╰─────╮  ││        │╰────╯│  ││    ││  ╭──╯╰──╮  │╰────╯│  ││  ╰╮ │  │╰─────╮
+╰╯    ╰╯  ╰─────╯   ╰──────╯  ╰───╯     ╰──────╯  ╰╯        ╰──────╯  ╰╯    ╰╯  ╰──────╯  ╰──────╯  ╰╯   ╰─╯  ╰──────╯
+
+╭╮    ╭╮  ╭╮    ╭╮   ╭────╮   ╭─────╮    ╭────╮   ╭─────╮    ╭─────╮  ╭──────╮  ╭╮    ╭╮  ╭╮    ╭╮  ╭╮    ╭╮  ╭╮    ╭╮
+││    ││  │╰╮   ││  ╭╯    ╰╮  │     ╰╮  ╭╯    ╰╮  │     ╰╮  ╭╯╭────╯  ╰──╮╭──╯  ││    ││  ││    ││  ││    ││  │╰╮  ╭╯│
+│╰╮  ╭╯│  │ ╰╮  ││  │      │  │      │  │      │  │      │  │╭╯          ││     ││    ││  ││    ││  ││    ││  │ │  │ │
+│ ╰╮╭╯ │  │  │  ││  │      │  │      │  │      │  │      │  ││           ││     ││    ││  │╰╮  ╭╯│  ││ ╭╮ ││  ╰╮╰╮╭╯╭╯
+│  ╰╯  │  │  ╰╮ ││  │      │  │      │  │      │  │     ╭╯  ││           ││     ││    ││  │ │  │ │  ││ ││ ││   ╰╮╰╯╭╯
+│╭╮  ╭╮│  │   ╰─╯│  │      │  │     ╭╯  │  ╭╮  │  │   ╭─╯   │╰─────╮     ││     ││    ││  │ │  │ │  ││╭╯╰╮││    │  │
+││╰╮╭╯││  │╭─╮   │  │      │  │╭────╯   │  ││  │  │╭─╮╰╮    ╰─────╮│     ││     ││    ││  ╰╮│  │╭╯  │╰╯  ╰╯│    │  │
+││ ││ ││  ││ ╰╮  │  │      │  ││        │  ││  │  ││ ╰╮╰╮         ││     ││     ││    ││   │╰╮╭╯│   │  ╭╮  │   ╭╯╭╮╰╮
+││ ╰╯ ││  ││  │  │  │      │  ││        ╰──╯│╭─╯  ││  ╰╮╰╮        ││     ││     ││    ││   │ ││ │   │ ╭╯╰╮ │  ╭╯╭╯╰╮╰╮
+││    ││  ││  ╰╮ │  │      │  ││            ││    ││   ╰╮│       ╭╯│     ││     ││    ││   ╰╮╰╯╭╯   │╭╯  ╰╮│  │ │  │ │
+││    ││  ││   ╰╮│  ╰╮    ╭╯  ││            │╰─╮  ││    ││  ╭────╯╭╯     ││     │╰────╯│    │  │    ││    ││  │╭╯  ╰╮│
+╰╯    ╰╯  ╰╯    ╰╯   ╰────╯   ╰╯            ╰──╯  ╰╯    ╰╯  ╰─────╯      ╰╯     ╰──────╯    ╰──╯    ╰╯    ╰╯  ╰╯    ╰╯
+
+╭╮    ╭╮  ╭──────╮  ╭──────╮     ╭╮     ╭──────╮  ╭──────╮  ╭╮    ╭╮  ╭──────╮  ╭──────╮  ╭──────╮  ╭──────╮  ╭──────╮
+││    ││  ╰────╮ │  │      │    ╭╯│     ╰─────╮│  ╰─────╮│  ││    ││  │╭─────╯  │╭─────╯  ╰────╮ │  │      │  │╭────╮│
+│╰╮  ╭╯│       │ │  │      │   ╭╯ │           ││        ││  ││    ││  ││        ││             │ │  │      │  ││    ││
+│ ╰╮╭╯ │      ╭╯ │  │      │  ╭╯  │           ││        ││  ││    ││  ││        ││            ╭╯ │  │      │  ││    ││
+│  ╰╯ ╭╯     ╭╯ ╭╯  │      │  ╰──╮│           ││        ││  ││    ││  ││        ││            │  │  │      │  ││    ││
+╰─╮  ╭╯     ╭╯ ╭╯   │      │     ││     ╭─────╯│    ╭───╯│  ││    ││  │╰─────╮  │╰─╮╭──╮     ╭╯ ╭╯  ╰──╮╭──╯  │╰───╮││
+  ╰╮╭╯     ╭╯ ╭╯    │      │     ││     │╭─────╯    ╰───╮│  │╰────╯│  ╰─────╮│  │╭─╯╰─╮│    ╭╯ ╭╯   ╭──╯╰──╮  ╰────╯││
+   ││     ╭╯ ╭╯     │      │     ││     ││              ││  ╰─────╮│        ││  ││    ││    │  │    │      │        ││
+   ││     │ ╭╯      │      │     ││     ││              ││        ││        ││  ││    ││    │ ╭╯    │      │        ││
+   ││     │ │       │      │     ││     ││              ││        ││        ││  ││    ││    │╭╯     │      │        ││
+   ││     │ ╰────╮  │      │  ╭──╯╰──╮  │╰─────╮  ╭─────╯│        ││  ╭─────╯│  │╰────╯│    ││      │      │  ╭─────╯│
+   ╰╯     ╰──────╯  ╰──────╯  ╰──────╯  ╰──────╯  ╰──────╯        ╰╯  ╰──────╯  ╰──────╯    ╰╯      ╰──────╯  ╰──────╯
+
