@@ -69,7 +69,7 @@ pub view DrawBoard(shows_line: Bool) {
       if studio.fitted is :crowded(cells) {
         <CrowdedSpots cells={cells} pitch={studio.design.grid.pitch}/>
       }
-      if studio.design.stroke.is_empty() {
+      if studio.is_blank {
         <text class="invitation" x="50%" y="50%">"Draw here, in one stroke"</text>
       }
     </g>

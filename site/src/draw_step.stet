@@ -6,6 +6,7 @@ import ./paths
 import ./stencils { Shape }
 import ./studio
 import ./verdict { Verdict }
+import ./words_field { WordsField }
 
 // `children` go at the bottom of the panel.
 pub view DrawStep(children: view()) {
@@ -18,6 +19,7 @@ pub view DrawStep(children: view()) {
       <p>"Drag anywhere on the sheet, without letting go. Cross your own line if you like."</p>
     </hgroup>
     <Verdict/>
+    <WordsField/>
     <Stencils/>
     <GridChoice/>
     <div class="switches">
@@ -68,16 +70,33 @@ view Stencils() {
 }
 
 view GridChoice() {
+  live too_small = Grid.all.filter(grid => not studio.can_use(grid))
+
   chosen = studio.design.grid
 
   <fieldset>
     <legend>"Grid " <small>"{chosen.columns} × {chosen.rows} cells"</small></legend>
     <div class="segmented">
       for grid in Grid.all {
-        <button aria-pressed={grid == chosen} on.click={studio.use_grid(grid)}>{grid.label}</button>
+        <button
+          aria-pressed={grid == chosen}
+          aria-describedby={if studio.can_use(grid) { none } else { some("too-small") }}
+          disabled={not studio.can_use(grid)}
+          on.click={studio.use_grid(grid)}
+        >{grid.label}</button>
       }
     </div>
+    if not @too_small.is_empty() {
+      <small id="too-small" class="muted">{why_not(@too_small)}</small>
+    }
   </fieldset>
+}
+
+fn why_not(grids: [Grid]) -> Text {
+  labels = grids.map(grid => grid.label)
+  last = labels[labels.size - 1]
+  if labels.size == 1 { return "{last} is too small for what you wrote." }
+  "{labels[..labels.size - 1].join(", ")} and {last} are too small for what you wrote."
 }
 
 view Tools() {
@@ -107,7 +126,7 @@ view Tools() {
     >
       <Icon name={icons.redo_2}/>
     </button>
-    <button class="ghost" disabled={studio.design.stroke.is_empty()} on.click={studio.draw([])}>
+    <button class="ghost" disabled={studio.is_blank} on.click={studio.draw([])}>
       <Icon name={icons.eraser}/>"Clear"
     </button>
   </div>

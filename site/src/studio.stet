@@ -1,15 +1,21 @@
-// The drawing, and the maze that's made from it.
+// The drawing or the words, and the maze that's made from it.
 import json { Json }
 import storage
 import extra/undo
-import ./fit
+import ./fit { Fit }
 import ./grid { Grid }
 import ./growth { Growth }
+import ./lettering
 import ./maze { Maze }
+import ./room
 import ./stencils { Shape }
 import ./stroke { Point }
+import ./words { Words }
 
-pub data Design { stroke: List<Point> = [], grid: Grid = :classic, growth: Growth = Growth {} }
+// Words take the place of a stroke, and are lettered afresh for the grid, which always holds them.
+pub data Design { stroke: List<Point> = [], words: Words? = none, grid: Grid = :classic, growth: Growth = Growth {} }
+  where if words is some(written) { stroke.is_empty() and room.holds(grid, written) } else { true }
+
 Design is Json
 
 var history = undo.History<Design>.new(max_steps: 100)
@@ -39,13 +45,20 @@ task restore_history {
 fn forget_history() {
   @history.clear()
   @past.set(Past {})
+  @notice = none
 }
 
 pub live design = @saved.value
 pub live can_undo = @history.can_undo()
 pub live can_redo = @history.can_redo()
 
-pub live fitted = fit.fit(@design.stroke, @design.grid)
+pub live is_blank = @design.stroke.is_empty() and @design.words is none
+
+pub live fitted: Fit = if @design.words is some(written) {
+  :fitted(lettering.line(written, @design.grid))
+} else {
+  fit.fit(@design.stroke, @design.grid)
+}
 
 pub live maze: Maze? = if @fitted is :fitted(line) {
   Maze.around(@design.grid, line, @design.growth)
@@ -69,11 +82,19 @@ fn save(latest: Design) {
   while earlier.size < steps_after_reload and rewound.undo(edit step) { earlier.push(step) }
   @saved.set(latest)
   @past.set(Past { latest, earlier })
+  @notice = none
 }
 
-pub fn draw(points: [Point]) { change(it => it.stroke = points) }
+pub fn draw(points: [Point]) {
+  change(it => it = Design { ..it, stroke: points, words: none })
+  reset_field()
+}
 
-pub fn use_grid(grid: Grid) { change(it => it.grid = grid) }
+pub fn can_use(grid: Grid) -> Bool { @design.words.map(it => room.holds(grid, it)) else true }
+
+pub fn use_grid(grid: Grid) {
+  if can_use(grid) { change(it => it.grid = grid) }
+}
 
 pub fn use_decoy_bridges(is_on: Bool) { change(it => it.growth.has_decoy_bridges = is_on) }
 
@@ -81,10 +102,47 @@ pub fn regrow() { change(it => it.growth.seed = it.growth.seed +% 1) }
 
 pub fn go_back() {
   var next = copy @design
-  if @history.undo(edit next) { save(next) }
+  if not @history.undo(edit next) { return }
+  save(next)
+  reset_field()
 }
 
 pub fn go_forward() {
   var next = copy @design
-  if @history.redo(edit next) { save(next) }
+  if not @history.redo(edit next) { return }
+  save(next)
+  reset_field()
+}
+
+// What's been typed and not yet written. Without that, the field shows the design's words.
+var typed: Text? = none
+
+pub live field = @typed else @design.words?.text() else ""
+
+// What there is to say about the last try at writing.
+pub type Notice = moved(Grid) | stray(Text) | third_word | too_long(Words)
+
+pub var notice: Notice? = none
+
+pub fn type_in(text: Str) { (@typed, @notice) = (text, none) }
+
+fn reset_field() { (@typed, @notice) = (none, none) }
+
+pub fn write() {
+  match words.read(@field) {
+    :blank => {}
+    :stray(character) => @notice = :stray(character)
+    :third_word => @notice = :third_word
+    :words(written) => {
+      chosen = @design.grid
+      grid = room.grid_for(written, chosen) else {
+        @notice = :too_long(written)
+        return
+      }
+
+      change(it => it = Design { ..it, stroke: [], words: written, grid })
+      reset_field()
+      if grid != chosen { @notice = :moved(grid) }
+    }
+  }
 }
