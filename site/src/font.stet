@@ -30,7 +30,7 @@ table corners_of(character: u8) -> Str? {
   'S'  => "0,8 0,8- 6-,8- 8-,7- 8-,4+ 0,4+ 0,1 2,0 8,0 8,0+ 2+,0+ 0+,1+ 0+,4 8,4 8,7 6,8"
   'T'  => "4,8 4,0+ 0,0+ 0,0 8,0 8,0+ 4+,0+ 4+,8"
   'U'  => "0,8 0,0 0+,0 0+,8- 8-,8- 8-,0 8,0 8,8"
-  'V'  => "4-,8 0,2+ 0,0 0+,0 0+,1 4,7- 4+,7- 8-,1 8-,0 8,0 8,2+ 4++,8"
+  'V'  => "4-,8 0,3 0,0 0+,0 0+,2 4,8- 4+,8- 8-,2 8-,0 8,0 8,3 4++,8"
   'W'  => "0,8 0,0 0+,0 0+,5- 0++,5- 4,2 4+,2 8--,5- 8-,5- 8-,0 8,0 8,8 8-,8 8-,8- 4+,5 4,5 0+,8- 0+,8"
   'X'  => "0,8 0,7- 4-,4+ 4-,4 0,1+ 0,0 0+,0 4,4- 4+,4- 8-,0 8,0 8,1+ 4++,4 4++,4+ 8,7- 8,8 8-,8 4+,4++ 4,4++ 0+,8"
   'Y'  => "4,8 4,5 0,2+ 0,0 0+,0 0+,1 4,3 4+,3 8-,1 8-,0 8,0 8,2+ 4+,5 4+,8"

@@ -75,8 +75,11 @@ fn Scale.width_of_word(self, word: Str) -> Int {
   word.bytes.sum(character => @width_of(character) + @gap) - @gap
 }
 
-// A rail that's well clear of an F can't be taken for the foot of an E.
-const longest_stalk = 3
+// A rail that's well clear of an F can't be taken for the foot of an E. But on a long stalk, a V
+// begins to look like a Y.
+fn best_stalk(text: Str, height: Int) -> Int {
+  if text.has('V') and not text.has('F') { 1 } else { min(height / 4, 3) }
+}
 
 pub fn line(words: Words, grid: Grid) -> Line {
   require room.holds(grid, words)
@@ -87,7 +90,7 @@ pub fn line(words: Words, grid: Grid) -> Line {
 
   // Each row has a rail. Between two, there's also the lane, and a clear row under it.
   spare = grid.rows - rows * (height + 1) - 2 * (rows - 1)
-  stalk = min(min(height / 4, longest_stalk), spare / rows)
+  stalk = min(best_stalk(words.text(), height), spare / rows)
   is_alone = rows == 1 and words.first.size == 1
   top = if is_alone { (grid.rows - height) / 2 } else { (spare - rows * stalk) / 2 }
 
