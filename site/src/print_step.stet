@@ -28,7 +28,7 @@ task go_back_to_both {
 pub view PrintStep(maze: Maze) {
   <div class="preview">
     <PuzzleSheet maze={maze} words={card.current}/>
-    <AnswerSheet maze={maze} words={card.current}/>
+    <AnswerSheet maze={maze} words={card.current} secret={studio.design.words}/>
   </div>
   <aside class="panel">
     <hgroup>
@@ -127,7 +127,7 @@ pub view Printout(maze: Maze?) {
   <div class="printout">
     if maze is some(shown) {
       if @to_print != :answer { <PuzzleSheet maze={shown} words={card.current}/> }
-      if @to_print != :puzzle { <AnswerSheet maze={shown} words={card.current}/> }
+      if @to_print != :puzzle { <AnswerSheet maze={shown} words={card.current} secret={studio.design.words}/> }
     } else {
       <p>"There's no maze to print yet. Draw a line that fits the grid first."</p>
     }

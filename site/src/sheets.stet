@@ -3,6 +3,7 @@ import ./card { Card }
 import ./grid { sheet_height, sheet_width }
 import ./maze { Maze }
 import ./picture { Picture }
+import ./words { Words }
 
 pub view PuzzleSheet(maze: Maze, words: Card) {
   <article class="sheet puzzle size-{words.size.name}">
@@ -20,7 +21,7 @@ pub view PuzzleSheet(maze: Maze, words: Card) {
   </article>
 }
 
-pub view AnswerSheet(maze: Maze, words: Card) {
+pub view AnswerSheet(maze: Maze, words: Card, secret: Words?) {
   <article class="sheet answer size-{words.size.name}">
     <div class="cutout">
       <h2>"The answer"</h2>
@@ -34,6 +35,7 @@ pub view AnswerSheet(maze: Maze, words: Card) {
       </svg>
       <p class="how">
         "The picture is the only way through, and it takes {maze.route.size} steps."
+        if secret is some(spelled) { " " <strong>"It spells {spelled.text()}."</strong> }
       </p>
     </div>
   </article>

@@ -1,4 +1,5 @@
 import test_tabs { BrowserTab, css }
+import ./gift { Gift }
 import ./grid { Cell, Grid }
 import ./reading { drag_through, loop_corners, open_still, solve }
 import ./spelling
@@ -17,6 +18,13 @@ fn floor(tab: BrowserTab) -> Text? {
 }
 
 fn said(tab: BrowserTab) -> Text { tab.texts(css("#words-notice")).join("") }
+
+fn printed_answer(tab: BrowserTab) -> Text {
+  tab.set_printing(true)
+  text = tab.texts(css(".printout .answer")).join("")
+  tab.set_printing(false)
+  text
+}
 
 fn disabled_grids(tab: BrowserTab) -> List<Grid> {
   Grid.all.filter(it => tab.is_disabled(it.label))
@@ -41,6 +49,7 @@ test "Enter writes an age, and choosing a grid letters it afresh" {
   tab.press_in(field, "enter")
   expect_spells(tab, :gentle, "40")
   expect said(tab) == "" and disabled_grids(tab) == []
+  expect printed_answer(tab).ends_with(" It spells 40.")
   tab.click("Fiendish")
   expect_spells(tab, :fiendish, "40")
 }
@@ -119,8 +128,39 @@ test "drawing, borrowing or Clear replaces the words, and Undo brings them back"
 
   expect floor(tab) != written and tab.value(field) == "" and said(tab) == ""
   expect disabled_grids(tab) == [] and tab.count(css("#too-small")) == 0
+  expect not printed_answer(tab).contains("It spells")
   tab.press("ctrl+z")
   expect floor(tab) == written and tab.value(field) == "GRANDMA" and tab.is_disabled("Gentle")
+}
+
+test "only the answer sheet has the words, and a link and a trail work as for a drawn line" {
+  set_time_limit(120s)
+  maker = open_still("/")
+  write(maker, "OSCAR 9")
+  (made, route) = (floor(maker), solve(maker, ".board", 32 * 24))
+  maker.click("Print")
+  expect maker.has_text(css(".preview .answer"), "It spells OSCAR 9.")
+  expect not maker.has_text(css(".preview .puzzle"), "OSCAR")
+  maker.click("Copy a link to the puzzle")
+  code = (maker.copied() else "").cut('#').1 else ""
+  expect Gift.read(code) is some(gift) and gift.title == "A maze for you" and gift.message == ""
+  expect not code.upper_ascii().contains("OSCAR")
+
+  maker.click("Print the puzzle alone")
+  maker.set_printing(true)
+  expect maker.is_visible("A maze for you") and not maker.screen().contains("OSCAR")
+  maker.set_printing(false)
+
+  friend = open_still("/#{code}", browser: "friend")
+  expect floor(friend) == made and not friend.screen().contains("OSCAR")
+  drag_through(friend, route[..6])
+  expect friend.is_visible("5 steps from the dot.")
+
+  maker.click("Solve")
+  drag_through(maker, route[..6])
+  maker.reload()
+  maker.click("Solve")
+  expect maker.is_visible("5 steps from the dot.")
 }
 
 test "what's typed stays through a regrowth, and goes when a line is borrowed" {
