@@ -83,7 +83,9 @@ view GridChoice() {
           aria-describedby={if studio.can_use(grid) { none } else { some("too-small") }}
           disabled={not studio.can_use(grid)}
           on.click={studio.use_grid(grid)}
-        >{grid.label}</button>
+        >
+          {grid.label}
+        </button>
       }
     </div>
     if not @too_small.is_empty() {

@@ -127,7 +127,9 @@ pub view Printout(maze: Maze?) {
   <div class="printout">
     if maze is some(shown) {
       if @to_print != :answer { <PuzzleSheet maze={shown} words={card.current}/> }
-      if @to_print != :puzzle { <AnswerSheet maze={shown} words={card.current} secret={studio.design.words}/> }
+      if @to_print != :puzzle {
+        <AnswerSheet maze={shown} words={card.current} secret={studio.design.words}/>
+      }
     } else {
       <p>"There's no maze to print yet. Draw a line that fits the grid first."</p>
     }

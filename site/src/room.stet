@@ -38,13 +38,36 @@ fn row_holds(grid: Grid, word: Str, spare: Int) -> Bool {
     or word.bytes.sum(character => least_width(character) + 1) - 1 <= grid.columns - spare
 }
 
+pub proof fn words_that_fit_a_grid_fit_every_finer_one(words: Words, grid: Grid, finer: Grid) {
+  claim if holds(grid, words) and finer.columns >= grid.columns { holds(finer, words) }
+}
+
+pub proof fn short_words_always_fit(first: Word, second: Word) {
+  claim if first.size <= 2 { holds(:gentle, Words { first }) }
+  claim if first.size <= 3 { holds(:classic, Words { first }) }
+  claim if first.size <= 4 { holds(:tricky, Words { first }) }
+  claim if first.size <= 6 { holds(:fiendish, Words { first }) }
+  claim if first.size <= 4 and second.size <= 4 { holds(:tricky, Words { first, second }) }
+  claim if first.size <= 6 and second.size <= 6 { holds(:fiendish, Words { first, second }) }
+}
+
 // The chosen grid if it holds the words, or else the first finer one that does.
 pub fn grid_for(words: Words, chosen: Grid) -> Grid? {
+  claim if result is some(found) {
+    holds(found, words) and found.columns >= chosen.columns and every grid: Grid {
+      if chosen.columns <= grid.columns < found.columns { not holds(grid, words) }
+    }
+  } else {
+    every grid: Grid { not holds(grid, words) }
+  }
+
   Grid.all.first_where(grid => grid.pitch <= chosen.pitch and holds(grid, words))
 }
 
 // As much of each word as the finest grid holds.
 pub fn shortened(words: Words) -> Words {
+  claim holds(:fiendish, result)
+
   Words {
     first: start_of(words.first, word => Words { first: word }),
     second: words.second.map(second => start_of(second, word => Words {

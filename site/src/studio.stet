@@ -13,8 +13,12 @@ import ./stroke { Point }
 import ./words { Words }
 
 // Words take the place of a stroke, and are lettered afresh for the grid, which always holds them.
-pub data Design { stroke: List<Point> = [], words: Words? = none, grid: Grid = :classic, growth: Growth = Growth {} }
-  where if words is some(written) { stroke.is_empty() and room.holds(grid, written) } else { true }
+pub data Design {
+  stroke: List<Point> = [],
+  words: Words? = none,
+  grid: Grid = :classic,
+  growth: Growth = Growth {},
+} where if words is some(written) { stroke.is_empty() and room.holds(grid, written) } else { true }
 
 Design is Json
 

@@ -17,6 +17,22 @@ pub fn Words.text(self) -> Text {
 pub type Reading = words(Words) | blank | stray(Text) | third_word
 
 pub fn read(typed: Str) -> Reading {
+  spec parts = typed.upper_ascii().words().list()
+  claim (result is :stray(_))
+    == any byte in typed.bytes { byte is not 'A'..='Z' | 'a'..='z' | '0'..='9' | ' ' }
+  claim match result {
+    :words(words) => 1 <= parts.size <= 2
+      and words.first == parts[0]
+      and (if words.second is some(second) {
+        parts.size == 2 and second == parts[1]
+      } else {
+        parts.size == 1
+      })
+    :blank => parts.size == 0
+    :third_word => parts.size > 2
+    :stray(_) => true
+  }
+
   capitals = typed.upper_ascii()
   if not is_writable(capitals) { return :stray(first_stray(typed)) }
   match capitals.words().list() {
