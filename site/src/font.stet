@@ -48,11 +48,13 @@ table corners_of(character: u8) -> Str? {
   else => none
 }
 
-// Five columns leave these no room for a point in the middle.
+// Five columns leave these no room for their usual shapes.
 table cramped_corners_of(character: u8) -> Str? {
   'M'  => "0,8 0,0 0+,0 0+,2 8-,2 8-,0 8,0 8,8 8-,8 8-,4 0+,4 0+,8"
   'V'  => "2,8 0,4 0,0 0+,0 0+,4+ 8-,4+ 8-,0 8,0 8,4 6,8"
   'W'  => "0,8 0,0 0+,0 0+,4+ 8-,4+ 8-,0 8,0 8,8 8-,8 8-,6 0+,6 0+,8"
+  '6'  => "0,8 0,0 8,0 8,0+ 0+,0+ 0+,4 8,4 8,8"
+  '7'  => "2,8 2,5 8-,0++ 8-,0+ 0,0+ 0,0 8,0 8,3 2+,5+ 2+,8"
   else => none
 }
 

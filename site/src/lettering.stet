@@ -2,8 +2,8 @@
 // line goes up a stalk to each character in turn, once round it, and back down. From the end of a
 // first row, it goes back along a lane just under the rail.
 //
-// A second row stands too, and the lane gets to its rail down the sheet's left edge. If it's a
-// number, or leaves no room for that, it hangs from a rail above it instead.
+// A second row stands too, and the lane gets to its rail down the sheet's left edge. If it
+// leaves no room for that, or is a lone digit, it hangs from above instead.
 import ./font
 import ./grid { Cell, Grid, Heading, Line }
 import ./room
@@ -23,7 +23,7 @@ table Scale | narrow: Int | usual: Int | wide: Int | gap: Int | height: Int | bo
 
 fn Scale.width_of(self, character: u8) -> Int {
   match character {
-    'I' | '1' => @narrow
+    'I' => @narrow
     'K' | 'M' | 'Q' | 'T' | 'V' | 'W' | 'X' | 'Y' => @wide
     else => @usual
   }
@@ -31,7 +31,7 @@ fn Scale.width_of(self, character: u8) -> Int {
 
 // In a row that's too wide even when it's tight, these each give up a column, in this order, until
 // it fits. Those that it harms least come first.
-const squeezable = "EFLPO0DATYQKXVWM"
+const squeezable = "EFLPO0D1ATYQKXVWM"
 
 // `widths` has one for each character.
 data Row { word: Text, widths: List<Int>, gap: Int }
@@ -51,7 +51,8 @@ fn Row.width(self) -> Int { @widths.sum() + @gap * (@widths.size - 1) }
 
 fn Row.left(self, grid: Grid) -> Int { (grid.columns - @width() + 1) / 2 }
 
-fn is_number(word: Str) -> Bool { word.bytes.all(byte => byte.is_digit()) }
+// A digit by itself needs no rail, so it's neater hung. But a 1 that's hung looks like an I.
+fn is_best_hung(second: Str) -> Bool { second.size == 1 and second[0] is '2'..='9' }
 
 // How tall characters can be, and leave rows for the rails, the lane and the stalks.
 fn tallest(words: Words, grid: Grid) -> Int {
@@ -61,13 +62,9 @@ fn tallest(words: Words, grid: Grid) -> Int {
 // The largest at which no character is squeezed, or is wider than it's tall.
 fn scale_for(words: Words, grid: Grid) -> Scale {
   Scale.all.first_where(scale => {
-    columns = grid.columns - 2 * scale.border
     scale.wide <= tallest(words, grid)
-      and scale.width_of_word(words.first) <= columns
-      and (words.second.map(
-        second => scale.width_of_word(second)
-          <= if is_number(second) { columns } else { grid.columns - room.margin }
-      ) else true)
+      and scale.width_of_word(words.first) <= grid.columns - 2 * scale.border
+      and scale.width_of_word(words.second else "") <= grid.columns - room.margin
   }) else :tight
 }
 
@@ -100,7 +97,7 @@ pub fn line(words: Words, grid: Grid) -> Line {
   if words.second is some(word) {
     second = Row(word, scale, grid.columns - room.margin_needed_by(word))
     lane = top + height + stalk + 1
-    if is_number(word) or second.width() > grid.columns - room.margin {
+    if is_best_hung(word) or second.width() > grid.columns - room.margin {
       outlines = second.outlines(grid, lane + 2 + stalk, height, :north)
       go_along(edit cells, lane, outlines[0][0].column)
       add_row(edit cells, outlines, lane + 1)

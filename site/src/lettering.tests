@@ -75,7 +75,7 @@ test "a row of any kinds of character, as long as a grid holds, is spelled on th
     for usual in 0..=7 {
       word = "I".repeat(narrow) + "W".repeat(wide) + "A".repeat(squeezed) + "B".repeat(usual)
       if word.is_empty() { continue }
-      for text in [word, "{word} 7", "7 {word}", "7 {word}L"] {
+      for text in [word, "{word} 7", "7 {word}", "7 {word}L", "{word} {word}"] {
         if words.read(text) is :words(written) and room.holds(grid, written) {
           expect_maze(text, grid)
         }
@@ -99,8 +99,8 @@ test "any words get a maze that spells them, on every grid that holds them" (
 
 fn word_of(picks: [u8]) -> Text { picks.map(it => characters[it % 36]).utf8_lossy() }
 
-test "an L is always joined from below, since from above it would look like a C" {
-  text = each("HI L", "HI LOLA", "HI CHARLIE", "HI WWWWWL")
+test "a second row is joined from below if an L would look like a C, or a 1 like an I" {
+  text = each("HI L", "HI LOLA", "HI CHARLIE", "HI WWWWWL", "HI 1", "HI 16")
   route = route_of(text, :fiendish)
   for found in expect_spells(route, :fiendish, text)[1] {
     expect route[found.first].row == found.bottom
