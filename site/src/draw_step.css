@@ -13,4 +13,3 @@
 
 .switches { display: flex; flex-wrap: wrap; gap: 0.5rem 1.25rem }
 .tools { --gap: 0.25rem }
-#too-small { display: block; margin-top: 0.35rem }

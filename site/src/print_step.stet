@@ -89,7 +89,7 @@ pub view PrintStep(maze: Maze) {
 }
 
 view NarrowCorridors() {
-  <div class="note trouble narrow-corridors">
+  <div class="note trouble">
     <p>"On a card insert, Fiendish has corridors under 2 mm wide, which are hard to color."</p>
     <button
       class="link"
