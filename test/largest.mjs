@@ -59,6 +59,21 @@ await withTab(async (tab) => {
     assert.equal(mazes, 0);
   });
 
+  await test("a million letters are refused, and the most that fit can be echoed", { timeout }, async () => {
+    const write = async (text) => {
+      await tab.run(() => document.querySelector(".words input").select());
+      await tab.send("Input.insertText", { text });
+      await tab.click("Write it");
+      return tab.run(() => document.querySelector("#words-notice").textContent);
+    };
+    await tab.visit();
+    assert.match(await write("w".repeat(1_000_000)), /“WWWWWW” would fit\.$/);
+    await write("WWWWWW 8888880");
+    await tab.click("Echo");
+    await tab.until(() => /^\d+ false turnsThe longest leads \d+ steps/.test(document.querySelector(".reading")?.textContent));
+    assert.match(await tab.run(() => document.querySelector(".answer").textContent), /It spells WWWWWW 8888880\./);
+  });
+
   await test("a line through every cell is a maze with no false turns", { timeout }, async () => {
     const stroke = Array.from({ length: 60 }, (_, i) => ({
       x: [12, 948, 948, 12][i % 4],

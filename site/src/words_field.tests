@@ -118,7 +118,8 @@ test "a refusal says why, and leaves the maze, Undo and the field alone" {
 test "drawing, borrowing or Clear replaces the words, and Undo brings them back" {
   set_time_limit(120s)
   tab = open_still("/")
-  write(tab, "GRANDMA")
+  tab.type(field, "GRANDMA")
+  tab.press_in(field, "enter")
   written = floor(tab)
   match each("draw", "Star", "initial", "Clear") {
     "draw" => drag_through(tab, loop_corners())
