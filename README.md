@@ -45,6 +45,14 @@ These are about the maze as data. Drawing it is only tested.
 
 Sampling the stroke is only tested. So is that fitting comes to an answer at all, and which answer: a fitter that called every stroke crowded or too short would pass these proofs. So would one that put bridges where the ink doesn't cross, or left out any detail under three cells across. The rules for points, loops and doubled arms aren't proved. They're checked on every fit, and that check is tested.
 
+**Of whatever is typed** (words.stet, room.stet):
+
+- It's refused for a character just when it has one that isn't A to Z, a to z, 0 to 9 or a space. Otherwise, one or two words are read as they were typed but in capitals, three are refused, and none is a blank.
+- A row of any 2, 3, 4 or 6 characters fits Gentle, Classic, Tricky or Fiendish in turn, and the last two hold two such rows. Words that fit a grid fit every finer one.
+- The grid that's picked for words is the chosen one if they fit it, or else the first finer one that they fit. There's none only if they fit no grid, and then the words that are suggested do fit.
+
+Here "fit" is the rule in "Words", below. Its table of widths is only tested. So are naming the right character, and all of the lettering: no proof says that words which fit get a maze, or that it spells them.
+
 **Of every attempt to solve a maze** (attempt.stet, pencil.stet, bookmark.stet):
 
 - The trail is always a walk, and it counts as solved just when it's the whole route.
@@ -60,15 +68,17 @@ Turning a key into a direction, and a pointer into a cell, is only tested. So is
 
 - **Fitting,** on generated strokes that are straight, curved, shaky or closed. The route stays within two cells of the ink itself, a roomy figure is fitted, crossings become bridges, a hairpin at any slant gets none, and scribbles are marked where they are. test/largest.mjs gives the built page the longest strokes that the pen can draw.
 - **Points, loops and doubled arms,** on generated ones of every slant and on every grid. The tests count the route's peaks and find its bridges with code of their own.
+- **Lettering.** Every character is checked to be one sound loop at every size that it can be given. Every character alone and every pair, on all four grids, gets a maze, as do generated words and rows of every mix of widths. The tests find each character's whole outline in the route, in order, and check the clear cells, the centering and the two thirds. That a person can read them was judged by eye, and site/src/font.txt pins the shapes at one size.
+- **The secret.** test/words.mjs looks for the words in the markup of the puzzle sheet, the Solve step and the friend's page, and in the title and the link. It also tries Ctrl+Z in the field.
 - That side passages run straight round a boxy line and wind round a wiggly one, and that none leads on from the exit.
 - **What's drawn.** Tests read the corridors back from the SVG and solve them with code of their own, on every grid: on screen, on both sheets and from a link. The echo's distances are compared with those corridors. test/pixels.mjs solves each grid from a screenshot alone, so the walls and rails have to show.
-- **Printing.** test/paper.mjs checks that the button asks the browser to print, and that a PDF has the puzzle on one sheet and the answer on a second, for both sizes on A4 and US Letter. Each alone is one sheet, and the next print has both again. No test opens the browser's own print dialog.
+- **Printing.** test/paper.mjs checks that the button asks the browser to print, and that a PDF has the puzzle on one sheet and the answer on a second, for both sizes on A4 and US Letter. Each alone is one sheet, and the next print has both again. No test opens the browser's own print dialog. test/star.mjs looks for all five of the star's points at the sheet's edges and corners, on screen and on paper.
 - **Links.** A link reads back as it was written. gift.tests pins the mazes of four links by their plans, in site/src/sent, and of 480 more by digests.
 - That the page passes a fitted line on to be grown, which studio.stet checks after each event of a page test.
 - **Pinching.** test/touch.mjs checks that a pinch zooms a phone's screen, and that one finger then still draws and solves.
 - Undo, saving, what's kept after a reload, gestures that are interrupted, telling a tap from a line, and the notice that the pen has run dry.
 
-Besides the check of each fit, two more are made at run time. A link's line is checked as it's opened, and the page says so if it can't be a route. A saved trail's seal is checked as it comes back.
+Besides the check of each fit, three more are made at run time. Saved words are checked as they're loaded, and if their grid can't hold them, the page starts with the heart. A link's line is checked as it's opened, and the page says so if it can't be a route. A saved trail's seal is checked as it comes back.
 
 ## Words
 
@@ -87,9 +97,9 @@ Each word is a row. Gentle and Classic hold one row, and Tricky and Fiendish two
 
 So MIA fits Gentle, OSCAR fits Tricky, and GRANDMA, which takes 39 columns, fits Fiendish. Words that fit a grid fit every finer one. If they don't fit the chosen grid, the page moves to the first finer one that holds them, and the grids that can't are disabled for as long as the line is words.
 
-The characters are as large as the grid allows, and fill at least two thirds of the sheet's width or height. Each row is centered, and neighbors have a clear column between them. The route goes once round each character's outline, and gets to the next by a rail that's clear of them both.
+The characters are as large as the grid allows, and fill at least two thirds of the sheet's width or height. Each row is centered, and neighbors have a clear column between them. The route goes once round each character's outline, and gets to the next by a stalk and a rail, which runs under the row like an underline. A second row is reached down the sheet's left edge. It hangs from above instead if it's a lone digit from 2 to 9, or leaves fewer than three columns to spare. An L never hangs, since it would look like a C.
 
-Writing is one change for Undo, along with any move of grid. Drawing, borrowing or Clear replaces the words, and empties the field.
+Writing is one change for Undo, along with any move of grid. Drawing, borrowing or Clear replaces the words, and empties the field. Undo and Redo also drop text that was typed and not written.
 
 ## Limits
 
@@ -98,8 +108,9 @@ Writing is one change for Undo, along with any move of grid. Drawing, borrowing 
 - **A line that's gone over twice becomes two corridors side by side.** If it's gone over exactly, they have no bridge more than three cells from where another strand meets them, or else the place is ringed. Exactly means to within 3 of the sheet's 960 units. A hand that shakes by more really does cross its own line, and may get bridges anywhere along it.
 - The fitter is a search with a budget, so it may ring a tight spot that a cleverer one could have fitted. It offers a finer grid if it finds one that works.
 - The worst scribbles, such as a whole pen's ink in a small patch, hold the page for up to about two seconds.
+- Six of the widest characters need 41 columns, so on Fiendish one of them gives up a column, as two do in a second row with an L. In a word of nothing but M, W and L, that makes an M or a W look much like an H.
 - Fiendish as a card insert has corridors under 2 mm wide. Print says so and offers Full page, but will still print it.
-- A link doesn't show the answer, but it isn't encrypted: the route is spelled out in it. It has no checksum, so one that's altered in the middle may open another maze without a warning.
+- A link doesn't show the answer, but it isn't encrypted: the route is spelled out in it, so words can be read from its shape. It has no checksum, so one that's altered in the middle may open another maze without a warning.
 - A keyboard can write words, borrow a shape or an initial and do all the rest, but a line of one's own needs a pointer.
 
 ## Where the brief was silent
@@ -114,15 +125,16 @@ Writing is one change for Undo, along with any move of grid. Drawing, borrowing 
 
 ## The code
 
-The page is all in site/src. Files in the first three rows have no vars or views.
+The page is all in site/src. Files in the first four rows have no vars or views.
 
 | Job | Files |
 |-|-|
 | From a stroke to a line | pen, fingers, stencils, stroke, vector, track, following, tracer, draft, lanes, teeth, loops, arms, details, nudges, mending, fit, spots |
+| From words to a line | words, room, font, lettering |
 | From a line to a maze | grid, routes, passages, walks, bends, growth, maze |
 | From a maze to what's shown | paths, rings, false_turns, echo, pencil, attempt, bookmark, gift |
 | What's saved | studio, card, trails |
-| Views | app, workshop, the four `_step` files, gift_page, board, draw_board, verdict, picture, sheets, motion |
+| Views | app, workshop, the four `_step` files, gift_page, board, draw_board, words_field, verdict, picture, sheets, motion |
 
 The scripts in test/ are for Node, and drive Chromium themselves, since Stet's page tests can't read an SVG's pixels, tell a zoom or split a page into sheets.
 
