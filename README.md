@@ -108,7 +108,7 @@ Writing is one change for Undo, along with any move of grid. Drawing, borrowing 
 - **A line that's gone over twice becomes two corridors side by side.** If it's gone over exactly, they have no bridge more than three cells from where another strand meets them, or else the place is ringed. Exactly means to within 3 of the sheet's 960 units. A hand that shakes by more really does cross its own line, and may get bridges anywhere along it.
 - The fitter is a search with a budget, so it may ring a tight spot that a cleverer one could have fitted. It offers a finer grid if it finds one that works.
 - The worst scribbles, such as a whole pen's ink in a small patch, hold the page for up to about two seconds.
-- Six of the widest characters need 41 columns, so on Fiendish one of them gives up a column, as two do in a second row with an L. In a word of nothing but M, W and L, that makes an M or a W look much like an H.
+- Six of the widest characters need 41 columns, so on Fiendish one of them gives up a column. Up to two do in a second row of six that has an L. In a word that's nearly all M and W, such as WWWWWW, the narrowed one looks much like an H.
 - Fiendish as a card insert has corridors under 2 mm wide. Print says so and offers Full page, but will still print it.
 - A link doesn't show the answer, but it isn't encrypted: the route is spelled out in it, so words can be read from its shape. It has no checksum, so one that's altered in the middle may open another maze without a warning.
 - A keyboard can write words, borrow a shape or an initial and do all the rest, but a line of one's own needs a pointer.
