@@ -2,7 +2,7 @@
 
 Draw a secret picture in one stroke, and a maze grows around it with your line as the only way through. It's a web page with no server, written in Stet. Stet's pages are experimental, and this one has been tried only in Chromium.
 
-1. **Draw** on the sheet with a mouse, a finger or a pen, borrow a shape or an initial, or write a name or an age. Choose one of four grids, and regrow the side passages until you like them. Ctrl+Z undoes a change, and the drawing is kept in your browser.
+1. **Draw** on the sheet with a mouse, a finger or a pen, borrow a shape or an initial, or write a name or an age. Choose one of four grids, keep the false turns short for a young solver, and regrow the side passages until you like them. Ctrl+Z undoes a change, and the drawing is kept in your browser.
 2. **Echo** sends a wave through the corridors, and shows how many steps each false turn leads.
 3. **Solve** lets you try it, by dragging or with the arrow keys. Your trail is kept too.
 4. **Print** gives the puzzle on one sheet and the answer on another, with your title and message, or either alone for a two-sided printer. It also copies a link, for a friend to solve the puzzle on their screen.
@@ -22,6 +22,8 @@ There's exactly one route from the entrance to the exit, and it follows the fitt
 A point or a loop of two cells shows in the route, or else it's ringed. An arm that's gone over twice exactly has no bridge far from other strands. "Limits", below, says how those are measured.
 
 Words that the page accepts always get a maze, whose route spells every character in order. They're never ringed or cut short. The answer sheet says what they are, and the page never puts them, as text, in anything that a solver is given. "Words", below, says which it accepts.
+
+The "Short false turns" switch never changes the route, and with it off, every maze is as it was before there was a switch. What Draw and Echo say of a false turn's length is true of the maze that's shown. "Short false turns", below, says how short they are.
 
 A trail that comes back is a walk from the dot in the maze that's shown, and has no step that the solver didn't take. No printed puzzle shows a route or a trail.
 
@@ -100,6 +102,16 @@ So MIA fits Gentle, OSCAR fits Tricky, and GRANDMA, which takes 39 columns, fits
 The characters are as large as the grid allows, and fill at least two thirds of the sheet's width or height. Each row is centered, and neighbors have a clear column between them. The route goes once round each character's outline, and gets to the next by a stalk and a rail, which runs under the row like an underline. A second row is reached down the sheet's left edge. It hangs from above instead if it's a lone digit from 2 to 9, or leaves fewer than three columns to spare. An L never hangs, since it would look like a C.
 
 Writing is one change for Undo, along with any move of grid. Drawing, borrowing or Clear replaces the words, and empties the field. Undo and Redo also drop text that was typed and not written.
+
+## Short false turns
+
+A false turn's length is the number of steps from where it leaves the route to its farthest dead end. Going over or under a bridge is two steps, one on and one off. Draw gives the longest, or says that there are none if the route fills the grid.
+
+With the switch on, **no cell is more than 14 steps down a false turn, unless it's farther than that from the route. Such a cell is reached by a shortest way.** A cell's distance from the route is counted along rows and columns, from the route's nearest cell. The star doesn't count as one, and has to be gone round, since no passage leads on from it.
+
+So if every cell is within 14 steps of the route, every false turn ends within 14. A small line on a fine grid leaves cells that are farther, and they still have to be reached by the same route. Then only the false turns that lead to those cells are longer than 14, and the longest is as short as it can be. Draw gives its true length, and says why it's over.
+
+The switch is part of the drawing. Flipping it is one change for Undo, and nothing else changes it but Undo and Redo. It's off on a first visit, and in drawings that were saved without it. A link to a maze with short false turns begins with `#short.`, and any other with `#maze.`, as before.
 
 ## Limits
 
