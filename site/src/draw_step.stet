@@ -1,6 +1,7 @@
 // The first step: draw a line, and choose how the maze grows round it.
 import icons { Icon }
 import ./draw_board { DrawBoard }
+import ./false_turns { false_turns }
 import ./grid { Grid, sheet_height, sheet_width }
 import ./paths
 import ./stencils { Shape }
@@ -34,6 +35,7 @@ pub view DrawStep(children: view()) {
         "Decoy bridges"
       </label>
     </div>
+    <LongestFalseTurn/>
     <Tools/>
     children()
   </aside>
@@ -99,6 +101,17 @@ fn why_not(grids: [Grid]) -> Text {
   last = labels[labels.size - 1]
   if labels.size == 1 { return "{last} is too small for what you wrote." }
   "{labels[..labels.size - 1].join(", ")} and {last} are too small for what you wrote."
+}
+
+view LongestFalseTurn() {
+  <div role="status" class="longest">
+    maze = studio.maze else return
+    if false_turns(maze).map(turn => turn.reach).max() is some(longest) {
+      <p>"The longest false turn leads {longest.with_noun("step", "steps")}."</p>
+    } else {
+      <p>"There are no false turns."</p>
+    }
+  </div>
 }
 
 view Tools() {

@@ -143,3 +143,28 @@ test "drawing still works when nothing can be saved" {
   tab.click("Undo")
   expect floor(tab) == floor(open_still("/", browser: "fresh"))
 }
+
+fn said_of_false_turns(tab: BrowserTab) -> List<Text> { tab.texts(css(".longest p")) }
+
+test "Draw says how far the longest false turn leads, but only if there's a maze" {
+  tab = open_still("/")
+  for steps in [35, 28, 33] {
+    expect said_of_false_turns(tab) == ["The longest false turn leads {steps} steps."]
+    tab.click("Regrow")
+  }
+
+  drag_through(tab, List.filled_by(8, i => (450 + 8 * i, 200 + i % 2 * 280)))
+  expect tab.count(css(".spot")) == 1 and said_of_false_turns(tab) == []
+  tab.click("Clear")
+  expect said_of_false_turns(tab) == []
+}
+
+test "a line that leaves one cell has a false turn of one step, and one that leaves none has none" {
+  (last_x, said) =
+    each((90, "The longest false turn leads 1 step."), (30, "There are no false turns."))
+  tab = open_still("/")
+  tab.click("Gentle")
+  back_and_forth = List.filled_by(23, i => ([30, 930, 930, 30][i % 4], 30 + 60 * (i / 2)))
+  drag_through(tab, back_and_forth + [(last_x, 690)])
+  expect said_of_false_turns(tab) == [said]
+}
