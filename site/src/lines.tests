@@ -13,6 +13,24 @@ pub fn line_from(column: Int, row: Int, headings: Str) -> Line {
   }
 }
 
+// The fewest steps from a line to each cell, with none from its end. The end itself is left out.
+pub fn flooded(grid: Grid, line: Line) -> Map<Cell, Int> {
+  var front = [line.start] + line.moves().map(move => move.to)
+  end = front.pop()
+  var found = Map.of(front, cell => (cell, 0))
+  while not front.is_empty() {
+    for cell in replace(edit front, []) {
+      for next in Heading.all.map(heading => cell.next(heading)) {
+        if not grid.has(next) or next == end or found.has(next) { continue }
+        found[next] = found[cell] + 1
+        front.push(next)
+      }
+    }
+  }
+
+  found
+}
+
 pub fn stroke_through(corners: [(Int, Int)]) -> List<Point> {
   corners.map(((x, y)) => Point { x, y })
 }
