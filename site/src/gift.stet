@@ -5,18 +5,22 @@ import ./growth { Growth }
 
 pub data Gift { title: Text, message: Text, line: Line, growth: Growth, grid: Grid }
 
-// The grid's name comes last, so that a link that's been cut short can't pass for a whole one.
+// The first word says how the side passages grow, so an older page refuses a way that it doesn't
+// know. The grid's name comes last, so that a link that's been cut short can't pass for a whole
+// one.
 pub fn Gift.code(self) -> Text {
   words = "{codec.base64_url(@title)}.{codec.base64_url(@message)}"
   steps = @line.headings.map(heading => heading.name[0]).utf8_lossy()
   decoys = if @growth.has_decoy_bridges { 1 } else { 0 }
-  "maze.{words}.{@line.start.column}.{@line.start.row}.{steps}.{@growth.seed}.{decoys}.{@grid.name}"
+  kind = if @growth.has_short_false_turns { "short" } else { "maze" }
+  "{kind}.{words}.{@line.start.column}.{@line.start.row}.{steps}.{@growth.seed}.{decoys}.{@grid.name}"
 }
 
 // The line may still be one that `Maze.around` refuses.
 pub fn Gift.read(code: Str) -> Gift? {
-  ["maze", title, message, column, row, steps, seed, decoys, grid] =
+  [kind, title, message, column, row, steps, seed, decoys, grid] =
     code.split('.').list() else return none
+  if kind != "maze" and kind != "short" { return none }
   var headings = List<Heading>()
   for letter in steps.bytes {
     headings.push(try Heading.all.first_where(it => it.name[0] == letter))
@@ -26,7 +30,11 @@ pub fn Gift.read(code: Str) -> Gift? {
     title: try read_words(title),
     message: try read_words(message),
     line: Line { start: Cell { column: try column.to_int(), row: try row.to_int() }, headings },
-    growth: Growth { seed: try u32.of(try seed.to_int()), has_decoy_bridges: decoys == "1" },
+    growth: Growth {
+      seed: try u32.of(try seed.to_int()),
+      has_decoy_bridges: decoys == "1",
+      has_short_false_turns: kind == "short",
+    },
     grid: try Grid.from_name(grid),
   }
 }

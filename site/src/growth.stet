@@ -4,10 +4,16 @@ import json { Json }
 import random { Rng }
 import ./bends
 import ./grid { Cell, Heading, Move, Turn }
+import ./leash { Leash }
 import ./passages { Passages }
 
 // The same settings always grow the same maze round a line.
-pub data Growth { seed: u32 = 1, has_decoy_bridges: Bool = true }
+pub data Growth {
+  seed: u32 = 1,
+  has_decoy_bridges: Bool = true,
+  has_short_false_turns: Bool = false,
+}
+
 Growth is Json
 
 // About one step of the route in this many starts a false turn.
@@ -16,7 +22,7 @@ const steps_per_false_turn = 3
 // A side passage that comes up against a straight corridor crosses it this often.
 const bridge_chance = 0.45
 
-type Digger { exit: Cell, turns: List<Turn>, has_decoy_bridges: Bool, rng: Rng }
+type Digger { exit: Cell, turns: List<Turn>, has_decoy_bridges: Bool, leash: Leash, rng: Rng }
 
 pub fn fill(edit passages: Passages, route: [Move], exit: Cell, growth: Growth) {
   proved require is_ready(passages, exit)
@@ -25,11 +31,17 @@ pub fn fill(edit passages: Passages, route: [Move], exit: Cell, growth: Growth) 
     if passages.grid.has(cell) { passages.is_dug(cell) }
   }
 
+  var rng = random.new(growth.seed)
   var digger = Digger {
     exit,
     turns: bends.turns_of(route),
     has_decoy_bridges: growth.has_decoy_bridges,
-    rng: random.new(growth.seed),
+    leash: if growth.has_short_false_turns {
+      Leash.short(passages.grid, route.map(move => move.from()), exit, edit rng)
+    } else {
+      Leash {}
+    },
+    rng,
   }
 
   on_route = Set.of(route.map(move => move.to) + [passages.entrance])
@@ -46,7 +58,7 @@ pub fn fill(edit passages: Passages, route: [Move], exit: Cell, growth: Growth) 
     invariant is_ready(passages, exit) and digger.exit == exit
     decreases passages.room_left()
 
-    remaining = openings(passages)
+    remaining = openings(passages).filter(move => digger.may_open(passages, move))
     if remaining.is_empty() { break }
     var starts = remaining.filter(move => not on_route.has(move.from()))
     if starts.is_empty() {
@@ -157,7 +169,7 @@ fn Digger.wander_from_each(edit self, edit passages: Passages, starts: [Move], l
     invariant passages.moves.size > old passages.moves.size
       or (i == 0 and identical(passages, old passages))
 
-    if not passages.is_dug(start.to) { @wander(edit passages, start, length) }
+    if @may_open(passages, start) { @wander(edit passages, start, length) }
   }
 }
 
@@ -226,13 +238,17 @@ proof fn an_opening_can_be_dug(passages: Passages, move: Move) {
 fn Digger.choose(edit self, passages: Passages, tip: Move, wanted: Turn) -> Move? {
   claim @exit == old @exit
   claim if result is some(move) {
-    move.from() == tip.to and (is_opening(passages, move) or @can_bridge(passages, move))
+    move.from() == tip.to and (@may_open(passages, move) or @can_bridge(passages, move))
   }
 
   may_cross = @has_decoy_bridges and @rng.chance(bridge_chance)
   bends.preferring(wanted, edit @rng)
     .map(turn => tip.to.move(tip.heading.turned(turn)))
-    .first_where(move => is_opening(passages, move) or (may_cross and @can_bridge(passages, move)))
+    .first_where(move => @may_open(passages, move) or (may_cross and @can_bridge(passages, move)))
+}
+
+fn Digger.may_open(self, passages: Passages, move: Move) -> Bool {
+  is_opening(passages, move) and @leash.allows(move.to, passages.astray_after(move))
 }
 
 // A bridge needs fresh ground beyond it, and a corridor that runs right through underneath.
@@ -242,4 +258,6 @@ fn Digger.can_bridge(self, passages: Passages, move: Move) -> Bool {
     and passages.can_cross(move)
     and passages.has(below.to.move(below.heading))
     and is_opening(passages, move.to.move(move.heading))
+    and @leash.allows(move.to, passages.astray_after(move))
+    and @leash.allows(move.to.next(move.heading), passages.astray_after(move) + 1)
 }

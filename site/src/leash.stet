@@ -1,5 +1,6 @@
 // Keeps false turns short, by a limit on how far down one each cell may be. A passage that winds
 // about uses up steps that the cells behind it will need, so the limits hold some back for those.
+import random { Rng }
 import ./grid { Cell, Grid, Heading }
 
 // A short false turn ends within this many steps.
@@ -14,17 +15,17 @@ pub fn Leash.allows(self, cell: Cell, steps: Int) -> Bool {
 
 // `forks` are the cells that a false turn may start from, which are all of the route's but its
 // exit.
-pub fn Leash.short(grid: Grid, forks: [Cell], exit: Cell) -> Leash {
+pub fn Leash.short(grid: Grid, forks: [Cell], exit: Cell, edit rng: Rng) -> Leash {
   distances = Map.of(grid.cells(), cell => (cell, distance_from(forks, cell, exit)))
   var limits = Map.of(grid.cells(), cell => (cell, max(short_reach, distances[cell])))
 
-  // From the farthest inward, each cell has a nearer neighbor save it a step. It picks the one
-  // that's tightest already, which leaves the others free to wind.
+  // From the farthest inward, each cell has a nearer neighbor save it a step. A fixed choice
+  // would show in the maze as straight lanes, which no Regrow could move.
   for cell in grid.cells().sorted_by(cell => -distances[cell]) {
     nearer = Heading.all
       .map(heading => cell.next(heading))
       .filter(it => grid.has(it) and it != exit and distances[it] < distances[cell])
-    if nearer.min_by(it => limits[it]) is some(neighbor) {
+    if rng.choice(nearer) is some(neighbor) {
       limits[neighbor] = min(limits[neighbor], limits[cell] - 1)
     }
   }

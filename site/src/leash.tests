@@ -26,7 +26,8 @@ test "a cell's distance is what a flood finds that goes round the exit" {
 test "a limit is 14 at most, unless its cell is farther, and a neighbor always has a step to spare" {
   (grid, line) = (Grid.all[each(0..4)], some_line())
   (forks, exit) = forks_and_exit(line)
-  limits = Leash.short(grid, forks, exit).limits
+  var rng = random.new(each(0..3))
+  limits = Leash.short(grid, forks, exit, edit rng).limits
   expect limits.size == grid.columns * grid.rows
   for cell, steps in flooded(grid, line) {
     expect steps <= limits[cell] <= max(14, steps)

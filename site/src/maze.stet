@@ -68,7 +68,9 @@ fn lay(grid: Grid, entrance: Cell, route: [Move]) -> Passages? {
 
     proof carries_on_from_the_last_move(passages, route, i)
     proof has_room_for_the_next_move(passages, route, i)
-    if passages.leading_to(move) != route[..i].last() or not passages.dig(move) { return none }
+    if passages.leading_to(move) != route[..i].last() or not passages.dig(move, is_route: true) {
+      return none
+    }
   }
 
   proof ends_off_a_bridge(passages, route)

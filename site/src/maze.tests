@@ -81,3 +81,18 @@ test "side passages run straight round a boxy line, and wind round a wiggly one"
   expect straightness(grown(boxy, settings)) > 55
   expect straightness(grown(wiggly, settings)) < 30
 }
+
+// They wind a little less than long ones, since a far cell leaves no steps to spare.
+test "short false turns also run straight round a boxy line, and wind round a wiggly one" {
+  settings = Growth { seed: u32(each(0..12)), has_short_false_turns: true }
+  boxy = line_from(3, 3, "e".repeat(16) + "s".repeat(11) + "w".repeat(16))
+  wiggly = line_from(2, 2, "es".repeat(12) + "en".repeat(8))
+  expect straightness(grown(boxy, settings)) > 55
+  expect straightness(grown(wiggly, settings)) < 45
+}
+
+test "short false turns have decoy bridges, unless those are off" {
+  settings = Growth { seed: u32(each(0..12)), has_short_false_turns: true }
+  expect bridge_moves(grown(looped(), settings)).size > 2
+  expect bridge_moves(grown(looped(), Growth { ..settings, has_decoy_bridges: false })).size == 2
+}

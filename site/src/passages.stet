@@ -3,8 +3,9 @@
 import ./grid { Cell, Grid, Heading, Move }
 
 // How a passage is reached: by the passage `before` it, or straight from the entrance if that's
-// none. `distance` is the number of steps from the entrance to its far end.
-pub data Approach { before: Move?, distance: Int }
+// none. `distance` is the number of steps from the entrance to its far end, and `astray` is how
+// many of those are off the route.
+pub data Approach { before: Move?, distance: Int, astray: Int }
 
 // Each passage is kept as the move that leads away from the entrance, in the order they were dug.
 pub type Passages {
@@ -28,7 +29,7 @@ pub type Passages {
       move.from() == @entrance and approach.distance == 1
     }
   }
-  claim every _, approach in @moves { approach.distance <= @moves.size }
+  claim every _, approach in @moves { 0 <= approach.astray <= approach.distance <= @moves.size }
   // No passage turns on a bridge.
   claim every move, approach in @moves {
     if approach.before is some(before) and @is_bridge(before.to) { move.heading == before.heading }
@@ -78,6 +79,11 @@ pub fn Passages.leading_to(self, move: Move) -> Move? {
   if @is_bridge(straight.to) { none } else { @way_into(straight.to) }
 }
 
+// How many steps off the route this move would end, if it were dug as a side passage.
+pub fn Passages.astray_after(self, move: Move) -> Int {
+  if @leading_to(move) is some(before) { @moves[before].astray + 1 } else { 1 }
+}
+
 // Whether a move into a cell that's already dug would cross its corridor at right angles.
 pub fn Passages.can_cross(self, move: Move) -> Bool {
   move.to != @entrance and not @is_open(move) and not @is_open(move.to.move(move.heading))
@@ -119,7 +125,7 @@ pub spec fn Passages.room_left(self) -> Int {
 }
 
 // Opens a passage into fresh ground, or across a straight corridor. Returns false if it's neither.
-pub fn Passages.dig(edit self, move: Move) -> Bool {
+pub fn Passages.dig(edit self, move: Move, is_route: Bool = false) -> Bool {
   claim result == old @can_dig(move)
   claim @extends(old self) and @moves.size == old @moves.size + (if result { 1 } else { 0 })
   claim every other: Move {
@@ -129,6 +135,7 @@ pub fn Passages.dig(edit self, move: Move) -> Bool {
   if not @can_dig(move) { return false }
   before = @leading_to(move)
   distance = if before is some(earlier) { @moves[earlier].distance + 1 } else { 1 }
-  @moves[move] = Approach { before, distance }
+  astray = if is_route { 0 } else { @astray_after(move) }
+  @moves[move] = Approach { before, distance, astray }
   true
 }
