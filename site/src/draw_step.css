@@ -12,4 +12,5 @@
 }
 
 .switches { display: flex; flex-wrap: wrap; gap: 0.5rem 1.25rem }
+.longest { min-height: 1lh }
 .tools { --gap: 0.25rem }

@@ -3,6 +3,7 @@ import icons { Icon }
 import ./draw_board { DrawBoard }
 import ./false_turns { false_turns }
 import ./grid { Grid, sheet_height, sheet_width }
+import ./leash { short_reach }
 import ./paths
 import ./stencils { Shape }
 import ./studio
@@ -33,6 +34,15 @@ pub view DrawStep(children: view()) {
           on.change={studio.use_decoy_bridges(checked)}
         />
         "Decoy bridges"
+      </label>
+      <label>
+        <input
+          type="checkbox"
+          role="switch"
+          checked={studio.design.growth.has_short_false_turns}
+          on.change={studio.use_short_false_turns(checked)}
+        />
+        "Short false turns"
       </label>
     </div>
     <LongestFalseTurn/>
@@ -108,10 +118,21 @@ view LongestFalseTurn() {
     maze = studio.maze else return
     if false_turns(maze).map(turn => turn.reach).max() is some(longest) {
       <p>"The longest false turn leads {longest.with_noun("step", "steps")}."</p>
+      if studio.design.growth.has_short_false_turns and longest > short_reach { <OutOfReach/> }
     } else {
       <p>"There are no false turns."</p>
     }
   </div>
+}
+
+view OutOfReach() {
+  has_coarser = Grid.all.any(it => it.columns < studio.design.grid.columns and studio.can_use(it))
+
+  <p class="note trouble">
+    "Part of the sheet is too far from the line to reach in {short_reach} steps. Try "
+    if has_coarser { "a coarser grid, or " }
+    "a line that covers more of the sheet."
+  </p>
 }
 
 view Tools() {

@@ -102,6 +102,8 @@ pub fn use_grid(grid: Grid) {
 
 pub fn use_decoy_bridges(is_on: Bool) { change(it => it.growth.has_decoy_bridges = is_on) }
 
+pub fn use_short_false_turns(is_on: Bool) { change(it => it.growth.has_short_false_turns = is_on) }
+
 pub fn regrow() { change(it => it.growth.seed = it.growth.seed +% 1) }
 
 pub fn go_back() {
