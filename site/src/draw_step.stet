@@ -1,7 +1,6 @@
 // The first step: draw a line, and choose how the maze grows round it.
 import icons { Icon }
 import ./draw_board { DrawBoard }
-import ./false_turns { false_turns }
 import ./grid { Grid, sheet_height, sheet_width }
 import ./leash { short_reach }
 import ./paths
@@ -116,7 +115,8 @@ fn why_not(grids: [Grid]) -> Text {
 view LongestFalseTurn() {
   <div role="status" class="longest">
     maze = studio.maze else return
-    if false_turns(maze).map(turn => turn.reach).max() is some(longest) {
+    longest = maze.longest_false_turn()
+    if longest > 0 {
       <p>"The longest false turn leads {longest.with_noun("step", "steps")}."</p>
       if studio.design.growth.has_short_false_turns and longest > short_reach { <OutOfReach/> }
     } else {

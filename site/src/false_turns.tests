@@ -43,7 +43,9 @@ fn short_reaches(grid: Grid, line: Line, seed: u32, has_decoy_bridges: Bool) -> 
     }
   }
 
-  turns.map(turn => turn.reach)
+  reaches = turns.map(turn => turn.reach)
+  expect maze.longest_false_turn() == (reaches.max() else 0)
+  reaches
 }
 
 // A line of up to 40 strides, which leaves out any step that would spoil it as a route.

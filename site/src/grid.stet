@@ -80,7 +80,16 @@ pub proof fn a_move_crosses_one_side(grid: Grid, cell: Cell, heading: Heading) {
 pub fn Grid.has(self, cell: Cell) -> Bool { 0 <= cell.column < @columns and 0 <= cell.row < @rows }
 
 pub fn Grid.cells(self) -> List<Cell> {
-  List.filled_by(@columns * @rows, i => Cell { column: i % @columns, row: i / @columns })
+  claim every cell: Cell { result.has(cell) == @has(cell) }
+
+  cells = List.filled_by(@columns * @rows, i => Cell { column: i % @columns, row: i / @columns })
+  prove every cell: Cell {
+    if @has(cell) { cells[cell.row * @columns + cell.column] == cell }
+  } by {
+    cases self
+  }
+
+  cells
 }
 
 // A line through the grid, which may or may not be fit to be a maze's route.

@@ -3,8 +3,8 @@
 import json { Json }
 import random { Rng }
 import ./bends
-import ./grid { Cell, Heading, Move, Turn }
-import ./leash { Leash }
+import ./grid { Cell, Grid, Heading, Move, Turn }
+import ./leash { Leash, steps_between }
 import ./passages { Passages }
 
 // The same settings always grow the same maze round a line.
@@ -25,7 +25,10 @@ const bridge_chance = 0.45
 type Digger { exit: Cell, turns: List<Turn>, has_decoy_bridges: Bool, leash: Leash, rng: Rng }
 
 pub fn fill(edit passages: Passages, route: [Move], exit: Cell, growth: Growth) {
-  proved require is_ready(passages, exit)
+  proved require is_bare(passages, route, exit)
+    and passages.is_dug(exit)
+    and passages.has_whole_bridges()
+  claim if growth.has_short_false_turns { has_short_false_turns(passages, route, exit) }
   claim keeps(passages, old passages, exit) and passages.has_whole_bridges()
   claim every cell: Cell {
     if passages.grid.has(cell) { passages.is_dug(cell) }
@@ -37,7 +40,7 @@ pub fn fill(edit passages: Passages, route: [Move], exit: Cell, growth: Growth) 
     turns: bends.turns_of(route),
     has_decoy_bridges: growth.has_decoy_bridges,
     leash: if growth.has_short_false_turns {
-      Leash.short(passages.grid, route.map(move => move.from()), exit, edit rng)
+      short_leash(passages, route, exit, edit rng)
     } else {
       Leash {}
     },
@@ -45,9 +48,10 @@ pub fn fill(edit passages: Passages, route: [Move], exit: Cell, growth: Growth) 
   }
 
   on_route = Set.of(route.map(move => move.to) + [passages.entrance])
+  spec first = digger
 
   // The false turns each get a start first. It's a short one, or one would wall in the others.
-  forks = openings(passages).filter(move => move.from() != exit)
+  forks = digger.openings(passages).filter(move => move.from() != exit)
   count = min(forks.size, route.size.ceil_div(steps_per_false_turn))
   digger.wander_from_each(edit passages, digger.rng.sample(forks, count), passages.grid.columns / 3)
 
@@ -55,10 +59,12 @@ pub fn fill(edit passages: Passages, route: [Move], exit: Cell, growth: Growth) 
   // has walled in, since a row of stubs along it would give it away.
   loop {
     // Each round leaves the bridges whole, and digs at least one passage.
-    invariant is_ready(passages, exit) and digger.exit == exit
+    invariant digger.is_ready(passages)
+      and digger.has_rules_of(first)
+      and keeps(passages, old passages, exit)
     decreases passages.room_left()
 
-    remaining = openings(passages).filter(move => digger.may_open(passages, move))
+    remaining = digger.openings(passages)
     if remaining.is_empty() { break }
     var starts = remaining.filter(move => not on_route.has(move.from()))
     if starts.is_empty() {
@@ -69,21 +75,110 @@ pub fn fill(edit passages: Passages, route: [Move], exit: Cell, growth: Growth) 
     digger.wander_from_each(edit passages, starts, passages.grid.columns)
   }
 
+  proof stays_fed(digger.leash, passages, old passages)
   prove every cell: Cell {
     if passages.grid.has(cell) { passages.is_dug(cell) }
   } by {
-    if passages.grid.has(cell) { is_dug_without_openings(passages, cell) }
+    if passages.grid.has(cell) {
+      if growth.has_short_false_turns {
+        is_dug_within_the_leash(digger, passages, cell)
+      } else {
+        is_dug_without_openings(passages, cell)
+      }
+    }
   }
 }
 
+// No passage is more than 14 steps down a false turn, unless there's no shorter way to it.
+pub spec fn has_short_false_turns(passages: Passages, route: [Move], exit: Cell) -> Bool {
+  every move, approach in passages.moves {
+    is_short(approach.astray, move.to, passages.entrance, route, exit)
+  }
+}
+
+// A false turn could start from any cell of the route but the exit.
+spec fn is_short(steps: Int, cell: Cell, entrance: Cell, route: [Move], exit: Cell) -> Bool {
+  steps <= 14
+    or (steps <= steps_between(entrance, cell, exit) and every move in route {
+      move.to == exit or steps <= steps_between(move.to, cell, exit)
+    })
+}
+
+fn short_leash(passages: Passages, route: [Move], exit: Cell, edit rng: Rng) -> Leash {
+  proved require is_bare(passages, route, exit)
+  claim is_short_leash(result, passages.grid, passages.entrance, route, exit)
+  claim feeds_all_fresh_ground(result, passages)
+
+  forks = ([passages.entrance] + route.map(move => move.to)).filter(cell => cell != exit)
+  prove forks.has(passages.entrance)
+    and every move in route { move.to == exit or forks.has(move.to) }
+  prove every fork in forks { passages.is_dug(fork) }
+  Leash.short(passages.grid, forks, exit, edit rng)
+}
+
+spec fn is_short_leash(
+  leash: Leash,
+  grid: Grid,
+  entrance: Cell,
+  route: [Move],
+  exit: Cell,
+) -> Bool {
+  every cell: Cell {
+    if grid.has(cell) {
+      leash.limits.get(cell) is some(limit)
+        and limit >= 0
+        and is_short(limit, cell, entrance, route, exit)
+    }
+  }
+}
+
+spec fn feeds_all_fresh_ground(leash: Leash, passages: Passages) -> Bool {
+  every cell: Cell {
+    if passages.grid.has(cell) { passages.is_dug(cell) or leash.is_fed(passages.grid, cell) }
+  }
+}
+
+proof fn stays_fed(leash: Leash, passages: Passages, earlier: Passages) {
+  require passages.extends(earlier)
+  claim if feeds_all_fresh_ground(leash, earlier) { feeds_all_fresh_ground(leash, passages) }
+
+  prove every cell: Cell {
+    if earlier.is_dug(cell) { passages.is_dug(cell) }
+  } by {
+    if earlier.way_into(cell) is some(move) { prove passages.has(move) }
+  }
+}
+
+// The route has been laid, and there are no side passages yet.
+spec fn is_bare(passages: Passages, route: [Move], exit: Cell) -> Bool {
+  passages.grid.has(exit)
+    and exit != passages.entrance
+    and every move in route { passages.has(move) }
+    and every _, approach in passages.moves { approach.astray == 0 }
+}
+
 // This holds before and after each corridor is dug.
-spec fn is_ready(passages: Passages, exit: Cell) -> Bool {
-  passages.is_dug(exit) and passages.has_whole_bridges()
+spec fn Digger.is_ready(self, passages: Passages) -> Bool {
+  passages.is_dug(@exit) and passages.has_whole_bridges() and @is_obeyed(passages)
+}
+
+spec fn Digger.is_obeyed(self, passages: Passages) -> Bool {
+  every move, approach in passages.moves { @leash.allows(move.to, approach.astray) }
+}
+
+spec fn Digger.has_rules_of(self, earlier: Digger) -> Bool {
+  @exit == earlier.exit and identical(@leash, earlier.leash)
 }
 
 // Digging keeps the passages that there were, and takes none across the exit.
 spec fn keeps(passages: Passages, earlier: Passages, exit: Cell) -> Bool {
-  passages.extends(earlier) and passages.is_bridge(exit) == earlier.is_bridge(exit)
+  adds_side_passages(passages, earlier) and passages.is_bridge(exit) == earlier.is_bridge(exit)
+}
+
+spec fn adds_side_passages(passages: Passages, earlier: Passages) -> Bool {
+  passages.extends(earlier) and every move, approach in passages.moves {
+    approach.astray > 0 or earlier.moves.get(move)?.astray == 0
+  }
 }
 
 fn is_opening(passages: Passages, move: Move) -> Bool {
@@ -92,27 +187,19 @@ fn is_opening(passages: Passages, move: Move) -> Bool {
 
 // Every move that leads from a corridor into fresh ground.
 fn openings(passages: Passages) -> List<Move> {
-  claim every move in result { is_opening(passages, move) }
-  claim if result.is_empty() {
-    every move: Move { not is_opening(passages, move) }
-  }
+  claim every move: Move { result.has(move) == is_opening(passages, move) }
 
   var found = List<Move>()
   for row in 0..passages.grid.rows {
-    // If it has found none yet, the rows above have none.
-    invariant if found.is_empty() {
-      every move: Move {
-        if is_opening(passages, move) { move.to.row >= row }
-      }
+    invariant every move: Move {
+      found.has(move) == (is_opening(passages, move) and move.to.row < row)
     }
 
     for column in 0..passages.grid.columns {
-      invariant if found.is_empty() {
-        every move: Move {
-          if is_opening(passages, move) {
-            move.to.row > row or (move.to.row == row and move.to.column >= column)
-          }
-        }
+      invariant every move: Move {
+        found.has(move)
+          == (is_opening(passages, move)
+            and (move.to.row < row or (move.to.row == row and move.to.column < column)))
       }
 
       found.append(openings_into(passages, Cell { column, row }))
@@ -123,11 +210,8 @@ fn openings(passages: Passages) -> List<Move> {
 }
 
 fn openings_into(passages: Passages, to: Cell) -> List<Move> {
-  claim every move in result { is_opening(passages, move) }
-  claim if result.is_empty() {
-    every move: Move {
-      if move.to == to { not is_opening(passages, move) }
-    }
+  claim every move: Move {
+    result.has(move) == (move.to == to and is_opening(passages, move))
   }
 
   if passages.is_dug(to) { return [] }
@@ -157,17 +241,46 @@ proof fn is_dug_without_openings(passages: Passages, cell: Cell) {
   is_dug_without_openings(passages, move.from())
 }
 
+// If a cell were fresh ground, it could be dug from its neighbor with the lower limit, or else that
+// neighbor would be fresh ground too. Limits can't go on getting lower.
+proof fn is_dug_within_the_leash(digger: Digger, passages: Passages, cell: Cell) {
+  require passages.grid.has(cell) and digger.is_ready(passages)
+  require every move: Move { not digger.may_open(passages, move) }
+  require feeds_all_fresh_ground(digger.leash, passages)
+  claim passages.is_dug(cell)
+  decreases max(digger.leash.limits.get(cell) else 0, 0)
+
+  prove every heading: Heading {
+    if digger.leash.is_fed_by(passages.grid, cell, cell.next(heading)) { passages.is_dug(cell) }
+  } by {
+    if digger.leash.is_fed_by(passages.grid, cell, cell.next(heading)) {
+      is_dug_within_the_leash(digger, passages, cell.next(heading))
+      prove not digger.may_open(passages, cell.move(heading).reversed())
+    }
+  }
+}
+
+// The openings that the leash allows.
+fn Digger.openings(self, passages: Passages) -> List<Move> {
+  claim every move in result { @may_open(passages, move) }
+  claim if result.is_empty() {
+    every move: Move { not @may_open(passages, move) }
+  }
+
+  openings(passages).filter(move => @may_open(passages, move))
+}
+
 fn Digger.wander_from_each(edit self, edit passages: Passages, starts: [Move], length: Size) {
-  proved require is_ready(passages, @exit) and every start in starts { is_opening(passages, start) }
-  claim @exit == old @exit and keeps(passages, old passages, @exit) and is_ready(passages, @exit)
+  proved require @is_ready(passages) and every start in starts { @may_open(passages, start) }
+  claim @has_rules_of(old self) and keeps(passages, old passages, @exit) and @is_ready(passages)
   claim starts.is_empty() or passages.moves.size > old passages.moves.size
 
   for i, start in starts {
-    invariant @exit == old @exit
+    invariant @has_rules_of(old self)
       and keeps(passages, old passages, @exit)
-      and is_ready(passages, @exit)
+      and @is_ready(passages)
     invariant passages.moves.size > old passages.moves.size
-      or (i == 0 and identical(passages, old passages))
+      or (i == 0 and identical(passages, old passages) and identical(self, old self))
 
     if @may_open(passages, start) { @wander(edit passages, start, length) }
   }
@@ -175,16 +288,16 @@ fn Digger.wander_from_each(edit self, edit passages: Passages, starts: [Move], l
 
 // Digs one corridor that bends as the route does, wherever it has the room.
 fn Digger.wander(edit self, edit passages: Passages, start: Move, length: Size) {
-  proved require is_ready(passages, @exit) and is_opening(passages, start)
-  claim @exit == old @exit and keeps(passages, old passages, @exit) and is_ready(passages, @exit)
+  proved require @is_ready(passages) and @may_open(passages, start)
+  claim @has_rules_of(old self) and keeps(passages, old passages, @exit) and @is_ready(passages)
   claim passages.moves.size > old passages.moves.size
 
   @dig_opening(edit passages, start)
   var tip = start
   for wanted in bends.excerpt(@turns, length, edit @rng) {
-    invariant @exit == old @exit
+    invariant @has_rules_of(old self)
       and keeps(passages, old passages, @exit)
-      and is_ready(passages, @exit)
+      and @is_ready(passages)
     invariant is_tip(passages, tip) and passages.moves.size > old passages.moves.size
 
     tip = @choose(passages, tip, wanted) else return
@@ -203,27 +316,46 @@ spec fn is_tip(passages: Passages, move: Move) -> Bool {
 }
 
 fn Digger.dig_opening(self, edit passages: Passages, move: Move) {
-  proved require is_ready(passages, @exit) and is_opening(passages, move)
-  claim keeps(passages, old passages, @exit) and is_ready(passages, @exit)
+  proved require @is_ready(passages) and @may_open(passages, move)
+  claim keeps(passages, old passages, @exit) and @is_ready(passages)
   claim is_tip(passages, move) and passages.moves.size > old passages.moves.size
   claim never panics
 
   proof an_opening_can_be_dug(passages, move)
-  if not passages.dig(move) { panic("a side passage chose a move that can't be dug") }
+  @dig(edit passages, move)
 }
 
 fn Digger.dig_bridge(self, edit passages: Passages, move: Move) {
-  proved require is_ready(passages, @exit)
+  proved require @is_ready(passages)
     and @can_bridge(passages, move)
     and passages.is_dug(move.from())
     and not passages.is_bridge(move.from())
-  claim keeps(passages, old passages, @exit) and is_ready(passages, @exit)
+  claim keeps(passages, old passages, @exit) and @is_ready(passages)
   claim is_tip(passages, move.to.move(move.heading))
   claim never panics
 
-  if not (passages.dig(move) and passages.dig(move.to.move(move.heading))) {
-    panic("a side passage chose a bridge that can't be dug")
+  beyond = move.to.move(move.heading)
+  prove passages.can_dig(move)
+  spec steps = passages.astray_after(move)
+  @dig(edit passages, move)
+  prove passages.leading_to(beyond) == move and passages.astray_after(beyond) == steps + 1
+  prove not passages.is_dug(beyond.to)
+  @dig(edit passages, beyond)
+}
+
+fn Digger.dig(self, edit passages: Passages, move: Move) {
+  proved require passages.can_dig(move) and @leash.allows(move.to, passages.astray_after(move))
+  proved require @is_obeyed(passages)
+  claim @is_obeyed(passages) and adds_side_passages(passages, old passages)
+  claim passages.moves.size > old passages.moves.size
+    and passages.moves.get(move)?.astray == old passages.astray_after(move)
+  claim every other: Move {
+    passages.has(other) == ((old passages).has(other) or other == move)
   }
+
+  claim never panics
+
+  if not passages.dig(move) { panic("a side passage chose a move that can't be dug") }
 }
 
 // No opening leads off the side of a bridge, since a whole one has corridors on all four sides.
@@ -236,7 +368,7 @@ proof fn an_opening_can_be_dug(passages: Passages, move: Move) {
 
 // The next move after `tip`, or none if it's boxed in.
 fn Digger.choose(edit self, passages: Passages, tip: Move, wanted: Turn) -> Move? {
-  claim @exit == old @exit
+  claim @has_rules_of(old self)
   claim if result is some(move) {
     move.from() == tip.to and (@may_open(passages, move) or @can_bridge(passages, move))
   }

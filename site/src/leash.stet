@@ -13,41 +13,169 @@ pub fn Leash.allows(self, cell: Cell, steps: Int) -> Bool {
   if @limits.get(cell) is some(limit) { steps <= limit } else { true }
 }
 
+// Whether a cell has a neighbor with a lower limit, from which it can always be dug.
+pub spec fn Leash.is_fed(self, grid: Grid, cell: Cell) -> Bool {
+  @is_fed_by(grid, cell, cell.next(:north))
+    or @is_fed_by(grid, cell, cell.next(:east))
+    or @is_fed_by(grid, cell, cell.next(:south))
+    or @is_fed_by(grid, cell, cell.next(:west))
+}
+
+pub spec fn Leash.is_fed_by(self, grid: Grid, cell: Cell, neighbor: Cell) -> Bool {
+  grid.has(neighbor)
+    and @limits.get(cell) is some(limit)
+    and @limits.get(neighbor) is some(lower)
+    and 0 <= lower < limit
+}
+
+pub spec fn Leash.is_short(self, grid: Grid, forks: [Cell], exit: Cell) -> Bool {
+  every cell: Cell {
+    if grid.has(cell) {
+      @limits.get(cell) is some(limit)
+        and limit >= 0
+        and every fork in forks { limit <= max(short_reach, steps_between(fork, cell, exit)) }
+    }
+  }
+}
+
 // `forks` are the cells that a false turn may start from, which are all of the route's but its
 // exit.
 pub fn Leash.short(grid: Grid, forks: [Cell], exit: Cell, edit rng: Rng) -> Leash {
-  distances = Map.of(grid.cells(), cell => (cell, distance_from(forks, cell, exit)))
-  var limits = Map.of(grid.cells(), cell => (cell, max(short_reach, distances[cell])))
+  proved require are_forks(grid, forks, exit)
+  claim result.is_short(grid, forks, exit)
+  claim every cell: Cell {
+    if grid.has(cell) { forks.has(cell) or result.is_fed(grid, cell) }
+  }
 
-  // From the farthest inward, each cell has a nearer neighbor save it a step. A fixed choice
-  // would show in the maze as straight lanes, which no Regrow could move.
-  for cell in grid.cells().sorted_by(cell => -distances[cell]) {
-    nearer = Heading.all
-      .map(heading => cell.next(heading))
-      .filter(it => grid.has(it) and it != exit and distances[it] < distances[cell])
-    if rng.choice(nearer) is some(neighbor) {
-      limits[neighbor] = min(limits[neighbor], limits[cell] - 1)
+  distances = Map.of(grid.cells(), cell => (cell, distance_from(grid, forks, cell, exit)))
+  var leash = Leash {
+    limits: Map.of(grid.cells(), cell => (cell, max(short_reach, distances[cell]))),
+  }
+
+  prove every cell: Cell {
+    if grid.has(cell) {
+      distances.get(cell) == distance_from(grid, forks, cell, exit)
     }
   }
 
-  Leash { limits }
+  prove every cell: Cell {
+    if grid.has(cell) {
+      distances[cell] >= 0
+        and every fork in forks { distances[cell] <= steps_between(fork, cell, exit) }
+    }
+  }
+
+  // From the farthest inward, each cell has a nearer neighbor save it a step. A fixed choice
+  // would show in the maze as straight lanes, which no Regrow could move.
+  cells = grid.cells().sorted_by(cell => -distances[cell])
+  for i, cell in cells {
+    invariant every it: Cell {
+      if grid.has(it) {
+        leash.limits.get(it) is some(limit)
+          and distances[it] <= limit <= max(short_reach, distances[it])
+      }
+    }
+
+    invariant every done in cells[..i] { forks.has(done) or leash.is_fed(grid, done) }
+
+    if distances[cell] == 0 { continue }
+    heading = nearer_heading(grid, forks, exit, distances, cell, edit rng)
+    prove every done in cells[..i] { done != cell.next(heading) }
+    leash.save_a_step(grid, cell, heading)
+  }
+
+  prove every cell: Cell {
+    if grid.has(cell) { cells.has(cell) }
+  }
+
+  leash
+}
+
+// Any way that leads one step nearer to the route.
+fn nearer_heading(
+  grid: Grid,
+  forks: [Cell],
+  exit: Cell,
+  distances: Map<Cell, Int>,
+  cell: Cell,
+  edit rng: Rng,
+) -> Heading {
+  proved require are_forks(grid, forks, exit) and are_distances(distances, grid, forks, exit)
+  proved require grid.has(cell) and distances[cell] != 0
+  claim grid.has(cell.next(result)) and distances[cell.next(result)] < distances[cell]
+
+  proof has_a_nearer_neighbor(grid, forks, cell, exit)
+  nearer = Heading.all.filter(heading => {
+    neighbor = cell.next(heading)
+    grid.has(neighbor) and neighbor != exit and distances[neighbor] < distances[cell]
+  })
+
+  nearer[rng.below(nearer.size)]
+}
+
+fn Leash.save_a_step(edit self, grid: Grid, cell: Cell, heading: Heading) {
+  spec neighbor = cell.next(heading)
+  proved require grid.has(cell) and grid.has(neighbor)
+  proved require @limits.has(cell)
+    and @limits.has(neighbor)
+    and @limits[cell] > 0
+    and @limits[neighbor] >= 0
+  claim @limits.get(neighbor) == min(old @limits[neighbor], old @limits[cell] - 1)
+  claim every other: Cell {
+    other == neighbor or @limits.get(other) == (old @limits).get(other)
+  }
+
+  claim @is_fed(grid, cell)
+  claim every other: Cell {
+    if other != neighbor and (old self).is_fed(grid, other) { @is_fed(grid, other) }
+  }
+
+  spare = @limits[cell] - 1
+  edit limit = @limits[cell.next(heading)]
+  limit = min(limit, spare)
+}
+
+spec fn are_distances(distances: Map<Cell, Int>, grid: Grid, forks: [Cell], exit: Cell) -> Bool {
+  are_forks(grid, forks, exit) and every cell: Cell {
+    if grid.has(cell) {
+      distances.get(cell) == distance_from(grid, forks, cell, exit)
+    }
+  }
+}
+
+pub spec fn are_forks(grid: Grid, forks: [Cell], exit: Cell) -> Bool {
+  grid.has(exit) and forks.size > 0 and every fork in forks { grid.has(fork) and fork != exit }
 }
 
 // The fewest steps in which a false turn could get to this cell.
-pub fn distance_from(forks: [Cell], cell: Cell, exit: Cell) -> Int {
+pub fn distance_from(grid: Grid, forks: [Cell], cell: Cell, exit: Cell) -> Int {
+  proved require are_forks(grid, forks, exit) and grid.has(cell)
+  claim every fork in forks { result <= steps_between(fork, cell, exit) }
+  claim result >= 0 and (result == 0) == forks.has(cell)
+  claim any fork in forks { result == steps_between(fork, cell, exit) }
+
   forks.map(fork => steps_between(fork, cell, exit)).min() else panic("a route has an entrance")
 }
 
 // No passage leads on from the exit, so if that's in the way, it takes two more steps to go round.
-fn steps_between(one: Cell, other: Cell, exit: Cell) -> Int {
+pub fn steps_between(one: Cell, other: Cell, exit: Cell) -> Int {
   is_in_the_way = (one.row == exit.row == other.row
       and is_between(one.column, exit.column, other.column))
     or (one.column == exit.column == other.column and is_between(one.row, exit.row, other.row))
-  (one.column - other.column).abs()
-    + (one.row - other.row).abs()
-    + (if is_in_the_way { 2 } else { 0 })
+  detour = if is_in_the_way { 2 } else { 0 }
+  (one.column - other.column).abs() + (one.row - other.row).abs() + detour
 }
 
 fn is_between(one: Int, middle: Int, other: Int) -> Bool {
   one < middle < other or other < middle < one
+}
+
+proof fn has_a_nearer_neighbor(grid: Grid, forks: [Cell], cell: Cell, exit: Cell) {
+  require are_forks(grid, forks, exit) and grid.has(cell)
+  claim forks.has(cell) or any heading: Heading {
+    grid.has(cell.next(heading))
+      and cell.next(heading) != exit
+      and distance_from(grid, forks, cell.next(heading), exit)
+        < distance_from(grid, forks, cell, exit)
+  }
 }

@@ -20,7 +20,7 @@ fn some_line() -> Line {
 test "a cell's distance is what a flood finds that goes round the exit" {
   (grid, line) = (Grid.all[each(0..4)], some_line())
   (forks, exit) = forks_and_exit(line)
-  for cell, steps in flooded(grid, line) { expect distance_from(forks, cell, exit) == steps }
+  for cell, steps in flooded(grid, line) { expect distance_from(grid, forks, cell, exit) == steps }
 }
 
 test "a limit is 14 at most, unless its cell is farther, and a neighbor always has a step to spare" {

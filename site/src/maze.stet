@@ -1,6 +1,7 @@
 // A finished maze. The page can't hold one that breaks the rules that are claimed here.
 import ./grid { Cell, Grid, Heading, Line, Move }
 import ./growth { Growth }
+import ./leash { steps_between }
 import ./passages { Passages }
 import ./routes { is_route }
 import ./walks
@@ -12,6 +13,7 @@ pub type Maze {
 }
   claim is_laid(@passages, @route)
   claim @passages.has_whole_bridges()
+  claim every move, approach in @passages.moves { (approach.astray == 0) == @route.has(move) }
   claim @route.size > 0 and @route[@route.size - 1].to == @exit and not @passages.is_bridge(@exit)
   claim every cell: Cell {
     if @passages.grid.has(cell) { @passages.is_dug(cell) }
@@ -21,6 +23,7 @@ pub type Maze {
 spec fn is_laid(passages: Passages, route: [Move]) -> Bool {
   every i in 0..route.size {
     passages.moves.get(route[i]) is some(approach)
+      and approach.astray == 0
       and approach.before == (if i == 0 { none } else { some(route[i - 1]) })
   }
 }
@@ -35,6 +38,10 @@ pub fn Maze.around(grid: Grid, line: Line, settings: Growth) -> Maze? {
     maze.passages.grid == grid
       and maze.passages.entrance == line.start
       and maze.route == line.moves()
+  }
+
+  claim if settings.has_short_false_turns and result is some(maze) {
+    growth.has_short_false_turns(maze.passages, maze.route, maze.exit)
   }
 
   route = line.moves()
@@ -134,6 +141,45 @@ pub fn Maze.has_bridges(self) -> Bool {
 
 // How many times the route crosses itself.
 pub fn Maze.crossings(self) -> Int { @route.size - Set.of(@route.map(move => move.to)).size }
+
+// The most steps that a walk can take off the route. It's 0 if there are no false turns.
+pub fn Maze.longest_false_turn(self) -> Int {
+  claim every _, approach in @passages.moves { approach.astray <= result }
+  claim any _, approach in @passages.moves { approach.astray == result }
+
+  @passages.moves.values().map(approach => approach.astray).max() else panic("a maze has a route")
+}
+
+// The claims about false turns are in terms of `astray`, so this says that it's what it seems.
+pub proof fn astray_counts_the_steps_off_the_route(maze: Maze, walk: [Move]) {
+  require walks.is_walk(maze.passages, walk) and walk.size > 0
+  claim maze.passages.moves.get(walk[walk.size - 1])?.astray
+    == walk.count(it => not maze.route.has(it))
+
+  walks.only_way_to(maze.passages, walk)
+  if walk.size > 1 {
+    walks.only_way_to(maze.passages, walk[..walk.size - 1])
+    astray_counts_the_steps_off_the_route(maze, walk[..walk.size - 1])
+  }
+}
+
+// They're also in terms of `steps_between`. No maze whose exit is a dead end can do better than
+// that, so a short false turn is only ever longer than 14 steps if it has to be.
+pub proof fn no_false_turn_gets_there_sooner(maze: Maze, move: Move, steps: Int) {
+  require every passage, _ in maze.passages.moves { passage.from() != maze.exit }
+  require maze.passages.has(move) and move.to != maze.exit
+  require steps <= steps_between(maze.passages.entrance, move.to, maze.exit)
+  require every fork in maze.route {
+    fork.to == maze.exit or steps <= steps_between(fork.to, move.to, maze.exit)
+  }
+
+  claim steps <= maze.passages.moves[move].astray
+  decreases maze.passages.moves[move].distance
+
+  if not maze.route.has(move) and maze.passages.moves[move].before is some(before) {
+    no_false_turn_gets_there_sooner(maze, before, steps - 1)
+  }
+}
 
 // The route leads from the entrance to the exit, and no other walk does.
 pub proof fn route_is_the_only_way_through(maze: Maze, walk: [Move]) {

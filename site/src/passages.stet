@@ -30,6 +30,15 @@ pub type Passages {
     }
   }
   claim every _, approach in @moves { 0 <= approach.astray <= approach.distance <= @moves.size }
+  // A passage is on the route, or else one step farther from it than the one before.
+  claim every _, approach in @moves {
+    approach.astray == 0
+      or if approach.before is some(before) {
+        @moves.get(before) is some(earlier) and approach.astray == earlier.astray + 1
+      } else {
+        approach.astray == 1
+      }
+  }
   // No passage turns on a bridge.
   claim every move, approach in @moves {
     if approach.before is some(before) and @is_bridge(before.to) { move.heading == before.heading }
@@ -81,6 +90,8 @@ pub fn Passages.leading_to(self, move: Move) -> Move? {
 
 // How many steps off the route this move would end, if it were dug as a side passage.
 pub fn Passages.astray_after(self, move: Move) -> Int {
+  claim result > 0
+
   if @leading_to(move) is some(before) { @moves[before].astray + 1 } else { 1 }
 }
 
@@ -130,6 +141,10 @@ pub fn Passages.dig(edit self, move: Move, is_route: Bool = false) -> Bool {
   claim @extends(old self) and @moves.size == old @moves.size + (if result { 1 } else { 0 })
   claim every other: Move {
     @has(other) == ((old self).has(other) or (result and other == move))
+  }
+
+  claim if result {
+    @moves[move].astray == (if is_route { 0 } else { old @astray_after(move) })
   }
 
   if not @can_dig(move) { return false }

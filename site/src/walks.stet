@@ -53,7 +53,7 @@ pub proof fn can_walk_to(passages: Passages, move: Move) {
 }
 
 // A walk is settled by its last move.
-proof fn only_way_to(passages: Passages, walk: [Move]) {
+pub proof fn only_way_to(passages: Passages, walk: [Move]) {
   require is_walk(passages, walk) and walk.size > 0
   claim passages.has(walk[walk.size - 1]) and walk == way_to(passages, walk[walk.size - 1])
 
