@@ -56,7 +56,8 @@ pub fn fill(edit passages: Passages, route: [Move], exit: Cell, growth: Growth) 
   digger.wander_from_each(edit passages, digger.rng.sample(forks, count), passages.grid.columns / 3)
 
   // Those then branch to fill the rest. The route only gets more forks for the pockets that it
-  // has walled in, since a row of stubs along it would give it away.
+  // has walled in, or that the leash keeps the others from, since a row of stubs along it would
+  // give it away.
   loop {
     // Each round leaves the bridges whole, and digs at least one passage.
     invariant digger.is_ready(passages)
@@ -141,12 +142,6 @@ spec fn feeds_all_fresh_ground(leash: Leash, passages: Passages) -> Bool {
 proof fn stays_fed(leash: Leash, passages: Passages, earlier: Passages) {
   require passages.extends(earlier)
   claim if feeds_all_fresh_ground(leash, earlier) { feeds_all_fresh_ground(leash, passages) }
-
-  prove every cell: Cell {
-    if earlier.is_dug(cell) { passages.is_dug(cell) }
-  } by {
-    if earlier.way_into(cell) is some(move) { prove passages.has(move) }
-  }
 }
 
 // The route has been laid, and there are no side passages yet.
@@ -191,11 +186,8 @@ fn openings(passages: Passages) -> List<Move> {
 
   var found = List<Move>()
   for row in 0..passages.grid.rows {
-    invariant every move: Move {
-      found.has(move) == (is_opening(passages, move) and move.to.row < row)
-    }
-
     for column in 0..passages.grid.columns {
+      // It has found the openings into every cell that comes before this one.
       invariant every move: Move {
         found.has(move)
           == (is_opening(passages, move)
@@ -335,7 +327,6 @@ fn Digger.dig_bridge(self, edit passages: Passages, move: Move) {
   claim never panics
 
   beyond = move.to.move(move.heading)
-  prove passages.can_dig(move)
   spec steps = passages.astray_after(move)
   @dig(edit passages, move)
   prove passages.leading_to(beyond) == move and passages.astray_after(beyond) == steps + 1

@@ -28,6 +28,7 @@ pub spec fn Leash.is_fed_by(self, grid: Grid, cell: Cell, neighbor: Cell) -> Boo
     and 0 <= lower < limit
 }
 
+// Every cell has a limit, which is only over 14 if the cell is that far from every fork.
 pub spec fn Leash.is_short(self, grid: Grid, forks: [Cell], exit: Cell) -> Bool {
   every cell: Cell {
     if grid.has(cell) {
@@ -52,12 +53,7 @@ pub fn Leash.short(grid: Grid, forks: [Cell], exit: Cell, edit rng: Rng) -> Leas
     limits: Map.of(grid.cells(), cell => (cell, max(short_reach, distances[cell]))),
   }
 
-  prove every cell: Cell {
-    if grid.has(cell) {
-      distances.get(cell) == distance_from(grid, forks, cell, exit)
-    }
-  }
-
+  prove are_distances(distances, grid, forks, exit)
   prove every cell: Cell {
     if grid.has(cell) {
       distances[cell] >= 0
@@ -113,6 +109,7 @@ fn nearer_heading(
   nearer[rng.below(nearer.size)]
 }
 
+// Lowers the limit of the neighbor that way, so that there's a step left to get from there to here.
 fn Leash.save_a_step(edit self, grid: Grid, cell: Cell, heading: Heading) {
   spec neighbor = cell.next(heading)
   proved require grid.has(cell) and grid.has(neighbor)
@@ -143,7 +140,7 @@ spec fn are_distances(distances: Map<Cell, Int>, grid: Grid, forks: [Cell], exit
   }
 }
 
-pub spec fn are_forks(grid: Grid, forks: [Cell], exit: Cell) -> Bool {
+spec fn are_forks(grid: Grid, forks: [Cell], exit: Cell) -> Bool {
   grid.has(exit) and forks.size > 0 and every fork in forks { grid.has(fork) and fork != exit }
 }
 
