@@ -74,6 +74,13 @@ await withTab(async (tab) => {
     assert.match(await tab.run(() => document.querySelector(".answer").textContent), /It spells WWWWWW 8888880\./);
   });
 
+  await test("short false turns reach the far corner from the smallest line", { timeout }, async () => {
+    const stroke = [{ x: 12, y: 12 }, { x: 108, y: 12 }];
+    await tab.restore({ design: { stroke, grid: "fiendish", growth: { has_short_false_turns: true } } });
+    const said = await tab.run(() => document.querySelector(".longest").textContent);
+    assert.match(said, /^The longest false turn leads 65 steps\.Part of the sheet is too far/);
+  });
+
   await test("a line through every cell is a maze with no false turns", { timeout }, async () => {
     const stroke = Array.from({ length: 60 }, (_, i) => ({
       x: [12, 948, 948, 12][i % 4],

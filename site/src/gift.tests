@@ -1,6 +1,6 @@
 // A link holds a route and a seed, and the friend's page grows the side passages again. So these
 // tests pin the mazes of links that may already have been sent. If one fails, don't record a new
-// answer. Leave "maze." links as they were, and give the new kind of link another first word.
+// answer. Leave "maze." and "short." links as they were, and give the new kind another first word.
 import sha256
 import test_tabs
 import ./lines { line_from }
@@ -64,14 +64,14 @@ test "a link that's been sent still means the same" {
 
 // A digest of 120 mazes, to catch a change that alters only a few. The lines are a loop, a zigzag,
 // and one that walls in a corner and ends inside its own curl.
-fn digest_of_mazes(grid: Str) -> Text {
+fn digest_of(kind: Str, grid: Str) -> Text {
   var all = ""
   for line in [
     "1.5.eeeeeeeeeeennnwwwsssssswwwww", "2.2.esesesesesenenenen", "0.3.eeennneeessswwnne",
   ] {
     for seed in 0..20 {
       for decoys in [0, 1] {
-        gift = Gift.read("maze...{line}.{seed}.{decoys}.{grid}") else panic("unreadable")
+        gift = Gift.read("{kind}...{line}.{seed}.{decoys}.{grid}") else panic("unreadable")
         maze = Maze.around(gift.grid, gift.line, gift.growth) else panic("refused")
         moves = maze.passages.moves.map((it, _) => "{it.to.column},{it.to.row} {it.heading.name}")
         all.add(moves.sorted().join(" "))
@@ -82,9 +82,20 @@ fn digest_of_mazes(grid: Str) -> Text {
   codec.hex(sha256.sha256(all)[..8])
 }
 
+fn digest_of_mazes(grid: Str) -> Text { digest_of("maze", grid) }
+
 test digest_of_mazes {
   "gentle"   => "b409b919df828882"
   "classic"  => "3432b757fab768b3"
   "tricky"   => "3f24ba8d71c1b773"
   "fiendish" => "5d366010b97ed59c"
+}
+
+fn digest_of_short_mazes(grid: Str) -> Text { digest_of("short", grid) }
+
+test digest_of_short_mazes {
+  "gentle"   => "7d634271bc741592"
+  "classic"  => "fc6be5fd8ae8e91c"
+  "tricky"   => "748f75fc8ac650b1"
+  "fiendish" => "9da1354d45d00746"
 }

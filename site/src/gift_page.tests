@@ -26,9 +26,10 @@ test "a friend gets the same maze and the words, but not the answer" {
   expect friend.is_visible("Draw one line")
 }
 
-test "a link that's cut short, or whose line breaks the rules, is explained" {
+test "a link that's cut short, of an unknown kind, or whose line breaks the rules, is explained" {
   code = each(
     "maze...2.2.eee",
+    "long...2.2.eee.1.1.classic",
     "maze...2.2.eeww.1.1.classic",
     "maze...9223372036854775807.2.eee.1.1.classic",
   )
