@@ -39,6 +39,14 @@ A link that's been sent always opens the same maze. It holds only the route and 
 
 These are about the maze as data. Drawing it is only tested.
 
+**Of short false turns,** for every line, grid and seed (maze.stet, growth.stet, leash.stet):
+
+- All of the above holds with the switch on or off, so it never changes the route.
+- With it on, no walk takes more than 14 steps off the route, unless it ends in a cell that's farther than that, and then it takes no more than that cell's distance. No maze with that route, and no passage on from the star, could get there in fewer.
+- The number that's worked out for Draw is the most steps that any walk in that maze takes off the route.
+
+Showing that number is only tested, and so are Echo's own numbers. So is that the switch's setting reaches the maze, that it changes nothing when it's off, and that short false turns bend like the line and aren't stubs.
+
 **Of every stroke** (fit.stet, following.stet, routes.stet, spots.stet):
 
 - If it's fitted, it gets a maze. Growing that maze always ends, and never panics.
@@ -72,10 +80,11 @@ Turning a key into a direction, and a pointer into a cell, is only tested. So is
 - **Points, loops and doubled arms,** on generated ones of every slant and on every grid. The tests count the route's peaks and find its bridges with code of their own.
 - **Lettering.** Every character is checked to be one sound loop at every size that it can be given. Every character alone and every pair, on all four grids, gets a maze, as do generated words and rows of every mix of widths. The tests find each character's whole outline in the route, in order, and check the clear cells, the centering and the two thirds. That a person can read them was judged by eye, and site/src/font.txt pins the shapes at one size.
 - **The secret.** test/words.mjs looks for the words in the markup of the puzzle sheet, the Solve step and the friend's page, and in the title and the link. It also tries Ctrl+Z in the field.
-- That side passages run straight round a boxy line and wind round a wiggly one, and that none leads on from the exit.
+- That side passages run straight round a boxy line and wind round a wiggly one, and that none leads on from the exit, with short false turns or without.
+- **Short false turns,** round every shape on every grid, some words, and generated lines. Distances are compared with a plain flood, and most of the false turns round each shape lead five steps or more. short_turns.tests tries the switch on the page, and measures the corridors that are drawn.
 - **What's drawn.** Tests read the corridors back from the SVG and solve them with code of their own, on every grid: on screen, on both sheets and from a link. The echo's distances are compared with those corridors. test/pixels.mjs solves each grid from a screenshot alone, so the walls and rails have to show.
 - **Printing.** test/paper.mjs checks that the button asks the browser to print, and that a PDF has the puzzle on one sheet and the answer on a second, for both sizes on A4 and US Letter. Each alone is one sheet, and the next print has both again. No test opens the browser's own print dialog. test/star.mjs looks for all five of the star's points at the sheet's edges and corners, on screen and on paper.
-- **Links.** A link reads back as it was written. gift.tests pins the mazes of four links by their plans, in site/src/sent, and of 480 more by digests.
+- **Links.** A link reads back as it was written. gift.tests pins the mazes of four links by their plans, in site/src/sent, and of 480 more of each kind by digests.
 - That the page passes a fitted line on to be grown, which studio.stet checks after each event of a page test.
 - **Pinching.** test/touch.mjs checks that a pinch zooms a phone's screen, and that one finger then still draws and solves.
 - Undo, saving, what's kept after a reload, gestures that are interrupted, telling a tap from a line, and the notice that the pen has run dry.
@@ -111,7 +120,7 @@ With the switch on, **no cell is more than 14 steps down a false turn, unless it
 
 So if every cell is within 14 steps of the route, every false turn ends within 14. A small line on a fine grid leaves cells that are farther, and they still have to be reached by the same route. Then only the false turns that lead to those cells are longer than 14, and the longest is as short as it can be. Draw gives its true length, and says why it's over.
 
-The switch is part of the drawing. Flipping it is one change for Undo, and nothing else changes it but Undo and Redo. It's off on a first visit, and in drawings that were saved without it. A link to a maze with short false turns begins with `#short.`, and any other with `#maze.`, as before.
+The switch is part of the drawing. Flipping it is one change for Undo, and it stays as it's set through Regrow, a new line, a change of grid, Clear and a reload. It's off on a first visit, and in drawings that were saved without it. A link to a maze with short false turns begins with `#short.`, and any other with `#maze.`, as before.
 
 ## Limits
 
@@ -121,6 +130,7 @@ The switch is part of the drawing. Flipping it is one change for Undo, and nothi
 - The fitter is a search with a budget, so it may ring a tight spot that a cleverer one could have fitted. It offers a finer grid if it finds one that works.
 - The worst scribbles, such as a whole pen's ink in a small patch, hold the page for up to about two seconds.
 - Six of the widest characters need 41 columns, so on Fiendish one of them gives up a column. Up to two do in a second row of six that has an L. In a word that's nearly all M and W, such as WWWWWW, the narrowed one looks much like an H.
+- **Short false turns can't always end within 14 steps.** They do for every shape on Gentle and Classic, but the heart on Fiendish needs 16, and a lone 7 there needs 27. Where cells are about 14 steps from the route or more, there are no steps to spare for bends, so beside a straight stretch of the line the passages run straight, like a comb.
 - Fiendish as a card insert has corridors under 2 mm wide. Print says so and offers Full page, but will still print it.
 - A link doesn't show the answer, but it isn't encrypted: the route is spelled out in it, so words can be read from its shape. It has no checksum, so one that's altered in the middle may open another maze without a warning.
 - A keyboard can write words, borrow a shape or an initial and do all the rest, but a line of one's own needs a pointer.
@@ -143,7 +153,7 @@ The page is all in site/src. Files in the first four rows have no vars or views.
 |-|-|
 | From a stroke to a line | pen, fingers, stencils, stroke, vector, track, following, tracer, draft, lanes, teeth, loops, arms, details, nudges, mending, fit, spots |
 | From words to a line | words, room, font, lettering |
-| From a line to a maze | grid, routes, passages, walks, bends, growth, maze |
+| From a line to a maze | grid, routes, passages, walks, bends, leash, growth, maze |
 | From a maze to what's shown | paths, rings, false_turns, echo, pencil, attempt, bookmark, gift |
 | What's saved | studio, card, trails |
 | Views | app, workshop, the four `_step` files, gift_page, board, draw_board, words_field, verdict, picture, sheets, motion |
