@@ -31,48 +31,55 @@ A link that's been sent always opens the same maze. It holds only the route and 
 
 ### Proved
 
+The proofs are about mazes, strokes, words and trails as data. All that joins them to the page is only tested: reading the pointer and the keys, passing on the settings, saving, and drawing or showing the result.
+
 **Of every maze that the page can hold,** including one from a link (maze.stet, walks.stet):
 
 - One walk leads from the entrance to the exit, and no other does. A walk crosses no wall, goes straight on at a bridge, and never turns right round.
 - That walk is, step for step, the line that the maze was grown around.
 - Every cell of the grid can be walked to from the entrance, and no corridor stops on a bridge.
 
-These are about the maze as data. Drawing it is only tested.
-
 **Of short false turns,** for every line, grid and seed (maze.stet, growth.stet, leash.stet):
 
 - All of the above holds with the switch on or off, so it never changes the route.
-- With it on, no walk takes more than 14 steps off the route, unless it ends in a cell that's farther than that, and then it takes no more than that cell's distance. No maze with that route, and no passage on from the star, could get there in fewer.
-- The number that's worked out for Draw is the most steps that any walk in that maze takes off the route.
+- With it on, no cell is more than 14 steps down a false turn, unless it's farther than that from the route.
+- Such a cell is reached by a shortest way. No maze with the same route could do better, so long as the star is a dead end.
+- On or off, the number that's worked out for Draw is the length of the maze's longest false turn.
 
-Showing that number is only tested, and so are Echo's own numbers. So is that the switch's setting reaches the maze, that it changes nothing when it's off, and that short false turns bend like the line and aren't stubs.
+These are only tested: Echo's own numbers, that the star is a dead end, that mazes are as before with the switch off, and that short false turns bend like the line and aren't stubs.
 
 **Of every stroke** (fit.stet, following.stet, routes.stet, spots.stet):
 
 - If it's fitted, it gets a maze. Growing that maze always ends, and never panics.
-- The maze's route follows the points that were sampled along the stroke: all of them, in order, and each within one and a half cells.
+- The route passes within one and a half cells of every point that was sampled along the stroke, in order, and never strays farther than that from them.
 - If it's called crowded, at least one cell is marked. Each marked cell is within one and a half cells of a sampled point, and is in one of the spots to be ringed.
 
-Sampling the stroke is only tested. So is that fitting comes to an answer at all, and which answer: a fitter that called every stroke crowded or too short would pass these proofs. So would one that put bridges where the ink doesn't cross, or left out any detail under three cells across. The rules for points, loops and doubled arms aren't proved. They're checked on every fit, and that check is tested.
+That doesn't prove that the route looks like the drawing, since a detail under three cells across could be left out. These are only tested:
+
+- Sampling the stroke, and that fitting comes to an answer at all.
+- That a roomy stroke is fitted, and isn't called crowded or too short.
+- That a ring is where the stroke is crowded, and not just somewhere along it.
+- That the route has bridges where the ink crosses, and nowhere else.
+- The rules for points, loops and doubled arms. The page checks them on every fit, but that check misses some thin loops and some doubled arms that waver. REVIEWS.md has one of each.
 
 **Of whatever is typed** (words.stet, room.stet):
 
-- It's refused for a character just when it has one that isn't A to Z, a to z, 0 to 9 or a space. Otherwise, one or two words are read as they were typed but in capitals, three are refused, and none is a blank.
-- A row of any 2, 3, 4 or 6 characters fits Gentle, Classic, Tricky or Fiendish in turn, and the last two hold two such rows. Words that fit a grid fit every finer one.
-- The grid that's picked for words is the chosen one if they fit it, or else the first finer one that they fit. There's none only if they fit no grid, and then the words that are suggested do fit.
+- It's refused if it has a character other than A to Z, a to z, 0 to 9 or a space, or has more than two words. Any other one or two words are read as they were typed, but in capitals.
+- Any 2 characters fit Gentle, any 3 fit Classic, any 4 fit Tricky, and any 6 fit Fiendish. The last two hold two such rows. Words that fit a grid fit every finer one.
+- Words get the chosen grid if they fit it, or else the first finer one that they fit. They're too long only if they fit no grid, and then the words that are suggested do fit.
 
-Here "fit" is the rule in "Words", below. Its table of widths is only tested. So are naming the right character, and all of the lettering: no proof says that words which fit get a maze, or that it spells them.
+Here "fit" is the rule in "Words", below. Its table of widths is only tested. So are which character a refusal names, and all of the lettering: no proof says that words which fit get a maze, or that it spells them.
 
 **Of every attempt to solve a maze** (attempt.stet, pencil.stet, bookmark.stet):
 
 - The trail is always a walk, and it counts as solved just when it's the whole route.
 - A step moves the pencil one cell, unless a wall or a bridge's rail is in the way. A step back rubs out.
-- A drag takes the pencil to a cell that's within four steps or in a straight line, if there's a way on which every step gets nearer to it. Otherwise it changes nothing.
+- Dragging onto a cell takes the pencil there if the cell is within four steps or in a straight line, and there's a way on which every step gets nearer to it. Otherwise it changes nothing.
 - A press does the same, and also goes to any cell of the trail. That only rubs out, unless the cell is a bridge, where the pencil may go on to the other level.
 - Pressing or dragging onto a cell adds at most four steps to the trail, or else no more than the straight line to that cell.
-- A trail that comes back is a walk from the dot in the maze that it's brought back for, and has exactly the steps that were saved, or else none.
+- A saved trail comes back as a walk from the dot with exactly the steps that were saved, or else it comes back empty.
 
-Turning a key into a direction, and a pointer into a cell, is only tested. So is that the right steps are saved, that they do come back, and that their seal tells one maze from another.
+These are only tested: that the right steps are saved, that they do come back, and that they come back only on the maze where they were taken.
 
 ### Only tested
 
