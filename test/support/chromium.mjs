@@ -137,9 +137,29 @@ class Tab {
 
   async click(label) {
     await this.run(async (label) => {
-      [...document.querySelectorAll("button")].find((it) => it.textContent === label).click();
+      const buttons = [...document.querySelectorAll("button")];
+      buttons.find((it) => (it.ariaLabel ?? it.textContent) === label).click();
       await new Promise(requestAnimationFrame);
     }, label);
+  }
+
+  // Sends an event from a mouse or a pen, at a place on the sheet.
+  async point(type, [across, down], pointerType = "mouse") {
+    const { x, y, width } = await this.box(".board > svg");
+    await this.send("Input.dispatchMouseEvent", {
+      type,
+      x: x + (across * width) / 960,
+      y: y + (down * width) / 960,
+      button: "left",
+      buttons: type === "mouseReleased" ? 0 : 1,
+      clickCount: 1,
+      pointerType,
+    });
+  }
+
+  // Where an element is in the window.
+  box(selector) {
+    return this.run((it) => document.querySelector(it).getBoundingClientRect().toJSON(), selector);
   }
 
   // A picture of an element, about `width` pixels wide. It's a function from a position, as shares
