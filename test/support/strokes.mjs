@@ -1,3 +1,16 @@
 // Strokes for the scripts to share. A place is an [x, y] in the sheet's units.
+import { createHash } from "node:crypto";
 
 export const times = (count, placeAt) => Array.from({ length: count }, (_, i) => placeAt(i));
+
+// What the page saves of a stroke.
+export const designOf = (places, grid) => ({ stroke: places.map(([x, y]) => ({ x, y })), grid });
+
+// A function that picks a number between two others, in the same way on every run.
+export function seeded(seed) {
+  let count = 0;
+  return (low, high) => {
+    const bytes = createHash("sha256").update(`${seed} ${count++}`).digest();
+    return low + ((high - low) * bytes.readUInt32BE()) / 2 ** 32;
+  };
+}
