@@ -19,6 +19,8 @@ To run it, with Node 22.15 or later:
 
 There's exactly one route from the entrance to the exit, and it follows the fitted stroke. Every cell can be reached. Where the stroke is too crowded for the grid, the page rings the spot, makes no maze, and asks for a redraw.
 
+No line that the pen can draw holds the page for more than about two seconds, on any grid, whether it's drawn, reloaded, brought back by Undo or moved to another grid.
+
 A point or a loop of two cells shows in the route, or else it's ringed. An arm that's gone over twice exactly has no bridge far from other strands. "Limits", below, says how those are measured.
 
 Words that the page accepts always get a maze, whose route spells every character in order. They're never ringed or cut short. The answer sheet says what they are, and the page never puts them, as text, in anything that a solver is given. "Words", below, says which it accepts.
@@ -83,7 +85,8 @@ These are only tested: that the right steps are saved, that they do come back, a
 
 ### Only tested
 
-- **Fitting,** on generated strokes that are straight, curved, shaky or closed. The route stays within two cells of the ink itself, a roomy figure is fitted, crossings become bridges, a hairpin at any slant gets none, and scribbles are marked where they are. test/largest.mjs gives the built page the longest strokes that the pen can draw.
+- **Fitting,** on generated strokes that are straight, curved, shaky or closed. The route stays within two cells of the ink itself, a roomy figure is fitted, crossings become bridges, a hairpin at any slant gets none, and scribbles are marked where they are.
+- **The two seconds.** test/largest.mjs times the built page on the longest strokes that the pen can draw, test/dots.mjs on two that end in a colored-in dot, and test/long_lines.mjs on generated ones.
 - **Points, loops and doubled arms,** on generated ones of every slant and on every grid. The tests count the route's peaks and find its bridges with code of their own.
 - **Lettering.** Every character is checked to be one sound loop at every size that it can be given. Every character alone and every pair, on all four grids, gets a maze, as do generated words and rows of every mix of widths. The tests find each character's whole outline in the route, in order, and check the clear cells, the centering and the two thirds. That a person can read them was judged by eye, and site/src/font.txt pins the shapes at one size.
 - **The secret.** test/words.mjs looks for the words in the markup of the puzzle sheet, the Solve step and the friend's page, and in the title and the link. It also tries Ctrl+Z in the field.
@@ -134,8 +137,8 @@ The switch is part of the drawing. Flipping it is one change for Undo, and it st
 - **A point or a tooth counts if it's two cells high:** in some direction, the ink rises by 1.9 cells to its tip, and falls by as much again. Directions are tried every 5°, and a point faces the one in which it's steepest. Along that same piece of ink, the route has to rise and fall by a cell in that direction (0.98, for a slant), or else the tip is ringed. Anything lower may be smoothed away.
 - **A loop counts if it's two cells wide or high** (1.9 again), and its sides get more than a cell apart. It keeps its bridge, or else the crossing is ringed. A smaller loop or a sliver may be smoothed away, and so may a crossing where the strands only graze, or where an end gets less than half a cell past the other strand.
 - **A line that's gone over twice becomes two corridors side by side.** If it's gone over exactly, they have no bridge more than three cells from where another strand meets them, or else the place is ringed. Exactly means to within 3 of the sheet's 960 units. A hand that shakes by more really does cross its own line, and may get bridges anywhere along it.
-- The fitter is a search with a budget, so it may ring a tight spot that a cleverer one could have fitted. It offers a finer grid if it finds one that works.
-- The worst scribbles, such as a whole pen's ink in a small patch, hold the page for up to about two seconds.
+- The fitter is a search with a budget, so it may ring a tight spot that a cleverer one could have fitted. It offers a finer grid if it finds one that works with what's left, so a very long line may fit one that isn't offered.
+- The budget counts work and not time, so that a drawing gets the same maze everywhere. The two seconds are an ordinary desktop's, and a slow phone takes longer.
 - Six of the widest characters need 41 columns, so on Fiendish one of them gives up a column. Up to two do in a second row of six that has an L. In a word that's nearly all M and W, such as WWWWWW, the narrowed one looks much like an H.
 - **Short false turns can't always end within 14 steps.** They do for every shape on Gentle and Classic, but the heart on Fiendish needs 16, and a lone 7 there needs 27. Where cells are about 14 steps from the route or more, there are no steps to spare for bends, so beside a straight stretch of the line the passages run straight, like a comb.
 - Fiendish as a card insert has corridors under 2 mm wide. Print says so and offers Full page, but will still print it.
@@ -158,7 +161,7 @@ The page is all in site/src. Files in the first four rows have no vars or views.
 
 | Job | Files |
 |-|-|
-| From a stroke to a line | pen, fingers, stencils, stroke, vector, track, following, tracer, draft, lanes, teeth, loops, arms, details, nudges, mending, fit, spots |
+| From a stroke to a line | pen, fingers, stencils, stroke, vector, track, following, tracer, draft, lanes, teeth, loops, arms, details, nudges, mending, budget, fit, spots |
 | From words to a line | words, room, font, lettering |
 | From a line to a maze | grid, routes, passages, walks, bends, leash, growth, maze |
 | From a maze to what's shown | paths, rings, false_turns, echo, pencil, attempt, bookmark, gift |

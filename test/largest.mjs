@@ -4,10 +4,11 @@
 import assert from "node:assert/strict";
 import { test } from "node:test";
 import { withTab } from "./support/chromium.mjs";
+import { expectQuick } from "./support/pauses.mjs";
 
 const ink = 40 * 30 * 24;
 
-// The slowest takes about two seconds, and the rest is room for a slow or busy machine.
+// This only stops a page that has hung. `outcome` checks how long it's held.
 const timeout = 30_000;
 
 const scribbles = {
@@ -29,7 +30,8 @@ function untilDry(positionAt) {
 }
 
 async function outcome(tab, stroke, grid) {
-  await tab.restore({ design: { stroke, grid, growth: { seed: 1, has_decoy_bridges: true } } });
+  const design = { stroke, grid, growth: { seed: 1, has_decoy_bridges: true } };
+  await expectQuick(tab, "a reload", () => tab.restore({ design }));
   return tab.run(() => ({
     verdict: document.querySelector(".verdict").textContent,
     rings: document.querySelectorAll(".spot").length,

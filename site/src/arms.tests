@@ -48,7 +48,7 @@ fn dense(corners: [Point]) -> List<Point> {
 fn expect_no_braids(corners: [Point], is_dense: Bool, grid: Grid) {
   points = if is_dense { dense(corners) } else { corners.list() }
   doubled = corners[1..corners.size - 1]
-  expect fit(points, grid) is :crowded(_)
+  expect fit(points, grid) is :crowded(_, _)
     or strays(points, corners[1], grid).all(it => cells_from_ink(it, doubled, grid.pitch) > 1.5)
 }
 

@@ -1,5 +1,6 @@
 // A draft of the route. A first track follows the stroke closely, and then each stretch that
 // clashes is traced again while the rest holds still, until the strands have made room.
+import ./budget { Budget }
 import ./following { Course }
 import ./grid { Cell }
 import ./tracer { Tracer }
@@ -11,7 +12,7 @@ pub data Draft { stops: List<Stop>, crowded: List<Cell>, work: Int }
 // How many cells on each side of a clash are traced again, in each round.
 const spans = [4, 6, 3, 8, 5, 10, 4, 7, 12, 5, 9, 6]
 
-// No round begins after this many repairs, so that a scribble can't freeze the page.
+// No round begins after this many repairs, since only a scribble needs more.
 const most_repairs = 150
 
 // Tracing this many samples takes about as long as a repair.
@@ -27,12 +28,12 @@ pub spec fn Draft.follows(self, course: Course) -> Bool {
     and (@crowded.size > 0 or track.is_untangled(@stops))
 }
 
-pub fn Draft.new(take tracer: Tracer) -> Draft {
+pub fn Draft.new(take tracer: Tracer, edit budget: Budget) -> Draft {
   spec course = old tracer.course()
   claim result.follows(course)
 
-  var stops = tracer.trace(none, none, Map())
-  repairs = untangle(edit stops, edit tracer)
+  var stops = tracer.trace(none, none, Map(), edit budget)
+  repairs = untangle(edit stops, edit tracer, edit budget)
   proof following.a_track_stays_near_its_stroke(course, stops)
 
   var crowded = snags(stops, tracer)
@@ -56,7 +57,7 @@ fn snags(stops: [Stop], tracer: Tracer) -> Set<Cell> {
 }
 
 // Returns how many repairs it made.
-fn untangle(edit stops: List<Stop>, edit tracer: Tracer) -> Int {
+fn untangle(edit stops: List<Stop>, edit tracer: Tracer, edit budget: Budget) -> Int {
   proved require tracer.course().is_followed_by(stops)
   claim tracer.course() == old tracer.course() and tracer.course().is_followed_by(stops)
 
@@ -65,10 +66,13 @@ fn untangle(edit stops: List<Stop>, edit tracer: Tracer) -> Int {
     if repairs >= most_repairs { break }
     for cell in clashes { tracer.heat.get_or_insert(cell, 0) += 1 }
     var at = 0
-    while at < stops.size {
+    while at < stops.size and not budget.is_spent() {
       if clashes.has(stops[at].cell) {
-        retrace(edit stops, tracer, at - span, at + span)
+        retrace(edit stops, tracer, at - span, at + span, edit budget)
         clashes = snags(stops, tracer)
+
+        // Besides its search, a repair looks over the whole track.
+        budget.spend(stops.size)
         repairs += 1
         at += span
       }
@@ -81,11 +85,12 @@ fn untangle(edit stops: List<Stop>, edit tracer: Tracer) -> Int {
 }
 
 // Traces the stretch between two stops again. If it runs past an end, that end may move too.
-fn retrace(edit stops: List<Stop>, tracer: Tracer, first: Int, last: Int) {
+fn retrace(edit stops: List<Stop>, tracer: Tracer, first: Int, last: Int, edit budget: Budget) {
   proved require tracer.course().is_followed_by(stops) and first < stops.size and last >= 0
   claim tracer.course().is_followed_by(stops)
 
-  stretch = tracer.trace(stops.get(first), stops.get(last), track.traffic(stops, first, last))
+  stretch =
+    tracer.trace(stops.get(first), stops.get(last), track.traffic(stops, first, last), edit budget)
   stops = stops[..max(first, 0)] + stretch + stops[min(last + 1, stops.size)..]
 }
 

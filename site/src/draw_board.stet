@@ -66,7 +66,7 @@ pub view DrawBoard(shows_line: Bool) {
       } else {
         <polyline class="ink" points={paths.polyline(studio.design.stroke)}/>
       }
-      if studio.fitted is :crowded(cells) {
+      if studio.fitted is :crowded(cells, _) {
         <CrowdedSpots cells={cells} pitch={studio.design.grid.pitch}/>
       }
       if studio.is_blank {

@@ -1,5 +1,6 @@
 // Fits a stroke to a grid. A first draft keeps to the ink. If that's crowded, or has more bridges
 // than the ink has crossings, lanes are tried too. Then the better one is checked, and mended.
+import ./budget { Budget }
 import ./draft { Draft }
 import ./following { Course }
 import ./grid { Cell, Grid, Line }
@@ -12,40 +13,58 @@ import ./stroke { Point }
 import ./tracer { Tracer }
 import ./track { Stop }
 
-pub type Fit = fitted(Line) | crowded(List<Cell>) | too_short
+// `roomier` is the next finer grid that the stroke was found to fit.
+pub type Fit = fitted(Line) | crowded(cells: List<Cell>, roomier: Grid?) | too_short
 
 const fewest_steps = 3
 
+// The page is held until there's an answer, so all of it comes out of one budget.
 pub fn fit(points: [Point], grid: Grid) -> Fit {
   spec course = Course { grid, samples: stroke.ink(points, grid).samples }
   claim if result is :fitted(line) { is_route(grid, line.start, line.moves()) }
   claim if result is :fitted(line) { course.is_followed_by_route(line.start, line.moves()) }
-  claim if result is :crowded(cells) {
+  claim if result is :crowded(cells, _) {
+    cells.size > 0 and every cell in cells { course.passes(cell) }
+  }
+
+  var budget = Budget()
+  match fit_to_one_grid(points, grid, edit budget) {
+    :crowded(cells, _) => :crowded(cells, roomier_grid(points, grid, cells, edit budget))
+    other => other
+  }
+}
+
+// It offers no other grid. Whatever it can't afford to repair or mend is left crowded.
+fn fit_to_one_grid(points: [Point], grid: Grid, edit budget: Budget) -> Fit {
+  spec course = Course { grid, samples: stroke.ink(points, grid).samples }
+  claim if result is :fitted(line) { is_route(grid, line.start, line.moves()) }
+  claim if result is :fitted(line) { course.is_followed_by_route(line.start, line.moves()) }
+  claim if result is :crowded(cells, _) {
     cells.size > 0 and every cell in cells { course.passes(cell) }
   }
 
   if points.is_empty() { return :too_short }
   ink = stroke.ink(points, grid)
-  best = mending.mended(first_draft(ink.samples, grid), ink, grid)
-  if best.crowded.size > 0 { return :crowded(best.crowded) }
+  best = mending.mended(first_draft(ink.samples, grid, edit budget), ink, grid, edit budget)
+  if best.crowded.size > 0 { return :crowded(best.crowded, none) }
   if best.stops.size <= fewest_steps { return :too_short }
   line = line_along(best.stops)
   proof following.an_untangled_track_is_a_route(course, best.stops, line.start, line.moves())
   :fitted(line)
 }
 
-fn first_draft(samples: [Point], grid: Grid) -> Draft {
+fn first_draft(samples: [Point], grid: Grid, edit budget: Budget) -> Draft {
   claim result.follows(Course { grid, samples })
 
-  on_ink = Draft(Tracer { grid, samples, aims: samples })
+  on_ink = Draft(Tracer { grid, samples, aims: samples }, edit budget)
   is_short = on_ink.crowded.is_empty() and on_ink.stops.size <= fewest_steps
-  if is_short or not lanes.could_help(samples, grid) { return on_ink }
+  if is_short or budget.is_spent() or not lanes.could_help(samples, grid) { return on_ink }
   crossings = lanes.crossings(samples)
   surplus = bridges_of(on_ink).map(count => count - crossings)
   if surplus is some(count) and count <= 0 { return on_ink }
 
   // Lanes take room, and can undo a thin loop, so they have to do better to be used.
-  in_lanes = Draft(Tracer { grid, samples, aims: lanes.aims(samples, grid) })
+  in_lanes = Draft(Tracer { grid, samples, aims: lanes.aims(samples, grid) }, edit budget)
   bridges = bridges_of(in_lanes) else return on_ink
   if surplus is some(count) and count <= (bridges - crossings).abs() { on_ink } else { in_lanes }
 }
@@ -84,7 +103,16 @@ spec fn has_headings_of(line: Line, stops: [Stop]) -> Bool {
 
 // The next finer grid that a crowded stroke fits. Trying them is slow for a scribble that crowds a
 // quarter of the sheet, and all but hopeless, so that gets none.
-pub fn roomier_grid(points: [Point], grid: Grid, crowded: [Cell]) -> Grid? {
+fn roomier_grid(points: [Point], grid: Grid, crowded: [Cell], edit budget: Budget) -> Grid? {
   if 4 * crowded.size > grid.columns * grid.rows { return none }
-  Grid.all.first_where(finer => finer.pitch < grid.pitch and fit(points, finer) is :fitted(_))
+  for finer in Grid.all.filter(it => it.pitch < grid.pitch) {
+    if budget.is_spent() { break }
+
+    // If the budget ran out on the way, a whole one might come to another answer.
+    if fit_to_one_grid(points, finer, edit budget) is :fitted(_) and not budget.is_spent() {
+      return finer
+    }
+  }
+
+  none
 }

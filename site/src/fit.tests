@@ -68,7 +68,7 @@ test "thin loops keep their bridges, though their strands run together" {
 }
 
 test "a scribble is marked, and the rest of its line isn't" {
-  :crowded(cells) = fit(scribbled(), :classic) else panic("it fitted")
+  :crowded(cells, _) = fit(scribbled(), :classic) else panic("it fitted")
   expect cells.size > 0 and cells.all(cell => 9 <= cell.column <= 14 and 5 <= cell.row <= 11)
 }
 
@@ -76,14 +76,14 @@ test "a knot that's small enough to step over is marked all the same" {
   knot =
     List.filled_by(40, i => Point.near(500.0 + 20.0 * F64(i).cos(), 340.0 + 20.0 * F64(i).sin()))
   points = stroke_through([(100, 340)]) + knot + stroke_through([(860, 340)])
-  :crowded(cells) = fit(points, :classic) else panic("it fitted")
+  :crowded(cells, _) = fit(points, :classic) else panic("it fitted")
   expect cells.has(Cell { column: 12, row: 8 })
 }
 
 test "a scribble over the whole sheet is crowded, and no grid is offered for it" {
   points = List.filled_by(60, i => Point { x: i * 577 % 900, y: i * i * 131 % 700 })
-  :crowded(cells) = fit(points, :gentle) else panic("it fitted")
-  expect roomier_grid(points, :gentle, cells) is none
+  :crowded(_, roomier) = fit(points, :gentle) else panic("it fitted")
+  expect roomier is none
 }
 
 test "nothing, a dot and a dash are too short" {
@@ -93,14 +93,16 @@ test "nothing, a dot and a dash are too short" {
   expect fit(stroke_through([(100, 100), (220, 100)]), :classic) is :fitted(_)
 }
 
-// Expects a stroke to get a maze whose route follows it, or else a mark that's on its ink.
-fn expect_a_maze_or_a_mark(points: [Point], grid: Grid) {
-  match fit(points, grid) {
+// Expects a stroke to get a maze whose route follows it, or else a mark that's on its ink. Any grid
+// that's offered has to fit it.
+fn expect_a_maze_or_a_mark(points: [Point], grid: Grid, found: Fit) {
+  match found {
     :fitted(line) => {
       expect Maze.around(grid, line, Growth {}) is not none
       expect cells_astray(centers_of(line, grid), points, grid.pitch) <= 2.0
     }
-    :crowded(cells) => {
+    :crowded(cells, roomier) => {
+      if roomier is some(finer) { expect fit(points, finer) is :fitted(_) }
       expect cells.size > 0
       for cell in cells {
         expect cells_from_ink(center_of(cell, grid), points, grid.pitch) <= 2.0
@@ -119,7 +121,7 @@ test "whatever is fitted can be a route, and follows its stroke in order" (
 ) {
   set_time_limit(120s)
   points = corners.map(((x, y)) => Point { x: Int(x) * 960 / 255, y: Int(y) * 720 / 255 })
-  expect_a_maze_or_a_mark(points, grid)
+  expect_a_maze_or_a_mark(points, grid, fit(points, grid))
 }
 
 test "a stroke that's curved, shaky or closed gets a maze that follows it, or a mark" (
@@ -127,7 +129,21 @@ test "a stroke that's curved, shaky or closed gets a maze that follows it, or a 
   grid: Grid,
 ) {
   set_time_limit(120s)
-  expect_a_maze_or_a_mark(hand.stroke(), grid)
+  expect_a_maze_or_a_mark(hand.stroke(), grid, fit(hand.stroke(), grid))
+}
+
+type Steps = Int where 0 <= it <= 30_000
+
+test "wherever the budget runs out, there's still a maze that follows the stroke, or a mark" (
+  hand: Hand,
+  grid: Grid,
+  left: Steps,
+) {
+  set_time_limit(120s)
+  var nearly_spent = Budget()
+  nearly_spent.spend(budget.most_steps - left)
+  found = fit_to_one_grid(hand.stroke(), grid, edit nearly_spent)
+  expect_a_maze_or_a_mark(hand.stroke(), grid, found)
 }
 
 test "a roomy figure isn't called crowded, and has a bridge just where it crosses itself" {

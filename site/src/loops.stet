@@ -21,7 +21,7 @@ pub fn loops(ink: Ink, grid: Grid) -> List<Loop> {
   var found = List<Loop>(), seen = Set<Pair>()
   for cut in cuts {
     if seen.has(cut) { continue }
-    crossing = pairs_around(cut, ink.samples, grid)
+    crossing = pairs_around(cut, cuts, ink.samples, grid)
     seen.add_all(crossing)
 
     // Strands that cross and cross back, without getting clear of each other, have only grazed.
@@ -62,15 +62,16 @@ fn is_left(from: Point, to: Point, point: Point, hair: F64) -> Bool {
   F64(to.x - from.x) * down < F64(to.y - from.y) * across
 }
 
-// The pairs that two walkers could get to from `start`, while they stay within a cell.
-fn pairs_around(start: Pair, samples: [Point], grid: Grid) -> Set<Pair> {
+// The pairs that two walkers could get to from `start`, while they stay within a cell. A cut always
+// counts, so that no pair is in two crossings, and none is walked to twice.
+fn pairs_around(start: Pair, cuts: Set<Pair>, samples: [Point], grid: Grid) -> Set<Pair> {
   var pairs = Set.of([start]), at = 0
   while at < pairs.size {
     (earlier, later) = pairs.key_at(at)
     for step in [-1, 1] {
       for (one, other) in [(earlier + step, later), (earlier, later + step)] {
-        if 0 <= one < other < samples.size
-            and samples[one].distance_to(samples[other]) <= F64(grid.pitch) {
+        if not (0 <= one < other < samples.size) { continue }
+        if samples[one].distance_to(samples[other]) <= F64(grid.pitch) or cuts.has((one, other)) {
           pairs.add((one, other))
         }
       }

@@ -34,7 +34,7 @@ test "a loop that's two cells across keeps its bridge or is marked, however it l
   set_time_limit(120s)
   corners = curl.corners().map(((x, y)) => (x * F64(grid.pitch), y * F64(grid.pitch)))
   points = turned(corners, F64(degrees).to_radians(), about: (450 + across, 330 + down))
-  expect fit(points, grid) is :crowded(_) or bridges(points, grid).size >= 1
+  expect fit(points, grid) is :crowded(_, _) or bridges(points, grid).size >= 1
 }
 
 test "a square loop that's two cells across has room for its bridge at any slant" {

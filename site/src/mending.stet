@@ -1,6 +1,7 @@
 // A draft may follow its stroke and still leave out a detail, or braid a doubled arm. This drafts
 // it again, with one nudge after another, and marks the place as crowded if none of them helps.
 import ./arms
+import ./budget { Budget }
 import ./details { Details }
 import ./draft { Draft }
 import ./following { Course }
@@ -8,27 +9,36 @@ import ./grid { Cell, Grid }
 import ./lanes
 import ./nudges
 import ./spots
-import ./stroke { Ink }
+import ./stroke { Ink, Point }
 import ./tracer { Tracer }
 import ./track
 
 const most_nudges = 16
 
-// No nudge is tried after this much work, so that a long stroke can't freeze the page.
+// No nudge is tried after this much work, since a long stroke seldom gains by more.
 const most_work = 250
+
+// A line puts about two samples in each of its cells, so one with over this many is colored in.
+const blot_samples = 24
+
+// What it costs to find a stroke's details and arms.
+const steps_per_dab = 10
 
 // How many cells a nudge may move a bridge.
 const bridge_play = 2
 
-pub fn mended(take first: Draft, ink: Ink, grid: Grid) -> Draft {
+pub fn mended(take first: Draft, ink: Ink, grid: Grid, edit budget: Budget) -> Draft {
   spec course = Course { grid, samples: ink.samples }
   proved require first.follows(course)
   claim result.follows(course)
 
-  // A scribble is past mending, and slow to measure.
-  is_scribble = first.work > most_work / 2 or not lanes.could_help(ink.samples, grid)
-  if first.crowded.size > 0 and is_scribble { return first }
+  // A scribble is past mending, and slow to measure, even if it's only in one place.
+  is_scribble = first.work > most_work / 2
+    or not lanes.could_help(ink.samples, grid)
+    or has_blot(ink.samples, grid)
+  if first.crowded.size > 0 and (is_scribble or budget.is_spent()) { return first }
 
+  budget.spend(steps_per_dab * ink.dabs.size)
   wanted = Details(ink, grid)
   along_arms = arms.cells_along(ink.dabs, grid)
   braids = track.shared_among(first.stops, along_arms)
@@ -52,9 +62,9 @@ pub fn mended(take first: Draft, ink: Ink, grid: Grid) -> Draft {
   for seed in 0..most_nudges {
     invariant fewest_faults.size > 0 and every cell in fewest_faults { course.passes(cell) }
 
-    if is_tight or work >= most_work { break }
+    if is_tight or work >= most_work or budget.is_spent() { break }
     aims = nudges.aims(ink.samples, grid, lost, braids.size > 0, seed)
-    next = Draft(Tracer { grid, samples: ink.samples, aims, no_bridges })
+    next = Draft(Tracer { grid, samples: ink.samples, aims, no_bridges }, edit budget)
     losses = wanted.lost_by(next.stops)
     faults = next.crowded + cells_of(losses, ink, grid)
     if faults.is_empty() { return next }
@@ -66,6 +76,13 @@ pub fn mended(take first: Draft, ink: Ink, grid: Grid) -> Draft {
   // Details that lie together compete for room, so they're marked together.
   marked = Set.of(fewest_faults + spots.joining(first_losses, fewest_faults))
   Draft { ..first, crowded: marked.keys() }
+}
+
+fn has_blot(samples: [Point], grid: Grid) -> Bool {
+  var counts = Map<Cell, Int>()
+  for sample in samples { counts.get_or_insert(sample.cell(grid), 0) += 1 }
+
+  counts.any((_, count) => count > blot_samples)
 }
 
 fn cells_of(samples: [Int], ink: Ink, grid: Grid) -> List<Cell> {

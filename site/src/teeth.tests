@@ -1,4 +1,4 @@
-import ./fit { fit, roomier_grid }
+import ./fit { fit }
 import ./grid { Grid }
 import ./lines { bridges, centers_of, stroke_through, turned }
 import ./stroke { Point, center_of }
@@ -58,7 +58,7 @@ fn row_of_teeth(count: Int, width: Int, height: Int, grid: Grid) -> List<(F64, F
 fn expect_teeth_or_a_mark(points: [Point], count: Int, angle: F64, grid: Grid) {
   match fit(points, grid) {
     :fitted(line) => expect peaks(centers_of(line, grid), 0.95 * F64(grid.pitch), angle) >= count
-    :crowded(cells) => expect cells.size > 0
+    :crowded(cells, _) => expect cells.size > 0
     :too_short => panic("it's too short")
   }
 }
@@ -99,12 +99,12 @@ test "a point keeps its height at the sheet's edge, and on top of a box" {
 
 test "teeth that can't fit are marked at their tips, and a finer grid is offered" {
   zigzag = stroke_through(List.filled_by(13, i => (210 + 48 * i, 390 - i % 2 * 120)))
-  :crowded(cells) = fit(zigzag, :gentle) else panic("it fitted")
+  :crowded(cells, roomier) = fit(zigzag, :gentle) else panic("it fitted")
   for tip in zigzag.filter(it => it.y == 270) {
     expect cells.any(cell => center_of(cell, :gentle).distance_to(tip) <= 90.0)
   }
 
-  expect roomier_grid(zigzag, :gentle, cells) == :classic
+  expect roomier == :classic
 }
 
 test "a narrow point that's drawn out to keep it doesn't curl into a loop" {

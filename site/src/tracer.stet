@@ -1,5 +1,6 @@
 // Finds a cheap track along a stroke, by Dijkstra's search. At each step either the pen goes on to
 // its next sample, or the track goes on to a neighboring cell, and the two have to stay in reach.
+import ./budget { Budget }
 import ./following { Course, begins_at }
 import ./grid { Cell, Grid, Heading }
 import ./stroke { Point, center_of }
@@ -94,6 +95,7 @@ pub fn Tracer.trace(
   from: Stop?,
   to: Stop?,
   take traffic: Map<Cell, List<Use>>,
+  edit budget: Budget,
 ) -> List<Stop> {
   claim @course().is_stretch(result, from, to)
 
@@ -114,7 +116,11 @@ pub fn Tracer.trace(
 
     lead = search.leads.pop(is_cheaper) else panic("the track lost the stroke")
     here = Stop { ..search.branches[lead.branch].stop, sample: lead.sample }
-    if lead.is_done or to == here { return @stops_to(search, lead.branch) }
+    if lead.is_done or to == here {
+      budget.spend(search.branches.size)
+      return @stops_to(search, lead.branch)
+    }
+
     if not seen.add(here, @samples[here.sample].cell(@grid)) { continue }
     @extend(edit search, lead, here)
   }

@@ -1,6 +1,5 @@
 // Says what became of the stroke, and what to do if it didn't fit.
-import ./fit
-import ./grid { Cell }
+import ./grid { Cell, Grid }
 import ./spots
 import ./studio
 
@@ -8,7 +7,7 @@ pub view Verdict() {
   <div role="status" class="verdict">
     match studio.fitted {
       :fitted(_) => <Summary/>
-      :crowded(cells) => <Crowding cells={cells}/>
+      :crowded(cells, roomier) => <Crowding cells={cells} roomier={roomier}/>
       :too_short => {
         if studio.design.stroke.is_empty() {
           <p class="note">"The sheet is blank. Big, simple shapes work best."</p>
@@ -37,15 +36,13 @@ view Summary() {
   </p>
 }
 
-view Crowding(cells: [Cell]) {
-  live roomier = fit.roomier_grid(studio.design.stroke, studio.design.grid, cells)
-
+view Crowding(cells: [Cell], roomier: Grid?) {
   <div class="note trouble">
     <p>
       <strong>"Too tight in {spots.gather(cells).size.with_noun("spot", "spots")}."</strong>
       " Please draw it again, with more room where it's ringed."
     </p>
-    if @roomier is some(grid) {
+    if roomier is some(grid) {
       <button class="link" on.click={studio.use_grid(grid)}>
         "Or use the {grid.label} grid, where it fits"
       </button>
