@@ -1,6 +1,6 @@
 import ./fit { fit }
 import ./grid { Grid }
-import ./lines { bridges, cells_from_ink, stroke_through, turned }
+import ./lines { bridges, cells_from_ink, dense, stroke_through, turned }
 import ./stroke { Point }
 
 fn strays(points: [Point], meeting: Point, grid: Grid) -> List<Point> {
@@ -33,16 +33,6 @@ fn star_of(arms: [(Int, Length)], middle: Point) -> List<Point> {
   }
 
   corners[1..].list()
-}
-
-// A real pointer reports places all along the way, which are rounded.
-fn dense(corners: [Point]) -> List<Point> {
-  var points = corners[..1].list()
-  for i in 1..corners.size {
-    points.append(stroke.between(corners[i - 1], corners[i], 7.0))
-  }
-
-  points
 }
 
 fn expect_no_braids(corners: [Point], is_dense: Bool, grid: Grid) {

@@ -35,6 +35,16 @@ pub fn stroke_through(corners: [(Int, Int)]) -> List<Point> {
   corners.map(((x, y)) => Point { x, y })
 }
 
+// A real pointer reports places all along the way, which are rounded.
+pub fn dense(corners: [Point]) -> List<Point> {
+  var points = corners[..1].list()
+  for i in 1..corners.size {
+    points.append(stroke.between(corners[i - 1], corners[i], 7.0))
+  }
+
+  points
+}
+
 // A shape, turned about a place on the sheet, which is its middle unless another is given.
 pub fn turned(corners: [(F64, F64)], angle: F64, about: (Int, Int) = (480, 360)) -> List<Point> {
   corners.map(
@@ -52,6 +62,10 @@ pub fn centers_of(line: Line, grid: Grid) -> List<Point> {
 
 pub fn bridges(points: [Point], grid: Grid) -> List<Point> {
   :fitted(line) = fit(points, grid) else panic("it didn't fit")
+  bridges_in(line, grid)
+}
+
+pub fn bridges_in(line: Line, grid: Grid) -> List<Point> {
   centers = centers_of(line, grid)
   Set.of(centers.filter(center => centers.count(it => it == center) > 1)).keys()
 }

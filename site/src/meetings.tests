@@ -1,5 +1,8 @@
+import random
 import ./fit { fit }
-import ./lines { bridges, stroke_through }
+import ./grid { Grid }
+import ./lines { bridges, bridges_in, dense, stroke_through, turned }
+import ./stroke { Point }
 
 test "a narrow, slanting N gets no bridge" {
   letter = each(
@@ -7,4 +10,76 @@ test "a narrow, slanting N gets no bridge" {
     stroke_through([(710, 510), (230, 150), (710, 440), (210, 50)]),
   )
   expect fit(letter, :classic) is :crowded(_, _) or bridges(letter, :classic).is_empty()
+}
+
+type Degrees = Int where 0 <= it < 360
+type Reach = Int where 150 <= it <= 280
+type Advance = Int where 8 <= it <= 45
+type Count = Int where 3 <= it <= 6
+
+// Each corner is further along than the last, so only neighboring strokes touch, at their corner.
+test "a zigzag that never meets itself has no bridge, however narrow it is" (
+  turns: [(Reach, Advance); 6],
+  count: Count,
+  degrees: Degrees,
+  is_dense: Bool,
+  grid: Grid,
+) {
+  set_time_limit(120s)
+  var outline = List<(F64, F64)>(), along = -130
+  for i, (reach, advance) in turns[..count] {
+    along += advance
+    outline.push((F64(if i % 2 == 0 { reach } else { -reach }), F64(along)))
+  }
+
+  corners = turned(outline, F64(degrees).to_radians())
+  if fit(if is_dense { dense(corners) } else { corners }, grid) is :fitted(line) {
+    expect bridges_in(line, grid).is_empty()
+  }
+}
+
+// The ink is drawn this wide, so two strands that are this near have no paper between them.
+const ink_width = 6.0
+
+fn distance_to_side(point: Point, from: Point, to: Point) -> F64 {
+  (across, down) = (F64(to.x - from.x), F64(to.y - from.y))
+  (x, y) = (F64(point.x - from.x), F64(point.y - from.y))
+  share = ((x * across + y * down) / max(across * across + down * down, 1.0)).clamp(0.0, 1.0)
+  (x - share * across).hypot(y - share * down)
+}
+
+// Where one of a figure's straight sides is on another, unless the two share a corner.
+fn contacts(corners: [Point]) -> List<Point> {
+  var found = List<Point>()
+  for one in 1..corners.size {
+    side = stroke.between(corners[one - 1], corners[one], 1.0)
+    for other in 1..corners.size {
+      if (one - other).abs() < 2 { continue }
+      (from, to) = (corners[other - 1], corners[other])
+      found.append(side.filter(point => distance_to_side(point, from, to) <= ink_width))
+    }
+  }
+
+  found
+}
+
+test "each bridge is within three cells of a place where the ink meets itself" (
+  seed: u16,
+  count: Count,
+  degrees: Degrees,
+  is_dense: Bool,
+  grid: Grid,
+) {
+  set_time_limit(120s)
+
+  // The corners are in a band, and the narrower that is, the more its strands crowd each other.
+  var rng = random.new(seed)
+  half = rng.between(30, 200)
+  outline = List.filled_by(count, _ => (F64(rng.between(-290, 290)), F64(rng.between(-half, half))))
+  corners = turned(outline, F64(degrees).to_radians())
+  :fitted(line) = fit(if is_dense { dense(corners) } else { corners }, grid) else return
+  places = contacts(corners)
+  for bridge in bridges_in(line, grid) {
+    expect places.any(place => place.distance_to(bridge) <= F64(3 * grid.pitch))
+  }
 }
