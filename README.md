@@ -21,6 +21,8 @@ There's exactly one route from the entrance to the exit, and it follows the fitt
 
 No line that the pen can draw holds the page for more than about two seconds, on any grid, whether it's drawn, reloaded, brought back by Undo or moved to another grid.
 
+Each bridge on a drawn line's route is within three cells of a place where the ink crosses or touches itself, or else the spot is ringed. A corner is no such place, so a line that never meets itself has no bridge.
+
 A point or a loop of two cells shows in the route, or else it's ringed. An arm that's gone over twice exactly has no bridge far from other strands. "Limits", below, says how those are measured.
 
 Words that the page accepts always get a maze, whose route spells every character in order. They're never ringed or cut short. The answer sheet says what they are, and the page never puts them, as text, in anything that a solver is given. "Words", below, says which it accepts.
@@ -136,7 +138,8 @@ The switch is part of the drawing. Flipping it is one change for Undo, and it st
 
 - **A point or a tooth counts if it's two cells high:** in some direction, the ink rises by 1.9 cells to its tip, and falls by as much again. Directions are tried every 5°, and a point faces the one in which it's steepest. Along that same piece of ink, the route has to rise and fall by a cell in that direction (0.98, for a slant), or else the tip is ringed. Anything lower may be smoothed away.
 - **A loop counts if it's two cells wide or high** (1.9 again), and its sides get more than a cell apart. It keeps its bridge, or else the crossing is ringed. A smaller loop or a sliver may be smoothed away, and so may a crossing where the strands only graze, or where an end gets less than half a cell past the other strand.
-- **A line that's gone over twice becomes two corridors side by side.** If it's gone over exactly, they have no bridge more than three cells from where another strand meets them, or else the place is ringed. Exactly means to within 3 of the sheet's 960 units. A hand that shakes by more really does cross its own line, and may get bridges anywhere along it.
+- **Ink touches itself where it comes within 3 of the sheet's 960 units of earlier ink.** The two sides of a corner don't count until they've been more than 6 apart, and nor do those of a line that doubles straight back, except where they fork. A hand that shakes by more makes tiny loops, which do count.
+- **A line that's gone over twice becomes two corridors side by side.** If it's gone over exactly, they have no bridge more than three cells from where another strand meets them, or else the place is ringed. Exactly means to within 3 units. A hand that shakes by more really does cross its own line, and may get bridges anywhere along it.
 - The fitter is a search with a budget, so it may ring a tight spot that a cleverer one could have fitted. It offers a finer grid if it finds one that works with what's left, so a very long line may fit one that isn't offered.
 - The budget counts work and not time, so that a drawing gets the same maze everywhere. The two seconds are an ordinary desktop's, and a slow phone takes longer.
 - Six of the widest characters need 41 columns, so on Fiendish one of them gives up a column. Up to two do in a second row of six that has an L. In a word that's nearly all M and W, such as WWWWWW, the narrowed one looks much like an H.
@@ -161,7 +164,7 @@ The page is all in site/src. Files in the first four rows have no vars or views.
 
 | Job | Files |
 |-|-|
-| From a stroke to a line | pen, fingers, stencils, stroke, vector, track, following, tracer, draft, lanes, teeth, loops, arms, details, nudges, mending, budget, fit, spots |
+| From a stroke to a line | pen, fingers, stencils, stroke, vector, track, following, tracer, draft, lanes, teeth, loops, meetings, arms, details, nudges, mending, budget, fit, spots |
 | From words to a line | words, room, font, lettering |
 | From a line to a maze | grid, routes, passages, walks, bends, leash, growth, maze |
 | From a maze to what's shown | paths, rings, false_turns, echo, pencil, attempt, bookmark, gift |

@@ -1,20 +1,13 @@
 // Where a stroke goes back exactly over itself, its two corridors have no reason to cross.
 import ./grid { Cell, Grid }
+import ./meetings { bridge_reach, touch }
 import ./stroke { Dab, Point, center_of }
-
-// Two strands touch if they're within this many of the sheet's units, which allows for rounding.
-const touch = 3
 
 // A strand is a dab and this many on each side of it.
 const strand_dabs = 6
 
 // An arm's corridors are within this many cells of its ink.
 const cells_from_arm = 2
-
-// A bridge may be this far from where two strands meet. They still touch a little way beyond that
-// place, so `overlap` of the sheet's units come off.
-const cells_from_meeting = 3
-const overlap = 3 * touch
 
 // The cells along doubled arms that are too far from any meeting of strands to have a bridge.
 pub fn cells_along(dabs: [Dab], grid: Grid) -> Set<Cell> {
@@ -32,7 +25,7 @@ pub fn cells_along(dabs: [Dab], grid: Grid) -> Set<Cell> {
     others = around(points[i], squares)
       .filter(other => (other - i).abs() > strand_dabs and touches(points[i], points[other]))
     if others.any(other => parts_from(points, i, other)) {
-      met.extend(cells_within(cells_from_meeting * grid.pitch - overlap, points[i], grid))
+      met.extend(cells_within(bridge_reach(grid), points[i], grid))
     } else if others.size > 0 {
       doubled.extend(cells_within(cells_from_arm * grid.pitch, points[i], grid))
     }
@@ -52,7 +45,7 @@ fn around(point: Point, squares: Map<(Int, Int), List<Int>>) -> List<Int> {
   found
 }
 
-fn touches(one: Point, other: Point) -> Bool { one.squared_distance_to(other) <= touch * touch }
+fn touches(one: Point, other: Point) -> Bool { one.is_within(touch, other) }
 
 // Whether one strand has just joined another that it touches, or is about to leave it. To go on
 // past the end of the other isn't to leave it.

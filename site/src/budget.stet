@@ -3,7 +3,7 @@
 
 // A step is one branch of the tracer's search, or other work that takes as long. This many take
 // about a second. Work that has begun is finished, so a fit may take a few more.
-pub const most_steps = 750_000
+pub const most_steps = 900_000
 
 pub type Budget { steps: Int }
 

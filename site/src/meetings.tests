@@ -83,3 +83,33 @@ test "each bridge is within three cells of a place where the ink meets itself" (
     expect places.any(place => place.distance_to(bridge) <= F64(3 * grid.pitch))
   }
 }
+
+fn figure(corners: [(Int, Int)], is_dense: Bool) -> List<Point> {
+  points = stroke_through(corners)
+  meetings(stroke.ink(if is_dense { dense(points) } else { points }, :classic).dabs)
+}
+
+test "a crossing, a touch, a closed end and a fork are meetings, and nowhere else is" {
+  corners = each(
+    [(100, 300), (700, 300), (700, 100), (400, 100), (400, 600)].list(),
+    [(100, 300), (700, 300), (700, 100), (400, 298), (100, 100)].list(),
+    [(400, 300), (700, 300), (700, 100), (400, 300)].list(),
+    [(100, 100), (400, 300), (700, 100), (400, 300), (400, 600)].list(),
+  )
+  places = figure(corners, each(false, true))
+  expect places.size > 0 and places.all(it => it.is_within(30, Point { x: 400, y: 300 }))
+}
+
+test "a corner is no meeting, however sharp it is and however it's rounded" {
+  is_dense = each(false, true)
+  for gap in 0..100 {
+    expect figure([(100, 100), (800, 500), (200, 157 + gap), (200, 700)], is_dense)
+      .all(it => gap <= 8 and it.is_within(30, Point { x: 200, y: 157 }))
+  }
+}
+
+test "a line that goes back to within 3 units of itself isn't braided" {
+  way_back = [(784, 504), (750, 444), (712, 387), (678, 327), (644, 268), (610, 208)]
+  points = stroke_through([(612, 207), (816, 565)] + way_back)
+  expect fit(points, :classic) is :crowded(_, _) or bridges(points, :classic).is_empty()
+}

@@ -1,5 +1,5 @@
-// A draft may follow its stroke and still leave out a detail, or braid a doubled arm. This drafts
-// it again, with one nudge after another, and marks the place as crowded if none of them helps.
+// A draft may follow its stroke and still leave out a detail, or braid strands that don't meet.
+// This drafts it again, with one nudge after another, and marks the place as crowded if none helps.
 import ./arms
 import ./budget { Budget }
 import ./details { Details }
@@ -7,6 +7,7 @@ import ./draft { Draft }
 import ./following { Course }
 import ./grid { Cell, Grid }
 import ./lanes
+import ./meetings
 import ./nudges
 import ./spots
 import ./stroke { Ink, Point }
@@ -21,8 +22,8 @@ const most_work = 250
 // A line puts about two samples in each of its cells, so one with over this many is colored in.
 const blot_samples = 24
 
-// What it costs to find a stroke's details and arms.
-const steps_per_dab = 10
+// What it costs to find a stroke's details, arms and meetings.
+const steps_per_dab = 12
 
 // How many cells a nudge may move a bridge.
 const bridge_play = 2
@@ -41,7 +42,10 @@ pub fn mended(take first: Draft, ink: Ink, grid: Grid, edit budget: Budget) -> D
   budget.spend(steps_per_dab * ink.dabs.size)
   wanted = Details(ink, grid)
   along_arms = arms.cells_along(ink.dabs, grid)
-  braids = track.shared_among(first.stops, along_arms)
+  barred = along_arms.union(meetings.cells_far_from(ink.dabs, grid))
+
+  // In a crowded draft, a cell that's used twice is likelier to be a clash, except along an arm.
+  braids = track.shared_among(first.stops, if first.crowded.is_empty() { barred } else { along_arms })
   var lost = wanted.lost_by(first.stops), work = first.work
   first_losses = cells_of(lost, ink, grid)
   proof following.a_track_stays_near_its_stroke(course, first.stops)
@@ -52,9 +56,9 @@ pub fn mended(take first: Draft, ink: Ink, grid: Grid, edit budget: Budget) -> D
   bridges =
     track.bridges(first.stops).map(it => it.0.cell) + cells_of(wanted.crossings(), ink, grid)
   no_bridges = if braids.is_empty() {
-    far_from(bridges, grid).union(along_arms)
+    far_from(bridges, grid).union(barred)
   } else {
-    along_arms
+    barred
   }
 
   // Repairs have done what they can for a tight spot, unless it's only a twist in an arm.

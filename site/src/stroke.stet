@@ -20,6 +20,10 @@ pub fn Point.squared_distance_to(self, other: Point) -> Int {
 
 pub fn Point.distance_to(self, other: Point) -> F64 { F64(@squared_distance_to(other)).sqrt() }
 
+pub fn Point.is_within(self, distance: Int, other: Point) -> Bool {
+  @squared_distance_to(other) <= distance * distance
+}
+
 pub fn Point.cell(self, grid: Grid) -> Cell {
   Cell { column: min(@x / grid.pitch, grid.columns - 1), row: min(@y / grid.pitch, grid.rows - 1) }
 }

@@ -36,6 +36,19 @@ test "a crowded spot is ringed, and there's no maze until it's redrawn" {
   expect tab.count(css(".spot")) == 0 and solve(tab, ".board", 24 * 18) == loop_cells()
 }
 
+test "a narrow N that never crosses itself is ringed, or else has no bridge" {
+  tab = open_still("/")
+  drag_through(
+    tab,
+    each(
+      [(310, 400), (630, 660), (280, 300), (660, 630)],
+      [(710, 510), (230, 150), (710, 440), (210, 50)],
+    ),
+  )
+  is_ringed = tab.count(css(".spot")) > 0 and tab.count(css(".floor")) == 0
+  expect is_ringed or verdict(tab).ends_with("and never crosses itself.")
+}
+
 test "two scribbles are two spots" {
   tab = open_still("/")
   drag_through(tab, scribble(150, 8) + scribble(700, 8))

@@ -1,0 +1,66 @@
+// The places where the ink crosses or touches itself, which are all that a bridge may stand for.
+import ./grid { Cell, Grid, sheet_height, sheet_width }
+import ./stroke { Dab, Point, center_of }
+
+// Two strands touch if they're within this many of the sheet's units, which allows for rounding.
+pub const touch = 3
+
+// The two sides of a corner have parted once they're this far apart.
+const parted = 2 * touch
+
+// A doubled arm takes this many dabs, out and back. Where it forks, its two strands are well apart
+// after `fork_dabs` more. The sides of a corner that touch for as long can't part as quickly.
+const arm_dabs = 60
+const fork_dabs = 15
+const well_apart = 6 * touch
+
+// How far a bridge may be from where two strands meet. That's three cells, less a little, since
+// they still touch a little way beyond that place.
+pub fn bridge_reach(grid: Grid) -> Int { 3 * grid.pitch - 3 * touch }
+
+// The cells that are too far from any meeting to have a bridge.
+pub fn cells_far_from(dabs: [Dab], grid: Grid) -> Set<Cell> {
+  places = meetings(dabs)
+  Set.of(grid.cells().filter(cell => {
+    center = center_of(cell, grid)
+    not places.any(place => place.is_within(bridge_reach(grid), center))
+  }))
+}
+
+// Where the pen touches earlier ink. The two sides of a corner touch too, but that isn't a meeting.
+fn meetings(dabs: [Dab]) -> List<Point> {
+  var found = Set<Point>(), first_dabs = Map<Point, Int>()
+
+  // Where the ink that's joined to the pen begins. After a corner, this slides back along the other
+  // side, until the two have parted.
+  var joined = 0
+  for at, dab in dabs {
+    while joined > 0 and dabs[joined - 1].point.is_within(parted, dab.point) { joined -= 1 }
+    while not dabs[joined].point.is_within(parted, dab.point) { joined += 1 }
+    earliest = touching(dab.point).filter_map(point => first_dabs.get(point)).min() else at
+    if earliest < joined or is_fork(dabs, earliest, at) { found.add(dab.point) }
+    if not first_dabs.has(dab.point) { first_dabs[dab.point] = at }
+  }
+
+  found.keys()
+}
+
+// Whether two dabs that touch are at the foot of a doubled arm, where its strands go their own
+// ways.
+fn is_fork(dabs: [Dab], earlier: Int, later: Int) -> Bool {
+  before = dabs.get(earlier - fork_dabs) else return false
+  after = dabs.get(later + fork_dabs) else return false
+  later - earlier >= arm_dabs and not before.point.is_within(well_apart, after.point)
+}
+
+fn touching(middle: Point) -> List<Point> {
+  var points = List<Point>()
+  for y in max(middle.y - touch, 0)..=min(middle.y + touch, sheet_height) {
+    for x in max(middle.x - touch, 0)..=min(middle.x + touch, sheet_width) {
+      point = Point { x, y }
+      if point.is_within(touch, middle) { points.push(point) }
+    }
+  }
+
+  points
+}
