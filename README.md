@@ -52,10 +52,11 @@ The proofs are about mazes, strokes, words and trails as data. All that joins th
 
 These are only tested: Echo's own numbers, that the star is a dead end, that mazes are as before with the switch off, and that short false turns bend like the line and aren't stubs.
 
-**Of every stroke** (fit.stet, following.stet, routes.stet, spots.stet):
+**Of every stroke** (fit.stet, following.stet, routes.stet, meetings.stet, spots.stet):
 
 - If it's fitted, it gets a maze. Growing that maze always ends, and never panics.
 - The route passes within one and a half cells of every point that was sampled along the stroke, in order, and never strays farther than that from them.
+- The middle of each of the route's bridges is within three cells of a place where the ink was found to meet itself. If none was found, there's no bridge.
 - If it's called crowded, at least one cell is marked. Each marked cell is within one and a half cells of a sampled point, and is in one of the spots to be ringed.
 
 That doesn't prove that the route looks like the drawing, since a detail under three cells across could be left out. These are only tested:
@@ -63,8 +64,8 @@ That doesn't prove that the route looks like the drawing, since a detail under t
 - Sampling the stroke, and that fitting comes to an answer at all.
 - That a roomy stroke is fitted, and isn't called crowded or too short.
 - That a ring is where the stroke is crowded, and not just somewhere along it.
-- That the route has bridges where the ink crosses, and nowhere else.
-- The rules for points, loops and doubled arms. The page checks them on every fit, but that check misses some thin loops and some doubled arms that waver. REVIEWS.md has one of each.
+- Finding the places where the ink meets itself, which has to leave out corners, and that a crossing does get a bridge.
+- The rules for points, loops and doubled arms. The page checks them on every fit, but that check misses some thin loops, as "Limits" says.
 
 **Of whatever is typed** (words.stet, room.stet):
 
@@ -87,7 +88,7 @@ These are only tested: that the right steps are saved, that they do come back, a
 
 ### Only tested
 
-- **Fitting,** on generated strokes that are straight, curved, shaky or closed. The route stays within two cells of the ink itself, a roomy figure is fitted, crossings become bridges, a hairpin at any slant gets none, and scribbles are marked where they are.
+- **Fitting,** on generated strokes that are straight, curved, shaky or closed. The route stays within two cells of the ink itself, a roomy figure is fitted, crossings become bridges, a hairpin or a narrow zigzag at any slant gets none, and scribbles are marked where they are. meetings.tests finds where straight sides meet with code of its own, and looks for each bridge there.
 - **The two seconds.** test/largest.mjs times the built page on the longest strokes that the pen can draw, test/dots.mjs on two that end in a colored-in dot, and test/long_lines.mjs on generated ones.
 - **Points, loops and doubled arms,** on generated ones of every slant and on every grid. The tests count the route's peaks and find its bridges with code of their own.
 - **Lettering.** Every character is checked to be one sound loop at every size that it can be given. Every character alone and every pair, on all four grids, gets a maze, as do generated words and rows of every mix of widths. The tests find each character's whole outline in the route, in order, and check the clear cells, the centering and the two thirds. That a person can read them was judged by eye, and site/src/font.txt pins the shapes at one size.

@@ -31,6 +31,7 @@ pub spec fn Draft.follows(self, course: Course) -> Bool {
 pub fn Draft.new(take tracer: Tracer, edit budget: Budget) -> Draft {
   spec course = old tracer.course()
   claim result.follows(course)
+  claim result.crowded.size > 0 or track.shares_none_of(result.stops, old tracer.no_bridges)
 
   var stops = tracer.trace(none, none, Map(), edit budget)
   repairs = untangle(edit stops, edit tracer, edit budget)
@@ -48,7 +49,10 @@ pub fn Draft.new(take tracer: Tracer, edit budget: Budget) -> Draft {
 
 // The cells where a track clashes, or has a bridge that it may not have.
 fn snags(stops: [Stop], tracer: Tracer) -> Set<Cell> {
-  claim if result.size == 0 { track.is_untangled(stops) }
+  claim if result.size == 0 {
+    track.is_untangled(stops) and track.shares_none_of(stops, tracer.no_bridges)
+  }
+
   claim every cell in result { track.visits(stops, cell) }
 
   var cells = track.clashes(stops)
@@ -60,6 +64,7 @@ fn snags(stops: [Stop], tracer: Tracer) -> Set<Cell> {
 fn untangle(edit stops: List<Stop>, edit tracer: Tracer, edit budget: Budget) -> Int {
   proved require tracer.course().is_followed_by(stops)
   claim tracer.course() == old tracer.course() and tracer.course().is_followed_by(stops)
+  claim identical(tracer.no_bridges, old tracer.no_bridges)
 
   var repairs = 0, clashes = snags(stops, tracer)
   for span in spans {

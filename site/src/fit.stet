@@ -3,10 +3,11 @@
 import ./budget { Budget }
 import ./draft { Draft }
 import ./following { Course }
-import ./grid { Cell, Grid, Line }
+import ./grid { Cell, Grid, Line, Move }
 import ./growth { Growth }
 import ./lanes
 import ./maze { Maze }
+import ./meetings
 import ./mending
 import ./routes { is_route }
 import ./stroke { Point }
@@ -23,6 +24,7 @@ pub fn fit(points: [Point], grid: Grid) -> Fit {
   spec course = Course { grid, samples: stroke.ink(points, grid).samples }
   claim if result is :fitted(line) { is_route(grid, line.start, line.moves()) }
   claim if result is :fitted(line) { course.is_followed_by_route(line.start, line.moves()) }
+  claim if result is :fitted(line) { has_no_false_bridge(line.moves(), points, grid) }
   claim if result is :crowded(cells, _) {
     cells.size > 0 and every cell in cells { course.passes(cell) }
   }
@@ -39,6 +41,7 @@ fn fit_to_one_grid(points: [Point], grid: Grid, edit budget: Budget) -> Fit {
   spec course = Course { grid, samples: stroke.ink(points, grid).samples }
   claim if result is :fitted(line) { is_route(grid, line.start, line.moves()) }
   claim if result is :fitted(line) { course.is_followed_by_route(line.start, line.moves()) }
+  claim if result is :fitted(line) { has_no_false_bridge(line.moves(), points, grid) }
   claim if result is :crowded(cells, _) {
     cells.size > 0 and every cell in cells { course.passes(cell) }
   }
@@ -51,6 +54,17 @@ fn fit_to_one_grid(points: [Point], grid: Grid, edit budget: Budget) -> Fit {
   line = line_along(best.stops)
   proof following.an_untangled_track_is_a_route(course, best.stops, line.start, line.moves())
   :fitted(line)
+}
+
+// Whether each cell that a route goes through twice is near a place where the ink meets itself.
+spec fn has_no_false_bridge(moves: [Move], points: [Point], grid: Grid) -> Bool {
+  every later in 0..moves.size {
+    every earlier in 0..later {
+      if moves[earlier].to == moves[later].to {
+        meetings.is_near_one(moves[later].to, stroke.ink(points, grid).dabs, grid)
+      }
+    }
+  }
 }
 
 fn first_draft(samples: [Point], grid: Grid, edit budget: Budget) -> Draft {

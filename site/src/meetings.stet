@@ -18,8 +18,17 @@ const well_apart = 6 * touch
 // they still touch a little way beyond that place.
 pub fn bridge_reach(grid: Grid) -> Int { 3 * grid.pitch - 3 * touch }
 
+// Whether the middle of a cell is within three cells of a meeting.
+pub spec fn is_near_one(cell: Cell, dabs: [Dab], grid: Grid) -> Bool {
+  any place in meetings(dabs) { place.is_within(3 * grid.pitch, center_of(cell, grid)) }
+}
+
 // The cells that are too far from any meeting to have a bridge.
 pub fn cells_far_from(dabs: [Dab], grid: Grid) -> Set<Cell> {
+  claim every cell: Cell {
+    if grid.has(cell) { result.has(cell) or is_near_one(cell, dabs, grid) }
+  }
+
   places = meetings(dabs)
   Set.of(grid.cells().filter(cell => {
     center = center_of(cell, grid)

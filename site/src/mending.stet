@@ -32,6 +32,13 @@ pub fn mended(take first: Draft, ink: Ink, grid: Grid, edit budget: Budget) -> D
   spec course = Course { grid, samples: ink.samples }
   proved require first.follows(course)
   claim result.follows(course)
+  claim result.crowded.size > 0 or every later in 0..result.stops.size {
+    every earlier in 0..later {
+      if result.stops[earlier].cell == result.stops[later].cell {
+        meetings.is_near_one(result.stops[later].cell, ink.dabs, grid)
+      }
+    }
+  }
 
   // A scribble is past mending, and slow to measure, even if it's only in one place.
   is_scribble = first.work > most_work / 2
@@ -45,7 +52,8 @@ pub fn mended(take first: Draft, ink: Ink, grid: Grid, edit budget: Budget) -> D
   barred = along_arms.union(meetings.cells_far_from(ink.dabs, grid))
 
   // In a crowded draft, a cell that's used twice is likelier to be a clash, except along an arm.
-  braids = track.shared_among(first.stops, if first.crowded.is_empty() { barred } else { along_arms })
+  braids =
+    track.shared_among(first.stops, if first.crowded.is_empty() { barred } else { along_arms })
   var lost = wanted.lost_by(first.stops), work = first.work
   first_losses = cells_of(lost, ink, grid)
   proof following.a_track_stays_near_its_stroke(course, first.stops)
@@ -55,11 +63,7 @@ pub fn mended(take first: Draft, ink: Ink, grid: Grid, edit budget: Budget) -> D
   // An exaggerated point mustn't curl into a loop. Unbraiding may move bridges a long way, though.
   bridges =
     track.bridges(first.stops).map(it => it.0.cell) + cells_of(wanted.crossings(), ink, grid)
-  no_bridges = if braids.is_empty() {
-    far_from(bridges, grid).union(barred)
-  } else {
-    barred
-  }
+  no_bridges = if braids.is_empty() { far_from(bridges, grid).union(barred) } else { barred }
 
   // Repairs have done what they can for a tight spot, unless it's only a twist in an arm.
   is_tight = first.crowded.size > 0 and braids.is_empty()

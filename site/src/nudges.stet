@@ -1,5 +1,6 @@
-// Aims a track a little differently, when a draft has lost a detail or braided two strands. What works
-// depends on just how the ink lies on the grid, so each try leaves its choices to its own seed.
+// Aims a track a little differently, when a draft has lost a detail or braided two strands. What
+// works depends on just how the ink lies on the grid, so each try leaves its choices to its own
+// seed.
 import random
 import ./grid { Grid }
 import ./lanes
@@ -14,8 +15,8 @@ const detail_samples = 6
 // To exaggerate a sample is to move it away from the middle of this many on each side of it.
 const blur_samples = 4
 
-// The samples round those that were `lost` are exaggerated and shifted. If the draft `is_braided`, the
-// whole stroke is shifted, and its strands may change lanes.
+// The samples round those that were `lost` are exaggerated and shifted. If the draft `is_braided`,
+// the whole stroke is shifted, and its strands may change lanes.
 pub fn aims(samples: [Point], grid: Grid, lost: [Int], is_braided: Bool, seed: Int) -> List<Point> {
   var rng = random.new(seed)
   sharpness = if seed == 0 { 0.7 } else { 2.0 * rng.float() }

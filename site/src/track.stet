@@ -37,6 +37,15 @@ pub spec fn is_untangled(stops: [Stop]) -> Bool {
   }
 }
 
+// Whether the track goes through each of `cells` once at most.
+pub spec fn shares_none_of(stops: [Stop], cells: Set<Cell>) -> Bool {
+  every later in 0..stops.size {
+    every earlier in 0..later {
+      if stops[earlier].cell == stops[later].cell { not cells.has(stops[later].cell) }
+    }
+  }
+}
+
 // Whether `uses` has the first `count` stops, as far as `clashes` needs to know.
 spec fn has_counted(uses: Map<Cell, List<Use>>, stops: [Stop], count: Int) -> Bool {
   count <= stops.size and every later in 0..count {
@@ -107,6 +116,7 @@ pub fn bridges(stops: [Stop]) -> List<(Stop, Stop)> {
 
 // Those of `cells` that a track goes through twice.
 pub fn shared_among(stops: [Stop], cells: Set<Cell>) -> List<Cell> {
+  claim if result.size == 0 { shares_none_of(stops, cells) }
   claim every cell in result { visits(stops, cell) }
 
   traffic(stops).filter((cell, uses) => uses.size > 1 and cells.has(cell)).keys()
