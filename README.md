@@ -29,6 +29,8 @@ Words that the page accepts always get a maze, whose route spells every characte
 
 The "Short false turns" switch never changes the route, and with it off, every maze is as it was before there was a switch. What Draw and Echo say of a false turn's length is true of the maze that's shown. "Short false turns", below, says how short they are.
 
+On a phone or a tablet that's held sideways, down to 568 by 320, the whole sheet fits at once, and fills at least three quarters of a phone's height. At least 80 pixels are left beside it, where a swipe only scrolls.
+
 A trail that comes back is a walk from the dot in the maze that's shown, and has no step that the solver didn't take. No printed puzzle shows a route or a trail.
 
 A link that's been sent always opens the same maze. It holds only the route and a seed, so a new way of growing side passages needs a new kind of link.
@@ -99,6 +101,7 @@ These are only tested: that the right steps are saved, that they do come back, a
 - **Printing.** test/paper.mjs checks that the button asks the browser to print, and that a PDF has the puzzle on one sheet and the answer on a second, for both sizes on A4 and US Letter. Each alone is one sheet, and the next print has both again. No test opens the browser's own print dialog. test/star.mjs looks for all five of the star's points at the sheet's edges and corners, on screen and on paper.
 - **Links.** A link reads back as it was written. gift.tests pins the mazes of four links by their plans, in site/src/sent, and of 480 more of each kind by digests.
 - That the page passes a fitted line on to be grown, which studio.stet checks after each event of a page test.
+- **Sideways screens.** board.tests measures the sheet on every step and a friend's page, at sizes from 568 by 320 up, and swipes beside it.
 - **Pinching.** test/touch.mjs checks that a pinch zooms a phone's screen, and that one finger then still draws and solves.
 - Undo, saving, what's kept after a reload, gestures that are interrupted, telling a tap from a line, and the notice that the pen has run dry.
 
@@ -155,6 +158,7 @@ The switch is part of the drawing. Flipping it is one change for Undo, and it st
 - A stroke is nudged to make room before it's called crowded. A sharp tip may be trimmed. Ink within half a cell of the sheet's edge counts as being half a cell in.
 - Side passages have bridges too, so that the line's own don't give it away. "Decoy bridges" turns those off.
 - Two fingers make a pinch once each has moved 40 of the sheet's units, which is as far as a tap may. A pinch zooms the page, and changes neither the drawing nor the trail. If only one of them moves, the first still draws, and nothing zooms. To allow that, the page holds the browser's zoom back until both have moved, which Safari may take as a refusal to zoom at all.
+- A screen counts as sideways if it's wider than it's high, and either takes touches or is at most 480 pixels high. Any other window gives the sheet its full width, even if it then has to scroll.
 - A tap or a resting finger doesn't replace the drawing. A line needs three steps. The pen runs dry after enough ink to fill the finest grid, and the page then says that the line's end is missing.
 - Undo goes back a hundred changes, and ten after a reload, which also ends Redo. Each tab has its own Undo, which it loses when it's closed or another tab changes the drawing. A duplicated tab can't be told from a reloaded one, so it starts with a copy.
 - A trail is saved when a drag ends or a key moves it. The browser keeps the maker's, and that of the last link on which a step was taken. Each is sealed with a digest of its steps and its maze, so on any other maze, or if it's damaged, the solver starts from the dot. If nothing can be saved, a trail lasts until a reload, and there's no notice.

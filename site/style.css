@@ -110,7 +110,19 @@ h1 em { color: var(--primary-text) }
 @media (max-width: 56rem) {
   .studio { padding-inline: 0.75rem }
   .step { grid-template-columns: minmax(0, 1fr); gap: 1rem }
-  .board { padding: 0.25rem }
+
+  /* With no panel beside it, this and the page's padding leave over 80 pixels for a swipe. */
+  .board { --swipe-room: 70px; padding: 0.25rem }
+}
+
+/* On a phone or a tablet that's held sideways, the whole sheet fits on the screen at once. */
+@media (orientation: landscape) and (any-pointer: coarse),
+  (orientation: landscape) and (max-height: 30rem) {
+  .board {
+    --width: min((100dvh - 1.5rem) * 4 / 3, 100% - var(--swipe-room, 0px));
+    width: var(--width);
+    margin-inline: auto max(var(--swipe-room, 0px), (100% - var(--width)) / 2);
+  }
 }
 
 @page { size: portrait; margin: 1.5cm }
