@@ -4,9 +4,7 @@ import assert from "node:assert/strict";
 import { test } from "node:test";
 import { setTimeout as sleep } from "node:timers/promises";
 import { withTab } from "./support/chromium.mjs";
-
-const corners = [[100, 380], [500, 380], [500, 180], [300, 180], [300, 580], [700, 580]];
-const design = { stroke: corners.map(([x, y]) => ({ x, y })), grid: "classic" };
+import { designOf, loop } from "./support/strokes.mjs";
 
 // Each finger has a list of places on the sheet, and they all go along their lists together.
 async function touch(tab, ...fingers) {
@@ -43,7 +41,7 @@ function onAPhone(title, steps) {
       const phone = { width: 390, height: 800, deviceScaleFactor: 1, mobile: true };
       await tab.send("Emulation.setDeviceMetricsOverride", phone);
       await tab.send("Emulation.setTouchEmulationEnabled", { enabled: true, maxTouchPoints: 5 });
-      await tab.restore({ design });
+      await tab.restore({ design: designOf(loop, "classic") });
       await steps(tab);
     }),
   );

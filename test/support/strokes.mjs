@@ -1,6 +1,9 @@
 // Strokes for the scripts to share. A place is an [x, y] in the sheet's units.
 import { createHash } from "node:crypto";
 
+// It has 40 steps on Classic, and crosses itself once.
+export const loop = [[100, 380], [500, 380], [500, 180], [300, 180], [300, 580], [700, 580]];
+
 export const times = (count, placeAt) => Array.from({ length: count }, (_, i) => placeAt(i));
 
 // What the page saves of a stroke.
