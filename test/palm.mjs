@@ -3,7 +3,7 @@
 import assert from "node:assert/strict";
 import { test } from "node:test";
 import { withTab } from "./support/chromium.mjs";
-import { designOf, loop } from "./support/strokes.mjs";
+import { designOf, loop, seeded } from "./support/strokes.mjs";
 
 const note = (tab) => tab.run(() => document.querySelector(".panel .note").textContent);
 const hasHint = (tab) => tab.run(() => document.body.textContent.includes("Hold down and drag"));
@@ -83,4 +83,96 @@ await onATablet("a pen solves past a palm", async (tab, hand) => {
   await hand.slide(1, [300, 380]);
   await hand.lift(1);
   assert.match(await note(tab), /^10 steps from the dot/);
+});
+
+// Shuffles lists of actions together, and keeps each one's own order.
+function mingled(pick, ...lists) {
+  const actions = [];
+  for (let left; (left = lists.filter((it) => it.length > 0)).length > 0; ) {
+    actions.push(left[Math.floor(pick(0, left.length))].shift());
+  }
+  return actions;
+}
+
+// Up to three touches come and go round one stroke of the pen, and each is down for part of it.
+// They're on the route, elsewhere on the sheet, or below it.
+function palmsRound(seed, hand, [from, ...places]) {
+  const pick = seeded(seed);
+  const somewhere = () =>
+    [[pick(100, 500), 380], [pick(50, 900), pick(50, 700)], [pick(200, 900), 760]][Math.floor(pick(0, 3))];
+  const pen = (type, place) => () => hand.tab.point(type, place, "pen");
+  const [before, during, after] = [[], [places.map((it) => pen("mouseMoved", it))], []];
+  for (let id = 1; id <= 1 + (seed % 3); id++) {
+    const slide = () => hand.slide(id, somewhere());
+    const [early, meanwhile, late] = [[], [slide], [slide]];
+
+    // Until the pen lands they're fingers, so only one moves, and it doesn't scroll the page.
+    if (id === 1 && pick(0, 1) < 0.7) {
+      early.push(() => hand.land(id, [100, 380]), () => hand.slide(id, [pick(180, 500), 380]));
+    } else {
+      (pick(0, 1) < 0.5 ? early : meanwhile).unshift(() => hand.land(id, somewhere()));
+    }
+
+    if (pick(0, 1) < 0.7) after.push([...late, () => hand.lift(id)]);
+    else meanwhile.push(() => hand.lift(id));
+    before.push(...early);
+    during.push(meanwhile);
+  }
+
+  return [
+    ...before,
+    pen("mousePressed", from),
+    ...mingled(pick, ...during),
+    pen("mouseReleased", places.at(-1)),
+    ...mingled(pick, ...after),
+  ];
+}
+
+const view = (tab) => tab.run(() => [visualViewport.scale, scrollY]);
+
+// The pen's stroke, what the page then says, and the button that takes it back.
+const strokes = {
+  "on Draw": { step: "Draw", places: [[200, 140], [200, 500], [600, 500]], said: /It takes 18 steps/, back: "Undo" },
+  "on Solve": { step: "Solve", places: [[100, 380], [140, 380]], said: /^1 step from/, back: "Start again" },
+  "away from Solve's route": { step: "Solve", places: [[820, 100], [860, 100]], said: /^0 steps from/ },
+  "below Draw's sheet": { step: "Draw", places: [[800, 735], [805, 735]], said: /It takes 40 steps/ },
+  "below Solve's sheet": { step: "Solve", places: [[800, 735], [805, 735]], said: /^0 steps from/ },
+};
+
+for (const [turn, [where, { step, places, said, back }]] of Object.entries(strokes).entries()) {
+  await onATablet(`whatever a palm does, only the pen counts ${where}`, async (tab, hand) => {
+    await tab.click(step);
+    const atFirst = await note(tab);
+    for (let seed = 6 * turn; seed < 6 * (turn + 1); seed++) {
+      for (const act of palmsRound(seed, hand, places)) await act();
+      assert.match(await note(tab), said, `with seed ${seed}: ${await note(tab)}`);
+      assert.deepEqual([await view(tab), await hasHint(tab)], [[1, 0], false]);
+      if (back) await tab.click(back);
+      assert.equal(await note(tab), atFirst);
+    }
+
+    await tab.visit();
+    await tab.click(step);
+    assert.equal(await note(tab), atFirst);
+  });
+}
+
+await onATablet("once the pen has lifted, a new finger draws, even beside the palm", async (tab, hand) => {
+  await hand.land(1, [850, 650]);
+  await hand.draw([200, 140], [200, 500], [600, 500]);
+  await hand.land(2, [100, 100]);
+  await hand.slide(1, [650, 650]);
+  await hand.slide(2, [500, 100]);
+  for (const id of [2, 1]) await hand.lift(id);
+  assert.match(await note(tab), /It takes 10 steps/);
+  assert.deepEqual(await view(tab), [1, 0]);
+
+  // With the palm gone, two fingers zoom again.
+  await hand.land(1, [400, 380]);
+  await hand.land(2, [560, 380]);
+  for (const apart of [60, 120, 180]) {
+    await hand.slide(1, [400 - apart, 380]);
+    await hand.slide(2, [560 + apart, 380]);
+  }
+  assert.ok((await view(tab))[0] > 1.2);
 });
