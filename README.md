@@ -29,6 +29,8 @@ Words that the page accepts always get a maze, whose route spells every characte
 
 The "Short false turns" switch never changes the route, and with it off, every maze is as it was before there was a switch. What Draw and Echo say of a false turn's length is true of the maze that's shown. "Short false turns", below, says how short they are.
 
+A pen wins over a touch, on Draw and when solving. Once it comes down, anywhere on the page, any line or steps that a touch had begun are dropped. Touches that are down then, or land while it's down, neither draw, solve, zoom nor scroll until they lift.
+
 On a phone or a tablet that's held sideways, down to 568 by 320, the whole sheet fits at once, and fills at least three quarters of a phone's height. At least 80 pixels are left beside it, where a swipe only scrolls.
 
 A trail that comes back is a walk from the dot in the maze that's shown, and has no step that the solver didn't take. No printed puzzle shows a route or a trail.
@@ -102,6 +104,7 @@ These are only tested: that the right steps are saved, that they do come back, a
 - **Links.** A link reads back as it was written. gift.tests pins the mazes of four links by their plans, in site/src/sent, and of 480 more of each kind by digests.
 - That the page passes a fitted line on to be grown, which studio.stet checks after each event of a page test.
 - **Sideways screens.** board.tests measures the sheet on every step and a friend's page, at sizes from 568 by 320 up, and swipes beside it.
+- **Pens and palms.** test/palm.mjs lands, slides and lifts up to three touches round a pen's stroke, in generated orders. The pen is Chromium's simulated one, and no real one has been tried.
 - **Pinching.** test/touch.mjs checks that a pinch zooms a phone's screen, and that one finger then still draws and solves.
 - Undo, saving, what's kept after a reload, gestures that are interrupted, telling a tap from a line, and the notice that the pen has run dry.
 
@@ -150,6 +153,7 @@ The switch is part of the drawing. Flipping it is one change for Undo, and it st
 - **Short false turns can't always end within 14 steps.** They do for every shape on Gentle and Classic, but the heart on Fiendish needs 16, and a lone 7 there needs 27. Where cells are about 14 steps from the route or more, there are no steps to spare for bends, so beside a straight stretch of the line the passages run straight, like a comb.
 - Fiendish as a card insert has corridors under 2 mm wide. Print says so and offers Full page, but will still print it.
 - A link doesn't show the answer, but it isn't encrypted: the route is spelled out in it, so words can be read from its shape. It has no checksum, so one that's altered in the middle may open another maze without a warning.
+- A touch that had begun to scroll or zoom the page before the pen came down belongs to the browser, which the page can't stop.
 - A keyboard can write words, borrow a shape or an initial and do all the rest, but a line of one's own needs a pointer.
 
 ## Where the brief was silent

@@ -82,6 +82,9 @@ h1 em { color: var(--primary-text) }
 
 .board > svg { display: block; width: 100% }
 
+/* A touch that landed on a part of the picture would go unheard once that part was removed. */
+.board > svg > * { pointer-events: none }
+
 /* Rounding the whole picture would clip a star in a corner. */
 .board .ground { rx: 8px }
 

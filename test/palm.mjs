@@ -157,6 +157,15 @@ for (const [turn, [where, { step, places, said, back }]] of Object.entries(strok
   });
 }
 
+await onATablet("a touch that landed on a palm's own wet line doesn't zoom once that's dropped", async (tab, hand) => {
+  await hand.land(1, [100, 380]);
+  await hand.slide(1, [500, 380]);
+  await hand.land(2, [400, 380]);
+  await hand.draw([200, 140], [200, 500], [600, 500]);
+  await hand.slide(2, [100, 100]);
+  assert.deepEqual(await view(tab), [1, 0]);
+});
+
 await onATablet("once the pen has lifted, a new finger draws, even beside the palm", async (tab, hand) => {
   await hand.land(1, [850, 650]);
   await hand.draw([200, 140], [200, 500], [600, 500]);

@@ -6,7 +6,7 @@ import ./stroke { Point }
 import ./vector { Vector }
 
 // A pinch may have just one finger on the sheet, so these are all the page's. They hear of an event
-// after the Board's own handlers have.
+// after the Board's own handlers have, unless it's a stylus coming down.
 pub var fingers = Fingers()
 
 pub live is_pinching = @fingers.touch == :pinch
@@ -23,6 +23,18 @@ fn follow_fingers(board: HTMLElement) {
 
   document.on_pointerup(it => @fingers.lift(it.pointer_id))
   document.on_pointercancel(it => @fingers.lift(it.pointer_id))
+  document.on_touchstart(it => hold_back_palm(it), passive: false)
+  document.on_touchmove(it => hold_back_palm(it), passive: false)
+}
+
+// A palm mustn't zoom or scroll the page as it lands or slides, even if it's off the sheet.
+fn hold_back_palm(event: TouchEvent) {
+  if @fingers.has_palm() and not @is_pinching { event.prevent_default() }
+}
+
+// Whether a press may begin to draw or solve.
+pub fn is_meant(press: PointerEvent) -> Bool {
+  press.button == 0 and not (press.touch and @fingers.has_stylus())
 }
 
 // Where a finger is on the page, in the sheet's units.
@@ -32,13 +44,26 @@ fn position(event: MouseEvent, board: HTMLElement) -> Vector {
 }
 
 // A browser would zoom as soon as either of two fingers moved, so it's held back until both have.
-// That lets one finger draw while another rests.
+// That lets one finger draw while another rests. One finger's moves are held back too, since once a
+// browser has been allowed one, it asks about no more, and they may turn out to be a palm's.
 pub fn hold_back_zoom(event: BasicEvent) {
-  if @fingers.touch == :several { event.prevent_default() }
+  if not @is_pinching { event.prevent_default() }
 }
 
-pub view Board(children: view(), ...svg) {
-  <div class="board" on.mount={follow_fingers(element)}>
+// `on.stylus` hears that one has come down anywhere on the page, and so made palms of the fingers.
+pub view Board(children: view(), on.stylus, ...svg) {
+  fn follow_pointers(board: HTMLElement) {
+    follow_fingers(board)
+    document.on_pointerdown(
+      it => if it.pointer_type == "pen" {
+        @fingers.press_stylus(it.pointer_id)
+        on.stylus()
+      },
+      capture: true,
+    )
+  }
+
+  <div class="board" on.mount={follow_pointers(element)}>
     <svg viewBox="0 0 {sheet_width} {sheet_height}" ...>children()</svg>
   </div>
 }

@@ -1,7 +1,7 @@
 .drawing { cursor: crosshair; touch-action: pinch-zoom }
 .grid-lines { stroke: var(--ground); stroke-width: 1.5 }
 
-.outcome { transition: opacity 0.2s; pointer-events: none }
+.outcome { transition: opacity 0.2s }
 .faded { opacity: 0.1 }
 
 polyline { fill: none; stroke-linecap: round; stroke-linejoin: round }

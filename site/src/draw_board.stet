@@ -20,7 +20,11 @@ pub view DrawBoard(shows_line: Bool) {
   }
 
   fn press(event: PointerEvent) {
-    if event.button == 0 and @pen is none { @pen = Pen(event.id, point_of(event)) }
+    if board.is_meant(event) and @pen is none { @pen = Pen(event.id, point_of(event)) }
+  }
+
+  fn drop_palm() {
+    if @pen is some(held) and board.fingers.is_palm(held.pointer) { @pen = none }
   }
 
   fn move(event: PointerEvent) {
@@ -46,6 +50,7 @@ pub view DrawBoard(shows_line: Bool) {
     class="drawing"
     role="img"
     aria-label="Drawing sheet"
+    on.stylus={drop_palm()}
     on.pointerdown={press(event)}
     on.pointermove={move(event)}
     on.pointerup={lift(event)}

@@ -16,6 +16,9 @@ pub view SolveStep(maze: Maze, solver: Solver, children: view()) {
   // What a gesture has done so far. It isn't kept yet, since it may turn out to be a pinch.
   var pending: Attempt? = none
 
+  // What was kept before this gesture, if part of it has been kept since. It may yet be a palm's.
+  var before_gesture: Attempt? = none
+
   live latest = @pending else @kept
   live attempt = if @latest.maze.value == maze { @latest } else { Attempt(maze) }
   live pencil = @attempt.pencil
@@ -44,10 +47,20 @@ pub view SolveStep(maze: Maze, solver: Solver, children: view()) {
 
   fn press(event: PointerEvent) {
     // Steps that one finger took before a second came down are no part of a pinch.
-    if board.fingers.is_stroke() { keep() }
-    if event.button != 0 or @pointer is not none { return }
-    @pointer = event.id
+    if board.fingers.is_stroke() and @pending is not none {
+      @before_gesture = @kept
+      keep()
+    }
+
+    if not board.is_meant(event) or @pointer is not none { return }
+    (@pointer, @before_gesture) = (event.id, none)
     use_pencil(it => it.press(cell_at(event)))
+  }
+
+  fn drop_palm() {
+    if not board.fingers.is_palm(@pointer else return) { return }
+    (@pointer, @pending) = (none, @before_gesture)
+    keep()
   }
 
   fn drag(event: PointerEvent) {
@@ -90,6 +103,7 @@ pub view SolveStep(maze: Maze, solver: Solver, children: view()) {
     tabindex="0"
     role="application"
     aria-label="The maze. Use the arrow keys to move."
+    on.stylus={drop_palm()}
     on.pointerdown={press(event)}
     on.pointermove={drag(event)}
     on.pointerup={release(event)}
