@@ -7,6 +7,7 @@ import { withTab } from "./support/chromium.mjs";
 import { isGreen, isRed, isYellow } from "./support/colors.mjs";
 
 const papers = { A4: [8.27, 11.69], "US Letter": [8.5, 11] };
+const [inch, margin] = [2.54, 1.5];
 const wordings = {
   "no words": { title: "", message: "" },
   "the longest words": { title: "W".repeat(40), message: "W".repeat(120) },
@@ -15,12 +16,27 @@ const wordings = {
 const puzzle = { dots: 1, stars: 1, showsRoute: false };
 const answer = { dots: 1, stars: 1, showsRoute: true };
 
+function drawingIn(pdf) {
+  const streams = pdf.toString("latin1").matchAll(/FlateDecode.*?stream\n(.*?)\nendstream/gs);
+  return [...streams].map((it) => inflateSync(Buffer.from(it[1], "latin1"))).join("\n");
+}
+
 // In a PDF's drawing commands, "rg" sets the color to fill with, and "RG" the color to stroke with.
 function colorsIn(pdf, command) {
-  const streams = pdf.toString("latin1").matchAll(/FlateDecode.*?stream\n(.*?)\nendstream/gs);
-  const drawing = [...streams].map((it) => inflateSync(Buffer.from(it[1], "latin1"))).join("\n");
-  const colors = drawing.matchAll(new RegExp(`([\\d.]+) ([\\d.]+) ([\\d.]+) ${command}`, "g"));
+  const colors = drawingIn(pdf).matchAll(new RegExp(`([\\d.]+) ([\\d.]+) ([\\d.]+) ${command}`, "g"));
   return [...colors].map((it) => it.slice(1).map((share) => 255 * share));
+}
+
+// How wide each maze is, in centimeters. It expects them all to be inside the paper's margins.
+async function mazeWidths(tab, paper) {
+  // "cm" scales and moves what follows, in 300ths of an inch, and a maze begins with its ground.
+  const grounds = /([\d.]+) 0 0 \1 ([\d.]+) ([\d.]+) cm\n(?:(?!.* cm\n).*\n){0,6}0 0 960 720 re/g;
+  return [...drawingIn(await tab.pdf(paper)).matchAll(grounds)].map((found) => {
+    const [unit, left, top] = found.slice(1).map((it) => (it / 300) * inch);
+    const [right, bottom] = [paper[0] * inch - left - 960 * unit, paper[1] * inch - top - 720 * unit];
+    assert.ok(Math.min(left, top, right, bottom) > margin - 0.05, "a maze is cut off");
+    return Number((960 * unit).toFixed(1));
+  });
 }
 
 // `choose` is called before each time that it prints, since a choice of sheets lasts for just one.
@@ -65,6 +81,21 @@ await withTab(async (tab) => {
         });
       }
     }
+  }
+
+  const inserts = [
+    ["A4", papers.A4, 11.3, 11.3],
+    ["US Letter", papers["US Letter"], 11.3, 11.3],
+    ["A5", [5.83, 8.27], 10.5, 11.3],
+    ["5 by 7 inches", [5, 7], 8.5, 11.3],
+  ];
+  for (const [name, paper, least, most] of inserts) {
+    await test(`a card insert's maze is at least ${least} cm wide on ${name}`, async () => {
+      await tab.restore({ card: { title: "Happy birthday", message: "", size: "card" } });
+      const widths = await mazeWidths(tab, paper);
+      assert.deepEqual(widths.map((it) => least <= it && it <= most), [true, true], `${widths} cm`);
+      assert.deepEqual(await printedSheets(tab, paper), [puzzle, answer]);
+    });
   }
 
   const buttons = { "Print the puzzle alone": puzzle, "Print the answer alone": answer };
