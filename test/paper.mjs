@@ -39,10 +39,14 @@ async function mazeWidths(tab, paper) {
   });
 }
 
+async function pageCount(tab, paper) {
+  return (await tab.pdf(paper)).toString("latin1").match(/\/Type \/Page\b/g).length;
+}
+
 // `choose` is called before each time that it prints, since a choice of sheets lasts for just one.
 async function printedSheets(tab, paper, choose = () => {}) {
   await choose();
-  const count = (await tab.pdf(paper)).toString("latin1").match(/\/Type \/Page\b/g).length;
+  const count = await pageCount(tab, paper);
   const sheets = [];
   for (let number = 1; number <= count; number++) {
     await choose();
@@ -95,6 +99,21 @@ await withTab(async (tab) => {
       const widths = await mazeWidths(tab, paper);
       assert.deepEqual(widths.map((it) => least <= it && it <= most), [true, true], `${widths} cm`);
       assert.deepEqual(await printedSheets(tab, paper), [puzzle, answer]);
+    });
+  }
+
+  // The line to cut along is 12.24 cm wide, of which the maze has 11.3.
+  for (const [wording, words] of Object.entries(wordings)) {
+    await test(`on any paper, an insert with ${wording} keeps its size or fills the margins`, async () => {
+      await tab.restore({ card: { ...words, size: "card" } });
+      for (let width = 4; width <= 11; width += 0.5) {
+        const paper = [width, 1.4 * width];
+        const expected = 11.3 * Math.min(1, (width * inch - 2 * margin) / 12.24);
+        const widths = await mazeWidths(tab, paper);
+        const misses = widths.map((it) => Math.abs(it - expected) > 0.1);
+        assert.deepEqual(misses, [false, false], `${widths} cm on paper that's ${width} inches wide`);
+        assert.equal(await pageCount(tab, paper), 2);
+      }
     });
   }
 
