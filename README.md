@@ -35,6 +35,8 @@ On a phone or a tablet that's held sideways, down to 568 by 320, the whole sheet
 
 A trail that comes back is a walk from the dot in the maze that's shown, and has no step that the solver didn't take. No printed puzzle shows a route or a trail.
 
+A card insert is about 12 cm wide, with a maze of 11.3, wherever the paper has room inside its margins of 1.5 cm. On narrower paper it's as wide as those allow, and Print says that it may be smaller.
+
 A link that's been sent always opens the same maze. It holds only the route and a seed, so a new way of growing side passages needs a new kind of link.
 
 ### Proved
@@ -100,7 +102,7 @@ These are only tested: that the right steps are saved, that they do come back, a
 - That side passages run straight round a boxy line and wind round a wiggly one, and that none leads on from the exit, with short false turns or without.
 - **Short false turns,** round every shape on every grid, some words, and generated lines. Distances are compared with a plain flood, and most of the false turns round each shape lead five steps or more. short_turns.tests tries the switch on the page, and measures the corridors that are drawn.
 - **What's drawn.** Tests read the corridors back from the SVG and solve them with code of their own, on every grid: on screen, on both sheets and from a link. The echo's distances are compared with those corridors. test/pixels.mjs solves each grid from a screenshot alone, so the walls and rails have to show.
-- **Printing.** test/paper.mjs checks that the button asks the browser to print, and that a PDF has the puzzle on one sheet and the answer on a second, for both sizes on A4 and US Letter. Each alone is one sheet, and the next print has both again. No test opens the browser's own print dialog. test/star.mjs looks for all five of the star's points at the sheet's edges and corners, on screen and on paper.
+- **Printing.** test/paper.mjs checks that the button asks the browser to print, and that a PDF has the puzzle on one sheet and the answer on a second, for both sizes on A4 and US Letter. Each alone is one sheet, and the next print has both again. It also measures an insert's maze in the PDF, on paper from 4 to 11 inches wide. No test opens the browser's own print dialog. test/star.mjs looks for all five of the star's points at the sheet's edges and corners, on screen and on paper.
 - **Links.** A link reads back as it was written. gift.tests pins the mazes of four links by their plans, in site/src/sent, and of 480 more of each kind by digests.
 - That the page passes a fitted line on to be grown, which studio.stet checks after each event of a page test.
 - **Sideways screens.** board.tests measures the sheet on every step and a friend's page, at sizes from 568 by 320 up, and swipes beside it.
@@ -151,7 +153,7 @@ The switch is part of the drawing. Flipping it is one change for Undo, and it st
 - The budget counts work and not time, so that a drawing gets the same maze everywhere. The two seconds are an ordinary desktop's, and a slow phone takes longer.
 - Six of the widest characters need 41 columns, so on Fiendish one of them gives up a column. Up to two do in a second row of six that has an L. In a word that's nearly all M and W, such as WWWWWW, the narrowed one looks much like an H.
 - **Short false turns can't always end within 14 steps.** They do for every shape on Gentle and Classic, but the heart on Fiendish needs 16, and a lone 7 there needs 27. Where cells are about 14 steps from the route or more, there are no steps to spare for bends, so beside a straight stretch of the line the passages run straight, like a comb.
-- Fiendish as a card insert has corridors under 2 mm wide. Print says so and offers Full page, but will still print it.
+- Fiendish as a card insert has corridors under 2 mm wide. Print says so and offers Full page, but will still print it. On A5 or narrower paper, so has Tricky, and Print says only that the insert may be smaller.
 - A link doesn't show the answer, but it isn't encrypted: the route is spelled out in it, so words can be read from its shape. It has no checksum, so one that's altered in the middle may open another maze without a warning.
 - A touch that had begun to scroll or zoom the page before the pen came down belongs to the browser, which the page can't stop.
 - A keyboard can write words, borrow a shape or an initial and do all the rest, but a line of one's own needs a pointer.

@@ -35,7 +35,7 @@ async function mazeWidths(tab, paper) {
     const [unit, left, top] = found.slice(1).map((it) => (it / 300) * inch);
     const [right, bottom] = [paper[0] * inch - left - 960 * unit, paper[1] * inch - top - 720 * unit];
     assert.ok(Math.min(left, top, right, bottom) > margin - 0.05, "a maze is cut off");
-    return Number((960 * unit).toFixed(1));
+    return 960 * unit;
   });
 }
 
@@ -96,7 +96,7 @@ await withTab(async (tab) => {
   for (const [name, paper, least, most] of inserts) {
     await test(`a card insert's maze is at least ${least} cm wide on ${name}`, async () => {
       await tab.restore({ card: { title: "Happy birthday", message: "", size: "card" } });
-      const widths = await mazeWidths(tab, paper);
+      const widths = (await mazeWidths(tab, paper)).map((it) => Number(it.toFixed(1)));
       assert.deepEqual(widths.map((it) => least <= it && it <= most), [true, true], `${widths} cm`);
       assert.deepEqual(await printedSheets(tab, paper), [puzzle, answer]);
     });
@@ -112,7 +112,7 @@ await withTab(async (tab) => {
         const widths = await mazeWidths(tab, paper);
         const misses = widths.map((it) => Math.abs(it - expected) > 0.1);
         assert.deepEqual(misses, [false, false], `${widths} cm on paper that's ${width} inches wide`);
-        assert.equal(await pageCount(tab, paper), 2);
+        assert.equal(await pageCount(tab, paper), 2, `on paper that's ${width} inches wide`);
       }
     });
   }

@@ -67,6 +67,9 @@ pub view PrintStep(maze: Maze) {
           </button>
         }
       </div>
+      if card.current.size == :card {
+        <small class="muted">"On narrow paper, it may be smaller than that."</small>
+      }
       <div role="status">
         if card.current.size == :card and maze.passages.grid == :fiendish { <NarrowCorridors/> }
       </div>

@@ -39,11 +39,13 @@ test "the longest words still fit on US Letter paper" {
   }
 }
 
-test "a card insert is about 12 cm wide" {
+test "a card insert is about 12 cm wide, and Print says that it may be smaller" {
   tab = open_tab("/")
   tab.resize(720, 1000)
   tab.click("Print")
   tab.click("Card insert")
+  expect tab.texts(css("fieldset small"))
+    == ["About 12 cm wide, to cut out", "On narrow paper, it may be smaller than that."]
   tab.set_printing(true)
   centimeters = tab.bounding_box(css(".printout .puzzle .cutout")).width / 96.0 * 2.54
   expect centimeters.is_near(12.0, 0.3)
