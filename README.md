@@ -147,7 +147,7 @@ The switch is part of the drawing. Flipping it is one change for Undo, and it st
 
 - **A point or a tooth counts if it's two cells high:** in some direction, the ink rises by 1.9 cells to its tip, and falls by as much again. Directions are tried every 5°, and a point faces the one in which it's steepest. Along that same piece of ink, the route has to rise and fall by a cell in that direction (0.98, for a slant), or else the tip is ringed. Anything lower may be smoothed away.
 - **A loop counts if it's two cells wide or high** (1.9 again), and its sides get more than a cell apart. It keeps its bridge, or else the crossing is ringed. A smaller loop or a sliver may be smoothed away, and so may a crossing where the strands only graze, or where an end gets less than half a cell past the other strand.
-- **Ink touches itself where it comes within 3 of the sheet's 960 units of earlier ink.** The two sides of a corner don't count until they've been more than 6 apart, and nor do those of a line that doubles straight back, except where they fork. A hand that shakes by more makes tiny loops, which do count.
+- **Ink touches itself where it comes within 3 of the sheet's 960 units of earlier ink.** The two sides of a corner don't count until they've been more than 9 apart, and nor do those of a line that doubles straight back, except where they fork. A hand that shakes by more makes tiny loops, which do count.
 - **A line that's gone over twice becomes two corridors side by side.** If it's gone over exactly, they have no bridge more than three cells from where another strand meets them, or else the place is ringed. Exactly means to within 3 units. A hand that shakes by more really does cross its own line, and may get bridges anywhere along it.
 - The fitter is a search with a budget, so it may ring a tight spot that a cleverer one could have fitted. It offers a finer grid if it finds one that works with what's left, so a very long line may fit one that isn't offered.
 - The budget counts work and not time, so that a drawing gets the same maze everywhere. The two seconds are an ordinary desktop's, and a slow phone takes longer.

@@ -5,8 +5,9 @@ import ./stroke { Dab, Point, center_of }
 // Two strands touch if they're within this many of the sheet's units, which allows for rounding.
 pub const touch = 3
 
-// The two sides of a corner have parted once they're this far apart.
-const parted = 2 * touch
+// The two sides of a corner have parted once they're this far apart. On a phone, rounding to
+// its pixels can take them from touching to twice that, and back.
+const parted = 3 * touch
 
 // A doubled arm takes this many dabs, out and back. Where it forks, its two strands are well apart
 // after `fork_dabs` more. The sides of a corner that touch for as long can't part as quickly.

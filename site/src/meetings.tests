@@ -108,6 +108,15 @@ test "a corner is no meeting, however sharp it is and however it's rounded" {
   }
 }
 
+// A pixel of a phone's screen is about three of the sheet's units.
+test "nor is a corner that's drawn in a phone's whole pixels" {
+  for degrees in 0..360 by 7 {
+    corners = turned([(-280.0, -20.0), (280.0, 0.0), (-280.0, 20.0)], F64(degrees).to_radians())
+    points = dense(corners).map(it => Point { x: it.x / 3 * 3, y: it.y / 3 * 3 })
+    expect meetings(stroke.ink(points, :classic).dabs).is_empty()
+  }
+}
+
 test "a line that goes back to within 3 units of itself isn't braided" {
   way_back = [(784, 504), (750, 444), (712, 387), (678, 327), (644, 268), (610, 208)]
   points = stroke_through([(612, 207), (816, 565)] + way_back)
