@@ -23,7 +23,7 @@ No line that the pen can draw holds the page for more than about two seconds, on
 
 Each bridge on a drawn line's route is within three cells of a place where the ink crosses or touches itself, or else the spot is ringed. A corner is no such place, so a line that never meets itself has no bridge.
 
-A point or a loop of two cells shows in the route, or else it's ringed. An arm that's gone over twice exactly has no bridge far from other strands. "Limits", below, says how those are measured.
+A point or a loop of two cells shows in the route, or else it's ringed, except for a rare thin loop. An arm that's gone over twice exactly has no bridge far from other strands. "Limits", below, says how those are measured.
 
 Words that the page accepts always get a maze, whose route spells every character in order. They're never ringed or cut short. The answer sheet says what they are, and the page never puts them, as text, in anything that a solver is given. "Words", below, says which it accepts.
 
@@ -146,14 +146,18 @@ The switch is part of the drawing. Flipping it is one change for Undo, and it st
 ## Limits
 
 - **A point or a tooth counts if it's two cells high:** in some direction, the ink rises by 1.9 cells to its tip, and falls by as much again. Directions are tried every 5°, and a point faces the one in which it's steepest. Along that same piece of ink, the route has to rise and fall by a cell in that direction (0.98, for a slant), or else the tip is ringed. Anything lower may be smoothed away.
-- **A loop counts if it's two cells wide or high** (1.9 again), and its sides get more than a cell apart. It keeps its bridge, or else the crossing is ringed. A smaller loop or a sliver may be smoothed away, and so may a crossing where the strands only graze, or where an end gets less than half a cell past the other strand.
+- **A loop counts if it's two cells wide or high** (1.9 again), and its sides get more than a cell apart. It keeps its bridge, or else the crossing is ringed. But a loop whose sides get under a cell and a half apart can lose its bridge with no ring, mostly at the sheet's edge. That was seen in 7 of about 4,700. A smaller loop or a sliver may be smoothed away, and so may a crossing where the strands only graze, or where an end gets less than half a cell past the other strand.
 - **Ink touches itself where it comes within 3 of the sheet's 960 units of earlier ink.** The two sides of a corner don't count until they've been more than 9 apart, and nor do those of a line that doubles straight back, except where they fork. A hand that shakes by more makes tiny loops, which do count.
 - **A line that's gone over twice becomes two corridors side by side.** If it's gone over exactly, they have no bridge more than three cells from where another strand meets them, or else the place is ringed. Exactly means to within 3 units. A hand that shakes by more really does cross its own line, and may get bridges anywhere along it.
 - The fitter is a search with a budget, so it may ring a tight spot that a cleverer one could have fitted. It offers a finer grid if it finds one that works with what's left, so a very long line may fit one that isn't offered.
 - The budget counts work and not time, so that a drawing gets the same maze everywhere. The two seconds are an ordinary desktop's, and a slow phone takes longer.
 - Six of the widest characters need 41 columns, so on Fiendish one of them gives up a column. Up to two do in a second row of six that has an L. In a word that's nearly all M and W, such as WWWWWW, the narrowed one looks much like an H.
-- **Short false turns can't always end within 14 steps.** They do for every shape on Gentle and Classic, but the heart on Fiendish needs 16, and a lone 7 there needs 27. Where cells are about 14 steps from the route or more, there are no steps to spare for bends, so beside a straight stretch of the line the passages run straight, like a comb.
-- Fiendish as a card insert has corridors under 2 mm wide. Print says so and offers Full page, but will still print it. On A5 or narrower paper, so has Tricky, and Print says only that the insert may be smaller.
+- **Short false turns can't always end within 14 steps.** They do for the six shapes on Gentle and Classic. But on Classic the initials F and L need 17, and P and a written 7 need 16. On Fiendish the heart needs 16, and every lone digit and all but one initial need more than 14, up to 29 for F and L. Where cells are about 14 steps from the route or more, there are no steps to spare for bends, so beside a straight stretch of the line the passages run straight, like a comb.
+- Fiendish as a card insert has corridors under 2 mm wide. Print says so and offers Full page, but will still print it. So has Tricky on A5, and Classic on paper that's 4 inches wide, for which Print says only that the insert may be smaller.
+- An extreme title and message, such as 40 and 120 "⭐", can take a third page: at Full page on US Letter, or as a card insert on small paper.
+- With forced colors, as in a high-contrast theme, Echo's chart shows no lengths, and its key's three dots are one color. The maze and its numbers still show.
+- A small line with a hook, such as a 1 that's four cells high, can be called too short, though it would get a maze without the hook.
+- A finger that's already resting on the sheet stops another finger from drawing or solving, and Draw then says "Hold down and drag to draw a line". One that comes down second doesn't, and neither stops a pen.
 - A link doesn't show the answer, but it isn't encrypted: the route is spelled out in it, so words can be read from its shape. It has no checksum, so one that's altered in the middle may open another maze without a warning.
 - A touch that had begun to scroll or zoom the page before the pen came down belongs to the browser, which the page can't stop.
 - A keyboard can write words, borrow a shape or an initial and do all the rest, but a line of one's own needs a pointer.
@@ -165,7 +169,7 @@ The switch is part of the drawing. Flipping it is one change for Undo, and it st
 - Side passages have bridges too, so that the line's own don't give it away. "Decoy bridges" turns those off.
 - Two fingers make a pinch once each has moved 40 of the sheet's units, which is as far as a tap may. A pinch zooms the page, and changes neither the drawing nor the trail. If only one of them moves, the first still draws, and nothing zooms. To allow that, the page holds the browser's zoom back until both have moved, which Safari may take as a refusal to zoom at all.
 - A screen counts as sideways if it's wider than it's high, and either takes touches or is at most 480 pixels high. Any other window gives the sheet its full width, even if it then has to scroll.
-- A tap or a resting finger doesn't replace the drawing. A line needs three steps. The pen runs dry after enough ink to fill the finest grid, and the page then says that the line's end is missing.
+- A tap or a resting finger doesn't replace the drawing. A route needs three steps. The pen runs dry after enough ink to fill the finest grid, and the page then says that the line's end is missing.
 - Undo goes back a hundred changes, and ten after a reload, which also ends Redo. Each tab has its own Undo, which it loses when it's closed or another tab changes the drawing. A duplicated tab can't be told from a reloaded one, so it starts with a copy.
 - A trail is saved when a drag ends or a key moves it. The browser keeps the maker's, and that of the last link on which a step was taken. Each is sealed with a digest of its steps and its maze, so on any other maze, or if it's damaged, the solver starts from the dot. If nothing can be saved, a trail lasts until a reload, and there's no notice.
 
@@ -182,6 +186,6 @@ The page is all in site/src. Files in the first four rows have no vars or views.
 | What's saved | studio, card, trails |
 | Views | app, workshop, the four `_step` files, gift_page, board, draw_board, words_field, verdict, picture, sheets, motion |
 
-The scripts in test/ are for Node, and drive Chromium themselves, since Stet's page tests can't read an SVG's pixels, tell a zoom or split a page into sheets.
+The scripts in test/ are for Node, and drive Chromium themselves, since Stet's page tests can't read an SVG's pixels, tell a zoom, hold a pen, time the page or split it into sheets.
 
 The page uses Stet's look, icons, tabs, toasts, tooltips, shortcuts and extra/undo. It leaves extra/zoomable, since that pans on a drag, and a drag here draws or solves. A pinch zooms the whole page instead. It has no dialog, since Undo takes the place of "Are you sure?".
