@@ -21,7 +21,7 @@ There's exactly one route from the entrance to the exit, and it follows the fitt
 
 No line that the pen can draw holds the page for more than about two seconds, on any grid, whether it's drawn, reloaded, brought back by Undo or moved to another grid.
 
-Each bridge on a drawn line's route is within three cells of a place where the ink crosses or touches itself, or else the spot is ringed. A corner is no such place, so a line that never meets itself has no bridge.
+Each bridge on a drawn line's route is within three cells of a place where the ink crosses or touches itself, or else the spot is ringed. A corner is no such place, so a line that never meets itself has no bridge. That's about the route crossing itself, and not about decoy bridges.
 
 A point or a loop of two cells shows in the route, or else it's ringed, except for a rare thin loop. An arm that's gone over twice exactly has no bridge far from other strands. "Limits", below, says how those are measured.
 
@@ -62,7 +62,7 @@ These are only tested: Echo's own numbers, that the star is a dead end, that maz
 
 - If it's fitted, it gets a maze. Growing that maze always ends, and never panics.
 - The route passes within one and a half cells of every point that was sampled along the stroke, in order, and never strays farther than that from them.
-- The middle of each of the route's bridges is within three cells of a place where the ink was found to meet itself. If none was found, there's no bridge.
+- Wherever the route crosses itself, the middle of that bridge is within three cells of a place where the ink was found to meet itself. If none was found, the route never crosses itself.
 - If it's called crowded, at least one cell is marked. Each marked cell is within one and a half cells of a sampled point, and is in one of the spots to be ringed.
 
 That doesn't prove that the route looks like the drawing, since a detail under three cells across could be left out. These are only tested:
