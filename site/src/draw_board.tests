@@ -106,3 +106,20 @@ test "a pinch keeps the maze, and adds nothing to Undo" {
   tab.click("Undo")
   expect tab.is_disabled("Undo")
 }
+
+test "a right click draws nothing, and Ctrl+Z undoes only on Draw" {
+  tab = open_still("/")
+  drag_through(tab, loop_corners())
+  tab.right_click(board())
+  expect tab.has_text(css(".verdict"), "It takes 40 steps")
+  expect not tab.is_visible("Hold down and drag to draw a line.")
+  for step in ["Solve", "Echo", "Print"] {
+    tab.click(step)
+    tab.press("ctrl+z")
+  }
+
+  tab.click("Draw")
+  expect tab.has_text(css(".verdict"), "It takes 40 steps")
+  tab.press("ctrl+z")
+  expect tab.has_text(css(".verdict"), "It takes 81 steps")
+}

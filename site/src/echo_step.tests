@@ -90,3 +90,16 @@ test "there's no echo without a maze, even if another tab takes it away" {
   tab.click("Star")
   expect tab.is_enabled("Echo") and tab.is_visible("Draw one line")
 }
+
+test "the keyboard goes from bar to bar, and each says where its false turn leaves and leads" {
+  tab = echoing()
+  wait(10s)
+  expect tab.texts(css(".reading strong")) == ["11 false turns"]
+  tab.focus(css(".bars > :first-child"))
+  expect tab.has_text(
+    css(".reading"),
+    "This one leaves the route after 1 step, and leads 18 steps astray.",
+  )
+  tab.press("tab")
+  expect tab.has_text(css(".reading"), "after 14 steps, and leads 36 steps astray.")
+}

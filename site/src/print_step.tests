@@ -98,3 +98,19 @@ test "either sheet can be printed alone, and after that the browser prints both"
   tab.set_printing(true)
   expect tab.texts(css("h1, h2")) == ["A maze for you", "The answer"]
 }
+
+test "a blank title is left off both sheets, and a friend gets the usual one" {
+  maker = open_tab("/")
+  maker.click("Print")
+  maker.type("Title", "   ")
+  maker.type("Message", "From Gran")
+  maker.click("Copy a link to the puzzle")
+  maker.set_printing(true)
+  expect maker.texts(css(".printout .puzzle :is(h2, .message)")) == ["From Gran"]
+  expect maker.texts(css(".printout .answer :is(h2, .message)")) == ["The answer"]
+  expect maker.count(css(".printout .puzzle h2")) == 0
+
+  link = maker.copied() else panic("nothing was copied")
+  friend = open_tab("/#{link.cut('#').1 else ""}", browser: "friend")
+  expect friend.texts(css("header :is(h1, p)")) == ["A maze for you", "From Gran"]
+}

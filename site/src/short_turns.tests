@@ -177,3 +177,15 @@ test "the switch works by keyboard, and by a tap on a phone" {
   tab.tap(switch)
   expect steps_if_short(tab, :classic) == 81 and not tab.overflows_horizontally(css("html, .panel"))
 }
+
+test "a coarser grid is only advised if there's one that holds the words" {
+  set_time_limit(120s)
+  tab = open_switched_on()
+  tab.click("Tricky")
+  write(tab, "MIA 7")
+  expect measure(tab, :tricky).longest == 17
+  expect said(tab)[1].ends_with(" Try a line that covers more of the sheet.")
+  tab.click("Fiendish")
+  expect measure(tab, :fiendish).longest == 20
+  expect said(tab)[1].ends_with(" Try a coarser grid, or a line that covers more of the sheet.")
+}

@@ -108,3 +108,16 @@ test "solving still works when nothing can be saved" {
 
   expect progress(tab) == "4 steps from the dot."
 }
+
+test "one finger's steps are kept, even if the browser cancels its touch" {
+  tab = open_still("/")
+  drag_through(tab, loop_corners())
+  tab.click("Solve")
+  drag_through(tab, [(100, 380), (220, 380)])
+  tab.finger_down(board(), 220.0, 380.0)
+  tab.finger_move(board(), 500.0, 380.0)
+  tab.cancel_touch()
+  expect progress(tab) == "10 steps from the dot."
+  reload_and_solve(tab)
+  expect progress(tab) == "10 steps from the dot."
+}

@@ -82,3 +82,33 @@ test "a short line and a blank sheet each get a hint" {
   tab.click("Clear")
   expect verdict(tab).starts_with("The sheet is blank.")
 }
+
+test "a narrow N is too tight for Gentle, and fits each finer grid with no bridge" {
+  set_time_limit(120s)
+  tab = open_still("/")
+  drag_through(tab, [(310, 400), (630, 660), (280, 300), (660, 630)])
+  tab.click("Gentle")
+  expect verdict(tab).starts_with("Too tight in 1 spot.")
+  expect tab.is_visible("Or use the Classic grid, where it fits")
+  for (grid, steps) in [("Classic", 48), ("Tricky", 62), ("Fiendish", 78)] {
+    tab.click(grid)
+    expect verdict(tab)
+      .ends_with(" {steps} steps from the dot to the star, and never crosses itself.")
+  }
+}
+
+test "a one-stroke X has its own steps and bridges on each grid" {
+  set_time_limit(120s)
+  tab = open_still("/")
+  drag_through(tab, [(200, 160), (760, 560), (480, 360), (760, 160), (200, 560)])
+  for (grid, steps, bridges) in [
+    ("Gentle", 43, "1 bridge"),
+    ("Classic", 65, "5 bridges"),
+    ("Tricky", 91, "1 bridge"),
+    ("Fiendish", 119, "4 bridges"),
+  ] {
+    tab.click(grid)
+    expect verdict(tab)
+      .ends_with(" {steps} steps from the dot to the star, and crosses itself by {bridges}.")
+  }
+}

@@ -222,3 +222,17 @@ test "on a phone, the field and the longest refusal fit the screen" {
   expect tab.has_text(css("#words-notice"), "“IIIIIIII 11111111” would fit.")
   expect not tab.overflows_horizontally(css("html, .panel"))
 }
+
+test "a single grid that's too small is named, and so is a character that can't be seen" {
+  tab = open_still("/")
+  tab.click("Gentle")
+  write(tab, "EMMA")
+  expect_spells(tab, :classic, "EMMA")
+  expect tab.has_text(css(".verdict"), "It takes 195 steps")
+  expect tab.is_visible("Gentle is too small for what you wrote.")
+  emma = floor(tab)
+  write(tab, "A B\u{a0}C D")
+  expect said(tab)
+    == "An invisible character (U+00A0) can't be written. Use only A to Z and 0 to 9."
+  expect floor(tab) == emma
+}
