@@ -1,6 +1,8 @@
 import test_tabs { css }
 import ./lines { cells_astray, stroke_through }
-import ./reading { drag_through, open_still, pieces, points_of, solve, thread, ways_from }
+import ./reading {
+  drag_through, floor, open_for_a_friend, open_still, pieces, points_of, solve, thread, ways_from,
+}
 
 with test_tabs
 
@@ -28,7 +30,7 @@ test "on every grid, a drawing is the one route on screen, on paper and for a fr
   if each(true, false) { maker.click(shape) } else { drag_through(maker, figure_of_eight()) }
 
   route = solve(maker, ".board", cell_count)
-  floor = pieces(maker, ".board .floor")
+  made = floor(maker)
   drawing = stroke_through(points_of(maker, ".sketch"))
   expect cells_astray(stroke_through(route), drawing, pitch) <= 2.0
   expect ways_from(thread(maker, ".board .route"), route[0]) == [route]
@@ -37,14 +39,13 @@ test "on every grid, a drawing is the one route on screen, on paper and for a fr
   maker.click("Copy a link to the puzzle")
   maker.set_printing(true)
   for sheet in [".printout .puzzle", ".printout .answer"] {
-    expect solve(maker, sheet, cell_count) == route and pieces(maker, "{sheet} .floor") == floor
+    expect solve(maker, sheet, cell_count) == route and pieces(maker, "{sheet} .floor") == made
   }
 
   expect ways_from(thread(maker, ".printout .route"), route[0]) == [route]
 
-  link = maker.copied() else panic("nothing was copied")
-  friend = open_still("/#{link.cut('#').1 else ""}", browser: "friend")
-  expect solve(friend, ".board", cell_count) == route and pieces(friend, ".board .floor") == floor
+  friend = open_for_a_friend(maker)
+  expect solve(friend, ".board", cell_count) == route and floor(friend) == made
 
   // A quick drag skips every other cell.
   drag_through(friend, route.chunks(2).map(pair => pair[pair.size - 1]))

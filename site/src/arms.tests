@@ -1,6 +1,6 @@
 import ./fit { fit }
 import ./grid { Grid }
-import ./lines { bridges, cells_from_ink, dense, stroke_through, turned }
+import ./lines { Degrees, Offset, bridges, cells_from_ink, dense, stroke_through, turned }
 import ./stroke { Point }
 
 fn strays(points: [Point], meeting: Point, grid: Grid) -> List<Point> {
@@ -21,8 +21,6 @@ test "a one-stroke Y fits every grid, with no bridge far from its fork" {
 type Sector = Int where 1 <= it < 8
 type Lean = Int where 0 <= it <= 15
 type Length = Int where 180 <= it <= 320
-type Degrees = Int where 0 <= it < 360
-type Offset = Int where 0 <= it < 60
 
 // The pen comes in by the first arm, goes out and back along the next ones, and leaves by the last.
 fn star_of(arms: [(Int, Length)], middle: Point) -> List<Point> {

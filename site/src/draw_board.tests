@@ -1,6 +1,6 @@
 import test_tabs { css, open_tab, wait }
 import ./reading {
-  open_still, board, drag_through, loop_cells, loop_corners, pieces, pinch, points_of, solve,
+  board, drag_through, floor, loop_cells, loop_corners, open_still, pieces, pinch, points_of, solve,
   thread, ways_from,
 }
 
@@ -22,9 +22,9 @@ test "the maze grows out from the line" {
   tab = open_tab("/")
   tab.set_frame_rate(4)
   drag_through(tab, loop_corners())
-  expect Set.of(pieces(tab, ".board .floor").map(piece => piece.cell)) == Set.of(loop_cells())
+  expect Set.of(floor(tab).map(piece => piece.cell)) == Set.of(loop_cells())
   wait(1s)
-  expect 40 < Set.of(pieces(tab, ".board .floor").map(piece => piece.cell)).size < 24 * 18
+  expect 40 < Set.of(floor(tab).map(piece => piece.cell)).size < 24 * 18
   wait(2s)
   expect solve(tab, ".board", 24 * 18) == loop_cells()
 }

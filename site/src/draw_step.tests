@@ -1,9 +1,9 @@
-import test_tabs { BrowserTab, css, open_blank_tab, open_tab }
-import ./reading { open_still, drag_through, loop_cells, loop_corners, pieces, solve }
+import test_tabs { css }
+import ./reading {
+  Piece, drag_through, false_turn_notes, floor, loop_cells, loop_corners, open_still, pieces, solve,
+}
 
 with test_tabs
-
-fn floor(tab: BrowserTab) -> Text? { tab.attribute(css(".board .floor"), "d") }
 
 test "an initial becomes the route, on whichever grid is chosen" {
   tab = open_still("/")
@@ -88,7 +88,7 @@ test "Undo goes back ten changes from wherever it was at each reload" {
   set_time_limit(120s)
   tab = open_still("/")
   tab.click("Gentle")
-  var floors = List<Text?>()
+  var floors = List<List<Piece>>()
   for _ in 0..13 {
     floors.push(floor(tab))
     tab.click("Regrow")
@@ -144,27 +144,25 @@ test "drawing still works when nothing can be saved" {
   expect floor(tab) == floor(open_still("/", browser: "fresh"))
 }
 
-fn said_of_false_turns(tab: BrowserTab) -> List<Text> { tab.texts(css(".longest p")) }
-
 test "Draw says how far the longest false turn leads, but only if there's a maze" {
   tab = open_still("/")
   for steps in [35, 28, 33] {
-    expect said_of_false_turns(tab) == ["The longest false turn leads {steps} steps."]
+    expect false_turn_notes(tab) == ["The longest false turn leads {steps} steps."]
     tab.click("Regrow")
   }
 
   drag_through(tab, List.filled_by(8, i => (450 + 8 * i, 200 + i % 2 * 280)))
-  expect tab.count(css(".spot")) == 1 and said_of_false_turns(tab) == []
+  expect tab.count(css(".spot")) == 1 and false_turn_notes(tab) == []
   tab.click("Clear")
-  expect said_of_false_turns(tab) == []
+  expect false_turn_notes(tab) == []
 }
 
 test "a line that leaves one cell has a false turn of one step, and one that leaves none has none" {
-  (last_x, said) =
+  (last_x, note) =
     each((90, "The longest false turn leads 1 step."), (30, "There are no false turns."))
   tab = open_still("/")
   tab.click("Gentle")
   back_and_forth = List.filled_by(23, i => ([30, 930, 930, 30][i % 4], 30 + 60 * (i / 2)))
   drag_through(tab, back_and_forth + [(last_x, 690)])
-  expect said_of_false_turns(tab) == [said]
+  expect false_turn_notes(tab) == [note]
 }

@@ -1,14 +1,12 @@
 import test_tabs { BrowserTab, css, open_tab, wait }
 import ./reading {
-  Drawn, Place, board, drag_through, false_turns_among, loop_cells, loop_corners, pieces, place_of,
+  Drawn, Place, board, drag_through, false_turns_among, floor, loop_cells, loop_corners, place_of,
   thread, ways_from,
 }
 
 with test_tabs
 
-fn ways(tab: BrowserTab) -> List<List<Place>> {
-  ways_from(pieces(tab, ".board .floor"), (100, 380))
-}
+fn ways(tab: BrowserTab) -> List<List<Place>> { ways_from(floor(tab), (100, 380)) }
 
 fn drawn_turns(tab: BrowserTab) -> List<Drawn> { false_turns_among(ways(tab), loop_cells()) }
 

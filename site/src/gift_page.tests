@@ -1,5 +1,5 @@
 import test_tabs { css }
-import ./reading { drag_through, loop_corners, open_still, pieces }
+import ./reading { drag_through, floor, loop_corners, open_for_a_friend, open_still, pieces }
 
 with test_tabs
 
@@ -8,17 +8,15 @@ test "a friend gets the same maze and the words, but not the answer" {
   drag_through(maker, loop_corners())
   maker.click("Regrow")
   maker.click("Decoy bridges")
-  made = pieces(maker, ".board .floor")
+  made = floor(maker)
   maker.click("Print")
   maker.type("Title", "Zoë is 7. #1!")
   maker.type("Message", "From Gran")
   maker.click("Copy a link to the puzzle")
-  link = maker.copied() else panic("nothing was copied")
-  expect link.starts_with("http")
 
-  friend = open_still("/#{link.cut('#').1 else ""}", browser: "friend")
+  friend = open_for_a_friend(maker)
   expect friend.texts(css("header :is(h1, p)")) == ["Zoë is 7. #1!", "From Gran"]
-  expect pieces(friend, ".board .floor") == made and pieces(friend, ".printout .floor") == made
+  expect floor(friend) == made and pieces(friend, ".printout .floor") == made
   expect friend.count(css(".route")) == 0
   drag_through(friend, loop_corners())
   expect friend.is_visible("You found it!") and friend.stored_keys(:local) == ["link-trail"]

@@ -45,6 +45,11 @@ pub fn dense(corners: [Point]) -> List<Point> {
   points
 }
 
+pub type Degrees = Int where 0 <= it < 360
+
+// How far a shape is moved, which is enough to try every place within the largest cell.
+pub type Offset = Int where 0 <= it < 60
+
 // A shape, turned about a place on the sheet, which is its middle unless another is given.
 pub fn turned(corners: [(F64, F64)], angle: F64, about: (Int, Int) = (480, 360)) -> List<Point> {
   corners.map(

@@ -1,6 +1,6 @@
 import ./fit { fit }
 import ./grid { Grid }
-import ./lines { bridges, stroke_through, turned }
+import ./lines { Degrees, Offset, bridges, stroke_through, turned }
 
 test "a loop that's two cells across keeps its bridge" {
   delta = stroke_through([(440, 420), (540, 260), (460, 260), (560, 420)])
@@ -8,8 +8,6 @@ test "a loop that's two cells across keeps its bridge" {
 }
 
 type Curl = round | square | triangle | ribbon
-type Degrees = Int where 0 <= it < 360
-type Offset = Int where 0 <= it < 60
 
 // A line with a loop in it that's two cells wide and two high, in cells.
 fn Curl.corners(self) -> List<(F64, F64)> {

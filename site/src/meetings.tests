@@ -1,7 +1,7 @@
 import random
 import ./fit { fit }
 import ./grid { Grid }
-import ./lines { bridges, bridges_in, dense, stroke_through, turned }
+import ./lines { Degrees, bridges, bridges_in, dense, stroke_through, turned }
 import ./stroke { Point }
 
 test "a narrow, slanting N gets no bridge" {
@@ -12,7 +12,6 @@ test "a narrow, slanting N gets no bridge" {
   expect fit(letter, :classic) is :crowded(_, _) or bridges(letter, :classic).is_empty()
 }
 
-type Degrees = Int where 0 <= it < 360
 type Reach = Int where 150 <= it <= 280
 type Advance = Int where 8 <= it <= 45
 type Count = Int where 3 <= it <= 6

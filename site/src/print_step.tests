@@ -1,5 +1,7 @@
 import test_tabs { css, open_tab }
-import ./reading { drag_through, loop_cells, loop_corners, pieces, solve, thread, ways_from }
+import ./reading {
+  drag_through, loop_cells, loop_corners, open_for_a_friend, pieces, solve, thread, ways_from,
+}
 
 with test_tabs
 
@@ -110,7 +112,6 @@ test "a blank title is left off both sheets, and a friend gets the usual one" {
   expect maker.texts(css(".printout .answer :is(h2, .message)")) == ["The answer"]
   expect maker.count(css(".printout .puzzle h2")) == 0
 
-  link = maker.copied() else panic("nothing was copied")
-  friend = open_tab("/#{link.cut('#').1 else ""}", browser: "friend")
+  friend = open_for_a_friend(maker)
   expect friend.texts(css("header :is(h1, p)")) == ["A maze for you", "From Gran"]
 }

@@ -1,4 +1,5 @@
-// Helpers for page tests. They read a maze back from its SVG, and share no code with the page.
+// Helpers for page tests. They use the page as a person would, and read back what it says and the
+// maze in its SVG. They share no code with the page.
 import test_tabs { BrowserTab, css, open_blank_tab }
 
 pub type Place = (Int, Int)
@@ -13,6 +14,31 @@ pub fn open_still(address: Str, browser: Str = "tab") -> BrowserTab {
   tab.visit(address)
   tab
 }
+
+// What follows the `#` in the link that was last copied.
+pub fn copied_code(tab: BrowserTab) -> Text {
+  link = tab.copied() else panic("nothing was copied")
+  expect link.starts_with("http")
+  link.cut('#').1 else panic("the link has no code")
+}
+
+// Opens the link that the maker has copied, in another browser.
+pub fn open_for_a_friend(maker: BrowserTab) -> BrowserTab {
+  open_still("/#{copied_code(maker)}", browser: "friend")
+}
+
+pub const field = "A name or an age"
+
+pub fn write(tab: BrowserTab, text: Str) {
+  tab.type(field, text)
+  tab.click("Write it")
+}
+
+// How far Solve says that the trail has come.
+pub fn progress(tab: BrowserTab) -> Text { tab.texts(css(".panel .note strong")).join("") }
+
+// What Draw says about the longest false turn, a paragraph at a time.
+pub fn false_turn_notes(tab: BrowserTab) -> List<Text> { tab.texts(css(".longest p")) }
 
 pub fn board() -> Text { css(".board > svg") }
 
@@ -67,6 +93,9 @@ pub fn pieces(tab: BrowserTab, selector: Str) -> List<Piece> {
   pieces_in(tab.attribute(css(selector), "d") else "")
 }
 
+// The corridors of the maze that's on the board.
+pub fn floor(tab: BrowserTab) -> List<Piece> { pieces(tab, ".board .floor") }
+
 pub fn pieces_in(path: Str) -> List<Piece> {
   numbers = numbers_in(path)
   List.filled_by(numbers.size / 6, i => {
@@ -116,22 +145,22 @@ pub fn ways_from(all: [Piece], start: Place) -> List<List<Place>> {
 
 // The cells where two corridors cross, in order. A plain corridor is one piece, and a fork is three
 // or six.
-pub fn crossings_in(floor: [Piece]) -> List<Place> {
+pub fn crossings_in(corridors: [Piece]) -> List<Place> {
   var counts = Map<Place, Int>()
-  for piece in floor { counts.get_or_insert(piece.cell, 0) += 1 }
+  for piece in corridors { counts.get_or_insert(piece.cell, 0) += 1 }
 
   counts.keys().filter(cell => counts[cell] == 2).sorted()
 }
 
 // Expects the maze that's drawn in `scope` to keep the rules, and returns its route.
 pub fn solve(tab: BrowserTab, scope: Str, cell_count: Int) -> List<Place> {
-  floor = pieces(tab, "{scope} .floor")
-  expect pieces(tab, "{scope} .walls") == floor
+  corridors = pieces(tab, "{scope} .floor")
+  expect pieces(tab, "{scope} .walls") == corridors
   decks = pieces(tab, "{scope} .deck")
   expect pieces(tab, "{scope} .deck-rails") == decks
-  expect decks.map(piece => piece.cell).sorted() == crossings_in(floor)
+  expect decks.map(piece => piece.cell).sorted() == crossings_in(corridors)
 
-  ways = ways_from(floor, place_of(tab, "{scope} .entrance"))
+  ways = ways_from(corridors, place_of(tab, "{scope} .entrance"))
   expect Set.of(ways.flat_map(way => way)).size == cell_count
   exit = place_of(tab, "{scope} .exit")
   through = ways.filter(way => way.has(exit))

@@ -2,21 +2,13 @@
 import test_tabs { BrowserTab, css }
 import ./grid { Grid }
 import ./reading {
-  Piece, drag_through, false_turns_among, loop_corners, open_still, pieces, solve, ways_from,
+  drag_through, false_turn_notes, false_turns_among, floor, loop_corners, open_for_a_friend,
+  open_still, pieces, solve, ways_from, write,
 }
 
 with test_tabs
 
 const switch = "Short false turns"
-
-fn floor(tab: BrowserTab) -> List<Piece> { pieces(tab, ".board .floor") }
-
-fn said(tab: BrowserTab) -> List<Text> { tab.texts(css(".longest p")) }
-
-fn write(tab: BrowserTab, text: Str) {
-  tab.type("A name or an age", text)
-  tab.click("Write it")
-}
 
 fn open_switched_on() -> BrowserTab {
   tab = open_still("/")
@@ -31,14 +23,14 @@ fn measure(tab: BrowserTab, grid: Grid) -> Measured {
   route = solve(tab, ".board", grid.columns * grid.rows)
   reaches = false_turns_among(ways_from(floor(tab), route[0]), route).map(it => it.reach())
   longest = reaches.max() else panic("there are no false turns")
-  expect said(tab)[0] == "The longest false turn leads {longest} steps."
+  expect false_turn_notes(tab)[0] == "The longest false turn leads {longest} steps."
   Measured { route, reaches, longest }
 }
 
 // Expects the switch to be on and to have done its job, and returns the route's steps.
 fn steps_if_short(tab: BrowserTab, grid: Grid) -> Int {
   measured = measure(tab, grid)
-  expect tab.is_checked(switch) and measured.longest <= 14 and said(tab).size == 1
+  expect tab.is_checked(switch) and measured.longest <= 14 and false_turn_notes(tab).size == 1
   measured.route.size - 1
 }
 
@@ -46,7 +38,7 @@ test "the switch shortens the heart's false turns, as Echo agrees, and off bring
   set_time_limit(120s)
   tab = open_still("/")
   (first, long) = (floor(tab), measure(tab, :classic))
-  expect not tab.is_checked(switch) and long.longest == 35 and said(tab).size == 1
+  expect not tab.is_checked(switch) and long.longest == 35 and false_turn_notes(tab).size == 1
   tab.click(switch)
   short = measure(tab, :classic)
   expect steps_if_short(tab, :classic) == 81 and short.route == long.route
@@ -60,7 +52,7 @@ test "the switch shortens the heart's false turns, as Echo agrees, and off bring
   expect floor(tab) == shown
   for button in ["Draw", switch] { tab.click(button) }
 
-  expect floor(tab) == first and said(tab) == ["The longest false turn leads 35 steps."]
+  expect floor(tab) == first and false_turn_notes(tab) == ["The longest false turn leads 35 steps."]
 }
 
 test "each Regrow gives new false turns that are short, with decoy bridges or without" {
@@ -124,15 +116,14 @@ test "both sheets and a link have the board's short false turns" {
   for sheet in ["puzzle", "answer"] { expect pieces(maker, ".printout .{sheet} .floor") == shown }
 
   expect maker.has_text(css(".printout .answer"), "it takes 195 steps. It spells EMMA.")
-  link = maker.copied() else panic("nothing was copied")
-  friend = open_still("/#{link.cut('#').1 else ""}", browser: "friend")
+  friend = open_for_a_friend(maker)
   expect floor(friend) == shown and pieces(friend, ".printout .floor") == shown
 }
 
 test "the switch stays on through Clear, for the next line" {
   tab = open_switched_on()
   tab.click("Clear")
-  expect tab.is_checked(switch) and said(tab) == []
+  expect tab.is_checked(switch) and false_turn_notes(tab) == []
   for button in ["Gentle", "Cat"] { tab.click(button) }
 
   expect steps_if_short(tab, :gentle) == 39
@@ -159,10 +150,10 @@ test "if 14 steps can't reach every cell, Draw gives the true length, and says w
   // It's along the top row, from the corner to the middle of the cell that has x = 190.
   drag_through(tab, [(grid.pitch / 2, grid.pitch / 2), (190, grid.pitch / 2)])
   expect measure(tab, grid).longest == longest
-  expect said(tab)[1]
+  expect false_turn_notes(tab)[1]
     == "Part of the sheet is too far from the line to reach in 14 steps. {advice} that covers more of the sheet."
   tab.click(switch)
-  expect measure(tab, grid).longest >= longest and said(tab).size == 1
+  expect measure(tab, grid).longest >= longest and false_turn_notes(tab).size == 1
 }
 
 test "the switch works by keyboard, and by a tap on a phone" {
@@ -184,8 +175,9 @@ test "a coarser grid is only advised if there's one that holds the words" {
   tab.click("Tricky")
   write(tab, "MIA 7")
   expect measure(tab, :tricky).longest == 17
-  expect said(tab)[1].ends_with(" Try a line that covers more of the sheet.")
+  expect false_turn_notes(tab)[1].ends_with(" Try a line that covers more of the sheet.")
   tab.click("Fiendish")
   expect measure(tab, :fiendish).longest == 20
-  expect said(tab)[1].ends_with(" Try a coarser grid, or a line that covers more of the sheet.")
+  expect false_turn_notes(tab)[1]
+    .ends_with(" Try a coarser grid, or a line that covers more of the sheet.")
 }

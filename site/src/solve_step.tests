@@ -1,7 +1,7 @@
 import test_tabs { BrowserTab, css }
 import ./reading {
-  Place, board, drag_through, loop_cells, loop_corners, open_still, pieces, pinch, place_of, thread,
-  ways_from,
+  board, drag_through, floor, loop_cells, loop_corners, open_still, pinch, place_of, progress,
+  thread, ways_from,
 }
 
 with test_tabs
@@ -12,8 +12,6 @@ fn solving() -> BrowserTab {
   tab.click("Solve")
   tab
 }
-
-fn progress(tab: BrowserTab) -> Text { tab.texts(css(".panel .note strong")).join("") }
 
 fn press_times(tab: BrowserTab, key: Str, count: Int) {
   for _ in 0..count { tab.press_in(board(), key) }
@@ -46,7 +44,7 @@ test "the arrow keys can't turn on a bridge, and going back rubs out the trail" 
 
 test "a dead end stops the pencil, and a press on the trail backs out of it" {
   tab = solving()
-  ways = ways_from(pieces(tab, ".board .floor"), (100, 380))
+  ways = ways_from(floor(tab), (100, 380))
   wrong = ways.filter(way => way.size > 12).min_by(way => way.size) else panic("no dead ends")
   drag_through(tab, wrong)
   (last, before) = (wrong[wrong.size - 1], wrong[wrong.size - 2])

@@ -1,6 +1,6 @@
 import ./fit { fit }
 import ./grid { Grid }
-import ./lines { bridges, centers_of, stroke_through, turned }
+import ./lines { Degrees, Offset, bridges, centers_of, stroke_through, turned }
 import ./stroke { Point, center_of }
 
 // How many times some places rise and fall by `rise`, where up is turned by `angle`.
@@ -43,8 +43,6 @@ test "a level line that trembles by 8 units is one straight corridor" {
 type Height = Int where 20 <= it <= 30
 type Width = Int where 0 <= it <= 15
 type Count = Int where 1 <= it <= 3
-type Degrees = Int where 0 <= it < 360
-type Offset = Int where 0 <= it < 60
 
 // A row of teeth that face up, with a cell of level line at each end, in the sheet's units.
 fn row_of_teeth(count: Int, width: Int, height: Int, grid: Grid) -> List<(F64, F64)> {

@@ -1,14 +1,12 @@
 import test_tabs { BrowserTab, css }
 import ./reading {
-  board, drag_through, loop_cells, loop_corners, open_still, pinch, thread, ways_from,
+  board, drag_through, loop_cells, loop_corners, open_still, pinch, progress, thread, ways_from,
 }
 
 with test_tabs
 
 const link = "/#maze...2.2.eeessww.1.1.classic"
 const other_link = "/#maze...2.2.eeessww.2.1.classic"
-
-fn progress(tab: BrowserTab) -> Text { tab.texts(css(".panel .note strong")).join("") }
 
 fn ten_steps_into_the_loop() -> BrowserTab {
   tab = open_still("/")

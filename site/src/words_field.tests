@@ -1,23 +1,15 @@
 import test_tabs { BrowserTab, css }
 import ./gift { Gift }
 import ./grid { Cell, Grid }
-import ./reading { drag_through, loop_corners, open_still, solve }
+import ./reading {
+  copied_code, drag_through, field, floor, loop_corners, open_for_a_friend, open_still, solve,
+  write,
+}
 import ./spelling
 
 with test_tabs
 
-const field = "A name or an age"
-
-fn write(tab: BrowserTab, text: Str) {
-  tab.type(field, text)
-  tab.click("Write it")
-}
-
-fn floor(tab: BrowserTab) -> Text? {
-  if tab.count(css(".board .floor")) == 0 { none } else { tab.attribute(css(".board .floor"), "d") }
-}
-
-fn said(tab: BrowserTab) -> Text { tab.texts(css("#words-notice")).join("") }
+fn notice(tab: BrowserTab) -> Text { tab.texts(css("#words-notice")).join("") }
 
 fn printed_answer(tab: BrowserTab) -> Text {
   tab.set_printing(true)
@@ -48,7 +40,7 @@ test "Enter writes an age, and choosing a grid letters it afresh" {
   expect floor(tab) == heart
   tab.press_in(field, "enter")
   expect_spells(tab, :gentle, "40")
-  expect said(tab) == "" and disabled_grids(tab) == []
+  expect notice(tab) == "" and disabled_grids(tab) == []
   expect printed_answer(tab).ends_with(" It spells 40.")
   tab.click("Fiendish")
   expect_spells(tab, :fiendish, "40")
@@ -79,7 +71,7 @@ test "words move to the first grid that holds them, and one Undo takes both back
   heart = floor(tab)
   write(tab, "Grandma")
   expect_spells(tab, :fiendish, "GRANDMA")
-  expect said(tab) == "That needs more room, so the grid is now Fiendish."
+  expect notice(tab) == "That needs more room, so the grid is now Fiendish."
   expect disabled_grids(tab) == [:gentle, :classic, :tricky]
   expect tab.is_visible("Gentle, Classic and Tricky are too small for what you wrote.")
   written = floor(tab)
@@ -108,7 +100,7 @@ test "a refusal says why, and leaves the maze, Undo and the field alone" {
     ("   ", ""),
   ] {
     write(tab, text)
-    expect said(tab) == reason and tab.value(field) == text and floor(tab) == leo
+    expect notice(tab) == reason and tab.value(field) == text and floor(tab) == leo
   }
 
   tab.click("Undo")
@@ -127,7 +119,8 @@ test "drawing, borrowing or Clear replaces the words, and Undo brings them back"
     button => tab.click(button)
   }
 
-  expect floor(tab) != written and tab.value(field) == "" and said(tab) == ""
+  expect tab.count(css(".board .floor")) == 0 or floor(tab) != written
+  expect tab.value(field) == "" and notice(tab) == ""
   expect disabled_grids(tab) == [] and tab.count(css("#too-small")) == 0
   expect not printed_answer(tab).contains("It spells")
   tab.press("ctrl+z")
@@ -143,7 +136,7 @@ test "only the answer sheet has the words, and a link and a trail work as for a 
   expect maker.has_text(css(".preview .answer"), "It spells OSCAR 9.")
   expect not maker.has_text(css(".preview .puzzle"), "OSCAR")
   maker.click("Copy a link to the puzzle")
-  code = (maker.copied() else "").cut('#').1 else ""
+  code = copied_code(maker)
   expect Gift.read(code) is some(gift) and gift.title == "A maze for you" and gift.message == ""
   expect not code.upper_ascii().contains("OSCAR")
 
@@ -152,7 +145,7 @@ test "only the answer sheet has the words, and a link and a trail work as for a 
   expect maker.is_visible("A maze for you") and not maker.screen().contains("OSCAR")
   maker.set_printing(false)
 
-  friend = open_still("/#{code}", browser: "friend")
+  friend = open_for_a_friend(maker)
   expect floor(friend) == made and not friend.screen().contains("OSCAR")
   drag_through(friend, route[..6])
   expect friend.is_visible("5 steps from the dot.")
@@ -232,7 +225,7 @@ test "a single grid that's too small is named, and so is a character that can't 
   expect tab.is_visible("Gentle is too small for what you wrote.")
   emma = floor(tab)
   write(tab, "A B\u{a0}C D")
-  expect said(tab)
+  expect notice(tab)
     == "An invisible character (U+00A0) can't be written. Use only A to Z and 0 to 9."
   expect floor(tab) == emma
 }
