@@ -5,8 +5,7 @@ import assert from "node:assert/strict";
 import { test } from "node:test";
 import { withTab } from "./support/chromium.mjs";
 import { expectQuick } from "./support/pauses.mjs";
-
-const ink = 40 * 30 * 24;
+import { designOf, ink, times } from "./support/strokes.mjs";
 
 // This only stops a page that has hung. `outcome` checks how long it's held.
 const timeout = 30_000;
@@ -22,16 +21,15 @@ function untilDry(positionAt) {
   const stroke = [];
   for (let length = 0; length < ink; ) {
     const [x, y] = positionAt(stroke.length).map(Math.round);
-    const last = stroke.at(-1) ?? { x, y };
-    length += Math.hypot(x - last.x, y - last.y);
-    stroke.push({ x, y });
+    const [lastX, lastY] = stroke.at(-1) ?? [x, y];
+    length += Math.hypot(x - lastX, y - lastY);
+    stroke.push([x, y]);
   }
   return stroke;
 }
 
 async function outcome(tab, stroke, grid) {
-  const design = { stroke, grid, growth: { seed: 1, has_decoy_bridges: true } };
-  await expectQuick(tab, "a reload", () => tab.restore({ design }));
+  await expectQuick(tab, "a reload", () => tab.restore({ design: designOf(stroke, grid) }));
   return tab.run(() => ({
     verdict: document.querySelector(".verdict").textContent,
     rings: document.querySelectorAll(".spot").length,
@@ -56,7 +54,7 @@ await withTab(async (tab) => {
       const [row, along] = [Math.floor(i / 44), i % 44];
       return [20 + 21 * (row % 2 ? 43 - along : along), 12 + 62 * row + 50 * (i % 2)];
     });
-    const { verdict, mazes } = await outcome(tab, stroke.filter((it) => it.y <= 720), "fiendish");
+    const { verdict, mazes } = await outcome(tab, stroke.filter(([, y]) => y <= 720), "fiendish");
     assert.match(verdict, /^Too tight/);
     assert.equal(mazes, 0);
   });
@@ -77,17 +75,14 @@ await withTab(async (tab) => {
   });
 
   await test("short false turns reach the far corner from the smallest line", { timeout }, async () => {
-    const stroke = [{ x: 12, y: 12 }, { x: 108, y: 12 }];
-    await tab.restore({ design: { stroke, grid: "fiendish", growth: { has_short_false_turns: true } } });
+    const design = designOf([[12, 12], [108, 12]], "fiendish", { has_short_false_turns: true });
+    await tab.restore({ design });
     const said = await tab.run(() => document.querySelector(".longest").textContent);
     assert.match(said, /^The longest false turn leads 65 steps\.Part of the sheet is too far/);
   });
 
   await test("a line through every cell is a maze with no false turns", { timeout }, async () => {
-    const stroke = Array.from({ length: 60 }, (_, i) => ({
-      x: [12, 948, 948, 12][i % 4],
-      y: 12 + 24 * Math.floor(i / 2),
-    }));
+    const stroke = times(60, (i) => [[12, 948, 948, 12][i % 4], 12 + 24 * Math.floor(i / 2)]);
     const { verdict, rings, mazes } = await outcome(tab, stroke, "fiendish");
     assert.match(verdict, /It takes 1199 steps/);
     assert.deepEqual({ rings, mazes }, { rings: 0, mazes: 1 });

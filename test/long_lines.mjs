@@ -6,10 +6,9 @@ import assert from "node:assert/strict";
 import { test } from "node:test";
 import { withTab } from "./support/chromium.mjs";
 import { expectQuick } from "./support/pauses.mjs";
-import { designOf, seeded, times } from "./support/strokes.mjs";
+import { designOf, ink, seeded, times } from "./support/strokes.mjs";
 
 const { abs, ceil, cos, floor, hypot, max, min, round, sin } = Math;
-const ink = 40 * 30 * 24;
 const grids = ["gentle", "classic", "tricky", "fiendish"];
 
 // The part of a track that the pen keeps.

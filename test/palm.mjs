@@ -1,88 +1,32 @@
 #!/usr/bin/env node
 // Rests a hand on the built page while a pen draws, since Stet's page tests have no pen.
 import assert from "node:assert/strict";
-import { test } from "node:test";
-import { withTab } from "./support/chromium.mjs";
-import { designOf, loop, seeded } from "./support/strokes.mjs";
+import { seeded } from "./support/strokes.mjs";
+import { onATablet } from "./support/touches.mjs";
 
-const note = (tab) => tab.run(() => document.querySelector(".panel .note").textContent);
 const hasHint = (tab) => tab.run(() => document.body.textContent.includes("Hold down and drag"));
-
-// A pen, and fingers that each have a number. Places are on the sheet.
-class Hand {
-  fingers = new Map();
-
-  constructor(tab) {
-    this.tab = tab;
-  }
-
-  async draw(...places) {
-    await this.tab.point("mousePressed", places[0], "pen");
-    for (const place of places.slice(1)) await this.tab.point("mouseMoved", place, "pen");
-    await this.tab.point("mouseReleased", places.at(-1), "pen");
-  }
-
-  land(id, place) {
-    return this.#touch("touchStart", id, place);
-  }
-
-  async slide(id, [x, y]) {
-    const [fromX, fromY] = this.fingers.get(id);
-    for (const share of [0.25, 0.5, 0.75, 1]) {
-      await this.#touch("touchMove", id, [fromX + share * (x - fromX), fromY + share * (y - fromY)]);
-    }
-  }
-
-  async lift(id) {
-    await this.#touch("touchEnd", id, this.fingers.get(id));
-    this.fingers.delete(id);
-  }
-
-  async #touch(type, id, place) {
-    this.fingers.set(id, place);
-    const { x, y, width } = await this.tab.box(".board > svg");
-    const touchPoints = [...this.fingers]
-      .filter(([other]) => type !== "touchEnd" || other === id)
-      .map(([id, [across, down]]) => ({ id, x: x + (across * width) / 960, y: y + (down * width) / 960 }));
-    await this.tab.send("Input.dispatchTouchEvent", { type, touchPoints });
-    await this.tab.run(() => new Promise(requestAnimationFrame));
-  }
-}
-
-// Each test has a browser of its own, since a tab that's been touched and reloaded hears no touches.
-function onATablet(title, steps) {
-  return test(title, () =>
-    withTab(async (tab) => {
-      const tablet = { width: 800, height: 1100, deviceScaleFactor: 1, mobile: true };
-      await tab.send("Emulation.setDeviceMetricsOverride", tablet);
-      await tab.send("Emulation.setTouchEmulationEnabled", { enabled: true, maxTouchPoints: 5 });
-      await tab.restore({ design: designOf(loop, "classic") });
-      await steps(tab, new Hand(tab));
-    }),
-  );
-}
 
 for (const slides of [true, false]) {
   await onATablet(`a pen draws past a palm that ${slides ? "slides" : "stays still"}`, async (tab, hand) => {
     await hand.land(1, [850, 650]);
-    await hand.draw([200, 140], [200, 500], [600, 500]);
+    await hand.drawWithStylus([200, 140], [200, 500], [600, 500]);
     if (slides) await hand.slide(1, [650, 650]);
     await hand.lift(1);
-    assert.match(await note(tab), /It takes 18 steps/);
+    assert.match(await tab.note(), /It takes 18 steps/);
     assert.equal(await hasHint(tab), false);
     await tab.click("Undo");
-    assert.match(await note(tab), /It takes 40 steps/);
+    assert.match(await tab.note(), /It takes 40 steps/);
   });
 }
 
 await onATablet("a pen solves past a palm", async (tab, hand) => {
   await tab.click("Solve");
   await hand.land(1, [850, 650]);
-  await hand.draw([100, 380], [500, 380]);
-  assert.match(await note(tab), /^10 steps from the dot/);
+  await hand.drawWithStylus([100, 380], [500, 380]);
+  assert.match(await tab.note(), /^10 steps from the dot/);
   await hand.slide(1, [300, 380]);
   await hand.lift(1);
-  assert.match(await note(tab), /^10 steps from the dot/);
+  assert.match(await tab.note(), /^10 steps from the dot/);
 });
 
 // Shuffles lists of actions together, and keeps each one's own order.
@@ -100,7 +44,7 @@ function palmsRound(seed, hand, [from, ...places]) {
   const pick = seeded(seed);
   const somewhere = () =>
     [[pick(100, 500), 380], [pick(50, 900), pick(50, 700)], [pick(200, 900), 760]][Math.floor(pick(0, 3))];
-  const pen = (type, place) => () => hand.tab.point(type, place, "pen");
+  const pen = (type, place) => () => hand.stylus(type, place);
   const [before, during, after] = [[], [places.map((it) => pen("mouseMoved", it))], []];
   for (let id = 1; id <= 1 + (seed % 3); id++) {
     const slide = () => hand.slide(id, somewhere());
@@ -142,18 +86,18 @@ const strokes = {
 for (const [turn, [where, { step, places, said, back }]] of Object.entries(strokes).entries()) {
   await onATablet(`whatever a palm does, only the pen counts ${where}`, async (tab, hand) => {
     await tab.click(step);
-    const atFirst = await note(tab);
+    const atFirst = await tab.note();
     for (let seed = 6 * turn; seed < 6 * (turn + 1); seed++) {
       for (const act of palmsRound(seed, hand, places)) await act();
-      assert.match(await note(tab), said, `with seed ${seed}: ${await note(tab)}`);
+      assert.match(await tab.note(), said, `with seed ${seed}: ${await tab.note()}`);
       assert.deepEqual([await view(tab), await hasHint(tab)], [[1, 0], false]);
       if (back) await tab.click(back);
-      assert.equal(await note(tab), atFirst);
+      assert.equal(await tab.note(), atFirst);
     }
 
     await tab.visit();
     await tab.click(step);
-    assert.equal(await note(tab), atFirst);
+    assert.equal(await tab.note(), atFirst);
   });
 }
 
@@ -161,19 +105,19 @@ await onATablet("a touch that landed on a palm's own wet line doesn't zoom once 
   await hand.land(1, [100, 380]);
   await hand.slide(1, [500, 380]);
   await hand.land(2, [400, 380]);
-  await hand.draw([200, 140], [200, 500], [600, 500]);
+  await hand.drawWithStylus([200, 140], [200, 500], [600, 500]);
   await hand.slide(2, [100, 100]);
   assert.deepEqual(await view(tab), [1, 0]);
 });
 
 await onATablet("once the pen has lifted, a new finger draws, even beside the palm", async (tab, hand) => {
   await hand.land(1, [850, 650]);
-  await hand.draw([200, 140], [200, 500], [600, 500]);
+  await hand.drawWithStylus([200, 140], [200, 500], [600, 500]);
   await hand.land(2, [100, 100]);
   await hand.slide(1, [650, 650]);
   await hand.slide(2, [500, 100]);
   for (const id of [2, 1]) await hand.lift(id);
-  assert.match(await note(tab), /It takes 10 steps/);
+  assert.match(await tab.note(), /It takes 10 steps/);
   assert.deepEqual(await view(tab), [1, 0]);
 
   // With the palm gone, two fingers zoom again.

@@ -5,6 +5,7 @@ import assert from "node:assert/strict";
 import { test } from "node:test";
 import { withTab } from "./support/chromium.mjs";
 import { isGreen, isInk, isRed, isWhite, isYellow } from "./support/colors.mjs";
+import { designOf } from "./support/strokes.mjs";
 
 const gridColumns = { gentle: 16, classic: 24, tricky: 32, fiendish: 40 };
 const steps = { n: [0, -1], e: [1, 0], s: [0, 1], w: [-1, 0] };
@@ -108,8 +109,7 @@ function expectLine(sight, { isShown }) {
 await withTab(async (tab) => {
   for (const [grid, columns] of Object.entries(gridColumns)) {
     const middle = (index) => ((index + 0.5) * 960) / columns;
-    const stroke = lineCells.map(([column, row]) => ({ x: middle(column), y: middle(row) }));
-    await tab.restore({ design: { stroke, grid, growth: { seed: 1, has_decoy_bridges: true } } });
+    await tab.restore({ design: designOf(lineCells.map((cell) => cell.map(middle)), grid) });
     await tab.click("Solve");
 
     for (const scheme of ["light", "dark"]) {

@@ -3,6 +3,7 @@
 import assert from "node:assert/strict";
 import { test } from "node:test";
 import { withTab } from "./support/chromium.mjs";
+import { designOf } from "./support/strokes.mjs";
 
 const lines = {
   "the top right": [[90, 390], [930, 390], [930, 30]],
@@ -31,16 +32,13 @@ function pointsShown(selector) {
 }
 
 await withTab(async (tab) => {
-  const resize = (width) =>
-    tab.send("Emulation.setDeviceMetricsOverride", { width, height: 1800, deviceScaleFactor: 1, mobile: false });
-
   for (const grid of ["gentle", "fiendish"]) {
     for (const [place, corners] of Object.entries(lines)) {
       await test(`a star at ${place} of a ${grid} maze is whole, on screen and on paper`, async () => {
         await tab.emulate();
-        await tab.restore({ design: { stroke: corners.map(([x, y]) => ({ x, y })), grid } });
+        await tab.restore({ design: designOf(corners, grid) });
         for (const width of [360, 1280]) {
-          await resize(width);
+          await tab.resize(width, 1800);
           assert.equal(await tab.run(pointsShown, ".board"), 5);
         }
         await tab.emulate({ media: "print" });

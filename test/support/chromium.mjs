@@ -83,10 +83,13 @@ class Tab {
 
   async open() {
     // It's tall enough to show both printed sheets without scrolling.
-    const screen = { width: 1280, height: 1800, deviceScaleFactor: 1, mobile: false };
-    await this.send("Emulation.setDeviceMetricsOverride", screen);
+    await this.resize(1280, 1800);
     await this.emulate();
     await this.visit();
+  }
+
+  async resize(width, height, { mobile = false } = {}) {
+    await this.send("Emulation.setDeviceMetricsOverride", { width, height, deviceScaleFactor: 1, mobile });
   }
 
   // Animations are always off, so that a maze is whole as soon as it's drawn.
@@ -143,23 +146,31 @@ class Tab {
     }, label);
   }
 
-  // Sends an event from a mouse or a pen, at a place on the sheet.
-  async point(type, [across, down], pointerType = "mouse") {
-    const { x, y, width } = await this.box(".board > svg");
+  // What the panel says of the line, or of the trail.
+  note() {
+    return this.run(() => document.querySelector(".panel .note").textContent);
+  }
+
+  // A function from a place on the sheet to where it is on the screen, as that's zoomed just now.
+  async sheetToScreen() {
+    const { left, top, width } = await this.run(() => {
+      const { x, y, width } = document.querySelector(".board > svg").getBoundingClientRect();
+      return { left: x - visualViewport.offsetLeft, top: y - visualViewport.offsetTop, width };
+    });
+    return ([across, down]) => ({ x: left + (across * width) / 960, y: top + (down * width) / 960 });
+  }
+
+  // Sends an event from a mouse or a stylus, at a place on the sheet.
+  async point(type, place, pointerType = "mouse") {
+    const toScreen = await this.sheetToScreen();
     await this.send("Input.dispatchMouseEvent", {
       type,
-      x: x + (across * width) / 960,
-      y: y + (down * width) / 960,
+      ...toScreen(place),
       button: "left",
       buttons: type === "mouseReleased" ? 0 : 1,
       clickCount: 1,
       pointerType,
     });
-  }
-
-  // Where an element is in the window.
-  box(selector) {
-    return this.run((it) => document.querySelector(it).getBoundingClientRect().toJSON(), selector);
   }
 
   // A picture of an element, about `width` pixels wide. It's a function from a position, as shares
