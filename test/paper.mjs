@@ -8,9 +8,9 @@ import { isGreen, isRed, isYellow } from "./support/colors.mjs";
 
 const papers = { A4: [8.27, 11.69], "US Letter": [8.5, 11] };
 const [inch, margin] = [2.54, 1.5];
-const wordings = {
-  "no words": { title: "", message: "" },
-  "the longest words": { title: "W".repeat(40), message: "W".repeat(120) },
+const greetings = {
+  "no title or message": { title: "", message: "" },
+  "the longest title and message": { title: "W".repeat(40), message: "W".repeat(120) },
 };
 
 const puzzle = { dots: 1, stars: 1, showsRoute: false };
@@ -75,10 +75,10 @@ await withTab(async (tab) => {
 
   // Two card inserts would fit on one sheet, so only the page break keeps those apart.
   for (const size of ["page", "card"]) {
-    for (const [wording, words] of Object.entries(wordings)) {
+    for (const [wording, greeting] of Object.entries(greetings)) {
       for (const [name, paper] of Object.entries(papers)) {
         await test(`a ${size} with ${wording} has its answer on a second sheet of ${name}`, async () => {
-          await tab.restore({ card: { ...words, size } });
+          await tab.restore({ card: { ...greeting, size } });
           await tab.click("Print");
           assert.equal(await tab.run((it) => document.querySelectorAll(it).length, `.size-${size}`), 4);
           assert.deepEqual(await printedSheets(tab, paper), [puzzle, answer]);
@@ -103,9 +103,9 @@ await withTab(async (tab) => {
   }
 
   // The line to cut along is 12.24 cm wide, of which the maze has 11.3.
-  for (const [wording, words] of Object.entries(wordings)) {
+  for (const [wording, greeting] of Object.entries(greetings)) {
     await test(`on any paper, an insert with ${wording} keeps its size or fills the margins`, async () => {
-      await tab.restore({ card: { ...words, size: "card" } });
+      await tab.restore({ card: { ...greeting, size: "card" } });
       for (let width = 4; width <= 11; width += 0.5) {
         const paper = [width, 1.4 * width];
         const expected = 11.3 * Math.min(1, (width * inch - 2 * margin) / 12.24);
@@ -122,7 +122,7 @@ await withTab(async (tab) => {
     for (const size of ["page", "card"]) {
       for (const [name, paper] of Object.entries(papers)) {
         await test(`“${button}” gives a ${size} on one sheet of ${name}, just once`, async () => {
-          await tab.restore({ card: { ...wordings["the longest words"], size } });
+          await tab.restore({ card: { ...greetings["the longest title and message"], size } });
           await tab.run(() => {
             window.print = () => (window.sheets = document.querySelectorAll(".printout .sheet").length);
           });

@@ -5,15 +5,15 @@ import ./growth { Growth }
 
 pub data Gift { title: Text, message: Text, line: Line, growth: Growth, grid: Grid }
 
-// The first word says how the side passages grow, so an older page refuses a way that it doesn't
+// The first part says how the side passages grow, so an older page refuses a way that it doesn't
 // know. The grid's name comes last, so that a link that's been cut short can't pass for a whole
 // one.
 pub fn Gift.code(self) -> Text {
-  words = "{codec.base64_url(@title)}.{codec.base64_url(@message)}"
+  greeting = "{codec.base64_url(@title)}.{codec.base64_url(@message)}"
   steps = @line.headings.map(heading => heading.name[0]).utf8_lossy()
   decoys = if @growth.has_decoy_bridges { 1 } else { 0 }
   kind = if @growth.has_short_false_turns { "short" } else { "maze" }
-  "{kind}.{words}.{@line.start.column}.{@line.start.row}.{steps}.{@growth.seed}.{decoys}.{@grid.name}"
+  "{kind}.{greeting}.{@line.start.column}.{@line.start.row}.{steps}.{@growth.seed}.{decoys}.{@grid.name}"
 }
 
 // The line may still be one that `Maze.around` refuses.
@@ -27,8 +27,8 @@ pub fn Gift.read(code: Str) -> Gift? {
   }
 
   Gift {
-    title: try read_words(title),
-    message: try read_words(message),
+    title: try read_text(title),
+    message: try read_text(message),
     line: Line { start: Cell { column: try column.to_int(), row: try row.to_int() }, headings },
     growth: Growth {
       seed: try u32.of(try seed.to_int()),
@@ -39,7 +39,7 @@ pub fn Gift.read(code: Str) -> Gift? {
   }
 }
 
-fn read_words(code: Str) -> Text? {
+fn read_text(code: Str) -> Text? {
   (try codec.from_base64_exact(code, codec.base64_url_safe)).utf8_lossy()
 }
 

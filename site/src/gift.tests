@@ -1,6 +1,6 @@
 // A link holds a route and a seed, and the friend's page grows the side passages again. So these
 // tests pin the mazes of links that may already have been sent. If one fails, don't record a new
-// answer. Leave "maze." and "short." links as they were, and give the new kind another first word.
+// answer. Leave "maze." and "short." links as they were, and give the new kind another first part.
 import sha256
 import test_tabs
 import ./lines { line_from }

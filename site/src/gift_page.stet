@@ -32,7 +32,7 @@ pub view GiftPage(code: Str) {
       </header>
       <div class="step"><SolveStep maze={maze} solver={:friend}><MakeYourOwn/></SolveStep></div>
       <div class="printout">
-        <PuzzleSheet maze={maze} words={Card { title: gift.title, message: gift.message }}/>
+        <PuzzleSheet maze={maze} card={Card { title: gift.title, message: gift.message }}/>
       </div>
     } else {
       <div class="empty">

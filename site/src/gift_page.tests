@@ -3,7 +3,7 @@ import ./reading { drag_through, floor, loop_corners, open_for_a_friend, open_st
 
 with test_tabs
 
-test "a friend gets the same maze and the words, but not the answer" {
+test "a friend gets the same maze, title and message, but not the answer" {
   maker = open_still("/")
   drag_through(maker, loop_corners())
   maker.click("Regrow")
@@ -34,6 +34,6 @@ test "a link that's cut short, of an unknown kind, or whose line breaks the rule
   expect open_still("/#{code}").is_visible("This link has lost its way")
 }
 
-test "a link with no words gets some" {
+test "a link with no title gets the usual one" {
   expect open_still("/#maze...2.2.eee.1.1.classic").texts(css("h1")) == ["A maze for you"]
 }

@@ -21,6 +21,7 @@ table Scale | narrow: Int | usual: Int | wide: Int | gap: Int | height: Int | bo
   tight     | 4           | 5          | 6         | 1        | 10          | 0
 }
 
+// At `tight`, this has to agree with `room.least_width`, which decides what words are accepted.
 fn Scale.width_of(self, character: u8) -> Int {
   match character {
     'I' => @narrow
@@ -31,7 +32,11 @@ fn Scale.width_of(self, character: u8) -> Int {
 
 // In a row that's too wide even when it's tight, these each give up a column, in this order, until
 // it fits. Those that it harms least come first.
-const squeezable = "EFLPO0D1ATYQKXVWM"
+const squeezable = "{easily_squeezed}TYQKXVWM"
+
+// `room.least_width` counts on these giving up a column. The rest only have to in a row that's
+// accepted for its `room.sure_characters`.
+const easily_squeezed = "EFLPO0D1A"
 
 // `widths` has one for each character.
 data Row { word: Text, widths: List<Int>, gap: Int }

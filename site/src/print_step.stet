@@ -1,4 +1,4 @@
-// The last step: add some words, and print the puzzle and its answer.
+// The last step: add a title and a message, and print the puzzle and its answer.
 import browser
 import icons { Icon }
 import widgets/toasts
@@ -27,8 +27,8 @@ task go_back_to_both {
 
 pub view PrintStep(maze: Maze) {
   <div class="preview">
-    <PuzzleSheet maze={maze} words={card.current}/>
-    <AnswerSheet maze={maze} words={card.current} secret={studio.design.words}/>
+    <PuzzleSheet maze={maze} card={card.current}/>
+    <AnswerSheet maze={maze} card={card.current} secret={studio.design.words}/>
   </div>
   <aside class="panel">
     <hgroup>
@@ -129,9 +129,9 @@ action copy_link() {
 pub view Printout(maze: Maze?) {
   <div class="printout">
     if maze is some(shown) {
-      if @to_print != :answer { <PuzzleSheet maze={shown} words={card.current}/> }
+      if @to_print != :answer { <PuzzleSheet maze={shown} card={card.current}/> }
       if @to_print != :puzzle {
-        <AnswerSheet maze={shown} words={card.current} secret={studio.design.words}/>
+        <AnswerSheet maze={shown} card={card.current} secret={studio.design.words}/>
       }
     } else {
       <p>"There's no maze to print yet. Draw a line that fits the grid first."</p>

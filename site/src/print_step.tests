@@ -19,7 +19,7 @@ test "the printout is the bare puzzle, and then the same maze with the drawing c
   expect tab.has_text(css(".printout .answer"), "it takes 40 steps.")
 }
 
-test "the words reach the preview and the paper, and outlast a reload" {
+test "the title and message reach the preview and the paper, and outlast a reload" {
   tab = open_tab("/")
   tab.click("Print")
   tab.type("Title", "Zoë is <7>")
@@ -30,7 +30,7 @@ test "the words reach the preview and the paper, and outlast a reload" {
   expect tab.texts(css(".puzzle :is(h2, .message)")) == ["Zoë is <7>", "From Gran"]
 }
 
-test "the longest words still fit on US Letter paper" {
+test "the longest title and message still fit on US Letter paper" {
   tab = open_tab("/")
   tab.click("Print")
   tab.paste("Title", "W".repeat(40))

@@ -5,11 +5,11 @@ import ./maze { Maze }
 import ./picture { Picture }
 import ./words { Words }
 
-pub view PuzzleSheet(maze: Maze, words: Card) {
-  <article class="sheet puzzle size-{words.size.name}">
+pub view PuzzleSheet(maze: Maze, card: Card) {
+  <article class="sheet puzzle size-{card.size.name}">
     <div class="cutout">
-      if not words.title.is_blank() { <h2>{words.title}</h2> }
-      if not words.message.is_blank() { <p class="message">{words.message}</p> }
+      if not card.title.is_blank() { <h2>{card.title}</h2> }
+      if not card.message.is_blank() { <p class="message">{card.message}</p> }
       <svg viewBox="0 0 {sheet_width} {sheet_height}" role="img" aria-label="The unsolved maze">
         <Picture maze={maze}/>
       </svg>
@@ -21,11 +21,11 @@ pub view PuzzleSheet(maze: Maze, words: Card) {
   </article>
 }
 
-pub view AnswerSheet(maze: Maze, words: Card, secret: Words?) {
-  <article class="sheet answer size-{words.size.name}">
+pub view AnswerSheet(maze: Maze, card: Card, secret: Words?) {
+  <article class="sheet answer size-{card.size.name}">
     <div class="cutout">
       <h2>"The answer"</h2>
-      if not words.title.is_blank() { <p class="message">"to “{words.title}”"</p> }
+      if not card.title.is_blank() { <p class="message">"to “{card.title}”"</p> }
       <svg
         viewBox="0 0 {sheet_width} {sheet_height}"
         role="img"
