@@ -59,6 +59,11 @@ pub fn Cell.next(self, heading: Heading) -> Cell {
   Cell { column: @column +% heading.across, row: @row +% heading.down }
 }
 
+// Along rows and columns, with nothing in the way.
+pub fn Cell.steps_to(self, other: Cell) -> Int {
+  (@column - other.column).abs() + (@row - other.row).abs()
+}
+
 // A step into the cell `to`, from the one behind it.
 pub data Move { to: Cell, heading: Heading }
 

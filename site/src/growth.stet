@@ -3,8 +3,9 @@
 import json { Json }
 import random { Rng }
 import ./bends
+import ./distances { steps_round_exit }
 import ./grid { Cell, Grid, Heading, Move, Turn }
-import ./leash { Leash, steps_between }
+import ./leash { Leash }
 import ./passages { Passages }
 
 // The same settings always grow the same maze round a line.
@@ -100,8 +101,8 @@ pub spec fn has_short_false_turns(passages: Passages, route: [Move], exit: Cell)
 // A false turn could start from any cell of the route but the exit.
 spec fn is_short(steps: Int, cell: Cell, entrance: Cell, route: [Move], exit: Cell) -> Bool {
   steps <= 14
-    or (steps <= steps_between(entrance, cell, exit) and every move in route {
-      move.to == exit or steps <= steps_between(move.to, cell, exit)
+    or (steps <= steps_round_exit(entrance, cell, exit) and every move in route {
+      move.to == exit or steps <= steps_round_exit(move.to, cell, exit)
     })
 }
 

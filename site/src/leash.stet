@@ -1,6 +1,7 @@
 // Keeps false turns short, by a limit on how far down one each cell may be. A passage that winds
 // about uses up steps that the cells behind it will need, so the limits hold some back for those.
 import random { Rng }
+import ./distances { are_forks, distance_from, has_a_nearer_neighbor, steps_round_exit }
 import ./grid { Cell, Grid, Heading }
 
 // A short false turn ends within this many steps.
@@ -32,15 +33,13 @@ pub spec fn Leash.is_fed_by(self, grid: Grid, cell: Cell, neighbor: Cell) -> Boo
 pub spec fn Leash.is_short(self, grid: Grid, forks: [Cell], exit: Cell) -> Bool {
   every cell: Cell {
     if grid.has(cell) {
-      @limits.get(cell) is some(limit)
-        and limit >= 0
-        and every fork in forks { limit <= max(short_reach, steps_between(fork, cell, exit)) }
+      @limits.get(cell) is some(limit) and limit >= 0 and every fork in forks {
+        limit <= max(short_reach, steps_round_exit(fork, cell, exit))
+      }
     }
   }
 }
 
-// `forks` are the cells that a false turn may start from, which are all of the route's but its
-// exit.
 pub fn Leash.short(grid: Grid, forks: [Cell], exit: Cell, edit rng: Rng) -> Leash {
   proved require are_forks(grid, forks, exit)
   claim result.is_short(grid, forks, exit)
@@ -57,7 +56,7 @@ pub fn Leash.short(grid: Grid, forks: [Cell], exit: Cell, edit rng: Rng) -> Leas
   prove every cell: Cell {
     if grid.has(cell) {
       distances[cell] >= 0
-        and every fork in forks { distances[cell] <= steps_between(fork, cell, exit) }
+        and every fork in forks { distances[cell] <= steps_round_exit(fork, cell, exit) }
     }
   }
 
@@ -137,42 +136,5 @@ spec fn are_distances(distances: Map<Cell, Int>, grid: Grid, forks: [Cell], exit
     if grid.has(cell) {
       distances.get(cell) == distance_from(grid, forks, cell, exit)
     }
-  }
-}
-
-spec fn are_forks(grid: Grid, forks: [Cell], exit: Cell) -> Bool {
-  grid.has(exit) and forks.size > 0 and every fork in forks { grid.has(fork) and fork != exit }
-}
-
-// The fewest steps in which a false turn could get to this cell.
-pub fn distance_from(grid: Grid, forks: [Cell], cell: Cell, exit: Cell) -> Int {
-  proved require are_forks(grid, forks, exit) and grid.has(cell)
-  claim every fork in forks { result <= steps_between(fork, cell, exit) }
-  claim result >= 0 and (result == 0) == forks.has(cell)
-  claim any fork in forks { result == steps_between(fork, cell, exit) }
-
-  forks.map(fork => steps_between(fork, cell, exit)).min() else panic("a route has an entrance")
-}
-
-// No passage leads on from the exit, so if that's in the way, it takes two more steps to go round.
-pub fn steps_between(one: Cell, other: Cell, exit: Cell) -> Int {
-  is_in_the_way = (one.row == exit.row == other.row
-      and is_between(one.column, exit.column, other.column))
-    or (one.column == exit.column == other.column and is_between(one.row, exit.row, other.row))
-  detour = if is_in_the_way { 2 } else { 0 }
-  (one.column - other.column).abs() + (one.row - other.row).abs() + detour
-}
-
-fn is_between(one: Int, middle: Int, other: Int) -> Bool {
-  one < middle < other or other < middle < one
-}
-
-proof fn has_a_nearer_neighbor(grid: Grid, forks: [Cell], cell: Cell, exit: Cell) {
-  require are_forks(grid, forks, exit) and grid.has(cell)
-  claim forks.has(cell) or any heading: Heading {
-    grid.has(cell.next(heading))
-      and cell.next(heading) != exit
-      and distance_from(grid, forks, cell.next(heading), exit)
-        < distance_from(grid, forks, cell, exit)
   }
 }

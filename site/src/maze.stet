@@ -1,7 +1,7 @@
 // A finished maze. The page can't hold one that breaks the rules that are claimed here.
+import ./distances { steps_round_exit }
 import ./grid { Cell, Grid, Heading, Line, Move }
 import ./growth { Growth }
-import ./leash { steps_between }
 import ./passages { Passages }
 import ./routes { is_route }
 import ./walks
@@ -163,14 +163,14 @@ pub proof fn astray_counts_the_steps_off_the_route(maze: Maze, walk: [Move]) {
   }
 }
 
-// They're also in terms of `steps_between`. No maze whose exit is a dead end can do better than
+// They're also in terms of `steps_round_exit`. No maze whose exit is a dead end can do better than
 // that, so a short false turn is only ever longer than 14 steps if it has to be.
 pub proof fn no_false_turn_gets_there_sooner(maze: Maze, move: Move, steps: Int) {
   require every passage, _ in maze.passages.moves { passage.from() != maze.exit }
   require maze.passages.has(move) and move.to != maze.exit
-  require steps <= steps_between(maze.passages.entrance, move.to, maze.exit)
+  require steps <= steps_round_exit(maze.passages.entrance, move.to, maze.exit)
   require every fork in maze.route {
-    fork.to == maze.exit or steps <= steps_between(fork.to, move.to, maze.exit)
+    fork.to == maze.exit or steps <= steps_round_exit(fork.to, move.to, maze.exit)
   }
 
   claim steps <= maze.passages.moves[move].astray

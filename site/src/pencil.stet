@@ -84,9 +84,9 @@ pub fn Pencil.slide_to(edit self, passages: Passages, cell: Cell) -> Bool {
   tip = @tip(passages)
   if tip == cell { return true }
   is_in_line = tip.column == cell.column or tip.row == cell.row
-  if not is_in_line and steps_between(tip, cell) > longest_winding_slide { return false }
+  if not is_in_line and tip.steps_to(cell) > longest_winding_slide { return false }
   for heading in Heading.all {
-    if steps_between(tip.next(heading), cell) > steps_between(tip, cell) { continue }
+    if tip.next(heading).steps_to(cell) > tip.steps_to(cell) { continue }
     var further = copy self
     if further.step(passages, heading) and further.slide_to(passages, cell) {
       self = further
@@ -114,8 +114,4 @@ pub fn Pencil.back_to(edit self, passages: Passages, cell: Cell) {
   proof walks.never_returns_to_the_entrance(passages, @trail)
   if cell == passages.entrance { @trail.clear() }
   if @trail.find_last_where(move => move.to == cell) is some(at) { @trail.truncate(at + 1) }
-}
-
-fn steps_between(one: Cell, other: Cell) -> Int {
-  (one.column - other.column).abs() + (one.row - other.row).abs()
 }
