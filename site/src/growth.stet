@@ -3,9 +3,9 @@
 import json { Json }
 import random { Rng }
 import ./bends
-import ./distances { steps_round_exit }
-import ./grid { Cell, Grid, Heading, Move, Turn }
+import ./grid { Cell, Move, Turn }
 import ./leash { Leash }
+import ./openings { is_opening }
 import ./passages { Passages }
 
 // The same settings always grow the same maze round a line.
@@ -26,10 +26,10 @@ const bridge_chance = 0.45
 type Digger { exit: Cell, turns: List<Turn>, has_decoy_bridges: Bool, leash: Leash, rng: Rng }
 
 pub fn fill(edit passages: Passages, route: [Move], exit: Cell, growth: Growth) {
-  proved require is_bare(passages, route, exit)
+  proved require passages.is_bare(route, exit)
     and passages.is_dug(exit)
     and passages.has_whole_bridges()
-  claim if growth.has_short_false_turns { has_short_false_turns(passages, route, exit) }
+  claim if growth.has_short_false_turns { leash.has_short_false_turns(passages, route, exit) }
   claim keeps(passages, old passages, exit) and passages.has_whole_bridges()
   claim every cell: Cell {
     if passages.grid.has(cell) { passages.is_dug(cell) }
@@ -41,7 +41,7 @@ pub fn fill(edit passages: Passages, route: [Move], exit: Cell, growth: Growth) 
     turns: bends.turns_of(route),
     has_decoy_bridges: growth.has_decoy_bridges,
     leash: if growth.has_short_false_turns {
-      short_leash(passages, route, exit, edit rng)
+      Leash.for_route(passages, route, exit, edit rng)
     } else {
       Leash {}
     },
@@ -52,7 +52,7 @@ pub fn fill(edit passages: Passages, route: [Move], exit: Cell, growth: Growth) 
   spec first = digger
 
   // The false turns each get a start first. It's a short one, or one would wall in the others.
-  forks = digger.openings(passages).filter(move => move.from() != exit)
+  forks = digger.leash.allowed_openings(passages).filter(move => move.from() != exit)
   count = min(forks.size, route.size.ceil_div(steps_per_false_turn))
   digger.wander_from_each(edit passages, digger.rng.sample(forks, count), passages.grid.columns / 3)
 
@@ -66,7 +66,7 @@ pub fn fill(edit passages: Passages, route: [Move], exit: Cell, growth: Growth) 
       and keeps(passages, old passages, exit)
     decreases passages.room_left()
 
-    remaining = digger.openings(passages)
+    remaining = digger.leash.allowed_openings(passages)
     if remaining.is_empty() { break }
     var starts = remaining.filter(move => not on_route.has(move.from()))
     if starts.is_empty() {
@@ -77,89 +77,23 @@ pub fn fill(edit passages: Passages, route: [Move], exit: Cell, growth: Growth) 
     digger.wander_from_each(edit passages, starts, passages.grid.columns)
   }
 
-  proof stays_fed(digger.leash, passages, old passages)
+  proof leash.stays_fed(digger.leash, passages, old passages)
   prove every cell: Cell {
     if passages.grid.has(cell) { passages.is_dug(cell) }
   } by {
     if passages.grid.has(cell) {
       if growth.has_short_false_turns {
-        is_dug_within_the_leash(digger, passages, cell)
+        leash.is_dug_within_the_leash(digger.leash, passages, cell)
       } else {
-        is_dug_without_openings(passages, cell)
+        openings.is_dug_without_openings(passages, cell)
       }
     }
   }
 }
 
-// No passage is more than 14 steps down a false turn, unless there's no shorter way to it.
-pub spec fn has_short_false_turns(passages: Passages, route: [Move], exit: Cell) -> Bool {
-  every move, approach in passages.moves {
-    is_short(approach.astray, move.to, passages.entrance, route, exit)
-  }
-}
-
-// A false turn could start from any cell of the route but the exit.
-spec fn is_short(steps: Int, cell: Cell, entrance: Cell, route: [Move], exit: Cell) -> Bool {
-  steps <= 14
-    or (steps <= steps_round_exit(entrance, cell, exit) and every move in route {
-      move.to == exit or steps <= steps_round_exit(move.to, cell, exit)
-    })
-}
-
-fn short_leash(passages: Passages, route: [Move], exit: Cell, edit rng: Rng) -> Leash {
-  proved require is_bare(passages, route, exit)
-  claim is_short_leash(result, passages.grid, passages.entrance, route, exit)
-  claim feeds_all_fresh_ground(result, passages)
-
-  forks = ([passages.entrance] + route.map(move => move.to)).filter(cell => cell != exit)
-  prove forks.has(passages.entrance)
-    and every move in route { move.to == exit or forks.has(move.to) }
-  prove every fork in forks { passages.is_dug(fork) }
-  Leash.short(passages.grid, forks, exit, edit rng)
-}
-
-spec fn is_short_leash(
-  leash: Leash,
-  grid: Grid,
-  entrance: Cell,
-  route: [Move],
-  exit: Cell,
-) -> Bool {
-  every cell: Cell {
-    if grid.has(cell) {
-      leash.limits.get(cell) is some(limit)
-        and limit >= 0
-        and is_short(limit, cell, entrance, route, exit)
-    }
-  }
-}
-
-spec fn feeds_all_fresh_ground(leash: Leash, passages: Passages) -> Bool {
-  every cell: Cell {
-    if passages.grid.has(cell) { passages.is_dug(cell) or leash.is_fed(passages.grid, cell) }
-  }
-}
-
-proof fn stays_fed(leash: Leash, passages: Passages, earlier: Passages) {
-  require passages.extends(earlier)
-  claim if feeds_all_fresh_ground(leash, earlier) { feeds_all_fresh_ground(leash, passages) }
-}
-
-// The route has been laid, and there are no side passages yet.
-spec fn is_bare(passages: Passages, route: [Move], exit: Cell) -> Bool {
-  passages.grid.has(exit)
-    and exit != passages.entrance
-    and every move in route { passages.has(move) }
-    and every _, approach in passages.moves { approach.astray == 0 }
-}
-
 // This holds before and after each corridor is dug.
 spec fn Digger.is_ready(self, passages: Passages) -> Bool {
-  passages.is_dug(@exit) and passages.has_whole_bridges() and @is_obeyed(passages)
-}
-
-spec fn Digger.is_obeyed(self, passages: Passages) -> Bool {
-  every move, approach in passages.moves { @leash.allows(move.to, approach.astray) }
+  passages.is_dug(@exit) and passages.has_whole_bridges() and @leash.is_obeyed_by(passages)
 }
 
 spec fn Digger.has_rules_of(self, earlier: Digger) -> Bool {
@@ -177,94 +111,8 @@ spec fn adds_side_passages(passages: Passages, earlier: Passages) -> Bool {
   }
 }
 
-fn is_opening(passages: Passages, move: Move) -> Bool {
-  passages.grid.has(move.to) and not passages.is_dug(move.to) and passages.is_dug(move.from())
-}
-
-// Every move that leads from a corridor into fresh ground.
-fn openings(passages: Passages) -> List<Move> {
-  claim every move: Move { result.has(move) == is_opening(passages, move) }
-
-  var found = List<Move>()
-  for row in 0..passages.grid.rows {
-    for column in 0..passages.grid.columns {
-      // It has found the openings into every cell that comes before this one.
-      invariant every move: Move {
-        found.has(move)
-          == (is_opening(passages, move)
-            and (move.to.row < row or (move.to.row == row and move.to.column < column)))
-      }
-
-      found.append(openings_into(passages, Cell { column, row }))
-    }
-  }
-
-  found
-}
-
-fn openings_into(passages: Passages, to: Cell) -> List<Move> {
-  claim every move: Move {
-    result.has(move) == (move.to == to and is_opening(passages, move))
-  }
-
-  if passages.is_dug(to) { return [] }
-  Heading.all.map(heading => Move { to, heading }).filter(move => is_opening(passages, move))
-}
-
-// If a cell were fresh ground, there'd be an opening somewhere between it and the entrance.
-proof fn is_dug_without_openings(passages: Passages, cell: Cell) {
-  require passages.grid.has(cell) and every move: Move { not is_opening(passages, move) }
-  claim passages.is_dug(cell)
-  decreases (cell.column - passages.entrance.column).abs()
-    + (cell.row - passages.entrance.row).abs()
-
-  entrance = passages.entrance
-  if cell == entrance { return }
-  heading: Heading = if cell.column > entrance.column {
-    :east
-  } else if cell.column < entrance.column {
-    :west
-  } else if cell.row > entrance.row {
-    :south
-  } else {
-    :north
-  }
-
-  move = Move { to: cell, heading }
-  is_dug_without_openings(passages, move.from())
-}
-
-// If a cell were fresh ground, it could be dug from its neighbor with the lower limit, or else that
-// neighbor would be fresh ground too. Limits can't go on getting lower.
-proof fn is_dug_within_the_leash(digger: Digger, passages: Passages, cell: Cell) {
-  require passages.grid.has(cell) and digger.is_ready(passages)
-  require every move: Move { not digger.may_open(passages, move) }
-  require feeds_all_fresh_ground(digger.leash, passages)
-  claim passages.is_dug(cell)
-  decreases max(digger.leash.limits.get(cell) else 0, 0)
-
-  prove every heading: Heading {
-    if digger.leash.is_fed_by(passages.grid, cell, cell.next(heading)) { passages.is_dug(cell) }
-  } by {
-    if digger.leash.is_fed_by(passages.grid, cell, cell.next(heading)) {
-      is_dug_within_the_leash(digger, passages, cell.next(heading))
-      prove not digger.may_open(passages, cell.move(heading).reversed())
-    }
-  }
-}
-
-// The openings that the leash allows.
-fn Digger.openings(self, passages: Passages) -> List<Move> {
-  claim every move in result { @may_open(passages, move) }
-  claim if result.is_empty() {
-    every move: Move { not @may_open(passages, move) }
-  }
-
-  openings(passages).filter(move => @may_open(passages, move))
-}
-
 fn Digger.wander_from_each(edit self, edit passages: Passages, starts: [Move], length: Size) {
-  proved require @is_ready(passages) and every start in starts { @may_open(passages, start) }
+  proved require @is_ready(passages) and every start in starts { @leash.may_open(passages, start) }
   claim @has_rules_of(old self) and keeps(passages, old passages, @exit) and @is_ready(passages)
   claim starts.is_empty() or passages.moves.size > old passages.moves.size
 
@@ -275,13 +123,13 @@ fn Digger.wander_from_each(edit self, edit passages: Passages, starts: [Move], l
     invariant passages.moves.size > old passages.moves.size
       or (i == 0 and identical(passages, old passages) and identical(self, old self))
 
-    if @may_open(passages, start) { @wander(edit passages, start, length) }
+    if @leash.may_open(passages, start) { @wander(edit passages, start, length) }
   }
 }
 
 // Digs one corridor that bends as the route does, wherever it has the room.
 fn Digger.wander(edit self, edit passages: Passages, start: Move, length: Size) {
-  proved require @is_ready(passages) and @may_open(passages, start)
+  proved require @is_ready(passages) and @leash.may_open(passages, start)
   claim @has_rules_of(old self) and keeps(passages, old passages, @exit) and @is_ready(passages)
   claim passages.moves.size > old passages.moves.size
 
@@ -309,12 +157,12 @@ spec fn is_tip(passages: Passages, move: Move) -> Bool {
 }
 
 fn Digger.dig_opening(self, edit passages: Passages, move: Move) {
-  proved require @is_ready(passages) and @may_open(passages, move)
+  proved require @is_ready(passages) and @leash.may_open(passages, move)
   claim keeps(passages, old passages, @exit) and @is_ready(passages)
   claim is_tip(passages, move) and passages.moves.size > old passages.moves.size
   claim never panics
 
-  proof an_opening_can_be_dug(passages, move)
+  proof openings.an_opening_can_be_dug(passages, move)
   @dig(edit passages, move)
 }
 
@@ -337,8 +185,8 @@ fn Digger.dig_bridge(self, edit passages: Passages, move: Move) {
 
 fn Digger.dig(self, edit passages: Passages, move: Move) {
   proved require passages.can_dig(move) and @leash.allows(move.to, passages.astray_after(move))
-  proved require @is_obeyed(passages)
-  claim @is_obeyed(passages) and adds_side_passages(passages, old passages)
+  proved require @leash.is_obeyed_by(passages)
+  claim @leash.is_obeyed_by(passages) and adds_side_passages(passages, old passages)
   claim passages.moves.size > old passages.moves.size
     and passages.moves.get(move)?.astray == old passages.astray_after(move)
   claim every other: Move {
@@ -350,29 +198,19 @@ fn Digger.dig(self, edit passages: Passages, move: Move) {
   if not passages.dig(move) { panic("a side passage chose a move that can't be dug") }
 }
 
-// No opening leads off the side of a bridge, since a whole one has corridors on all four sides.
-proof fn an_opening_can_be_dug(passages: Passages, move: Move) {
-  require passages.has_whole_bridges() and is_opening(passages, move)
-  claim passages.can_dig(move)
-
-  prove not passages.has(move.reversed())
-}
-
 // The next move after `tip`, or none if it's boxed in.
 fn Digger.choose(edit self, passages: Passages, tip: Move, wanted: Turn) -> Move? {
   claim @has_rules_of(old self)
   claim if result is some(move) {
-    move.from() == tip.to and (@may_open(passages, move) or @can_bridge(passages, move))
+    move.from() == tip.to and (@leash.may_open(passages, move) or @can_bridge(passages, move))
   }
 
   may_cross = @has_decoy_bridges and @rng.chance(bridge_chance)
   bends.preferring(wanted, edit @rng)
     .map(turn => tip.to.move(tip.heading.turned(turn)))
-    .first_where(move => @may_open(passages, move) or (may_cross and @can_bridge(passages, move)))
-}
-
-fn Digger.may_open(self, passages: Passages, move: Move) -> Bool {
-  is_opening(passages, move) and @leash.allows(move.to, passages.astray_after(move))
+    .first_where(
+      move => @leash.may_open(passages, move) or (may_cross and @can_bridge(passages, move))
+    )
 }
 
 // A bridge needs fresh ground beyond it, and a corridor that runs right through underneath.

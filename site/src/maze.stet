@@ -2,6 +2,7 @@
 import ./distances { steps_round_exit }
 import ./grid { Cell, Grid, Heading, Line, Move }
 import ./growth { Growth }
+import ./leash
 import ./passages { Passages }
 import ./routes { is_route }
 import ./walks
@@ -41,7 +42,7 @@ pub fn Maze.around(grid: Grid, line: Line, settings: Growth) -> Maze? {
   }
 
   claim if settings.has_short_false_turns and result is some(maze) {
-    growth.has_short_false_turns(maze.passages, maze.route, maze.exit)
+    leash.has_short_false_turns(maze.passages, maze.route, maze.exit)
   }
 
   route = line.moves()

@@ -121,6 +121,14 @@ pub spec fn Passages.has_whole_bridges(self) -> Bool {
   }
 }
 
+// Whether the route has been laid, and there are no side passages yet.
+pub spec fn Passages.is_bare(self, route: [Move], exit: Cell) -> Bool {
+  @grid.has(exit)
+    and exit != @entrance
+    and every move in route { @has(move) }
+    and every _, approach in @moves { approach.astray == 0 }
+}
+
 // How many of the grid's moves aren't passages.
 pub spec fn Passages.room_left(self) -> Int {
   claim result >= 0
