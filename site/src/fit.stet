@@ -73,7 +73,7 @@ fn first_draft(samples: [Point], grid: Grid, edit budget: Budget) -> Draft {
   on_ink = Draft(Tracer { grid, samples, aims: samples }, edit budget)
   is_short = on_ink.crowded.is_empty() and on_ink.stops.size <= fewest_steps
   if is_short or budget.is_spent() or not lanes.could_help(samples, grid) { return on_ink }
-  crossings = lanes.crossings(samples)
+  crossings = lanes.plain_crossings(samples)
   surplus = bridges_of(on_ink).map(count => count - crossings)
   if surplus is some(count) and count <= 0 { return on_ink }
 

@@ -1,5 +1,6 @@
 // Where a stroke runs along itself, each of its two strands needs a lane. A repair sees only a few
 // cells, so repairs alone would braid the strands. This chooses their sides for a whole stretch.
+import ./cuts { Pair }
 import ./grid { Grid }
 import ./stroke { Point }
 import ./vector { Vector, moved }
@@ -25,37 +26,21 @@ pub fn could_help(samples: [Point], grid: Grid) -> Bool {
   samples.size <= most_samples_per_cell * Set.of(samples.map(it => it.cell(grid))).size
 }
 
-// How many times the stroke plainly crosses itself.
-pub fn crossings(samples: [Point]) -> Int {
-  var count = 0
-  for later in 1..samples.size {
-    for earlier in 1..later - 1 {
-      if cuts_across(samples, later, earlier) and cuts_across(samples, earlier, later) {
-        count += 1
-      }
-    }
-  }
-
-  count
+// How many times the stroke plainly crosses itself, and doesn't just wobble over a strand.
+pub fn plain_crossings(samples: [Point]) -> Int {
+  cuts.among(samples, :on_the_right).count(cut => {
+    gets_clear(samples, cut.later, cut.earlier) and gets_clear(samples, cut.earlier, cut.later)
+  })
 }
 
-// Whether the step to one sample cuts the line of the step to another, and is clear of it on both
-// sides.
-fn cuts_across(samples: [Point], one: Int, other: Int) -> Bool {
+// Whether the strand round the step to one sample is clear of the step to another, on both sides.
+fn gets_clear(samples: [Point], one: Int, other: Int) -> Bool {
   (from, to) = (samples[other - 1], samples[other])
-  if is_left(from, to, samples[one - 1]) == is_left(from, to, samples[one]) { return false }
   across = Vector(from, to).across()
   before = across.dot(Vector(from, at_or_end(samples, one - 2)))
   after = across.dot(Vector(from, at_or_end(samples, one + 1)))
   min(before, after) <= -least_clearance and max(before, after) >= least_clearance
 }
-
-fn is_left(from: Point, to: Point, point: Point) -> Bool {
-  (to.x - from.x) * (point.y - from.y) < (to.y - from.y) * (point.x - from.x)
-}
-
-// Two samples that are side by side, and the direction at right angles to the later one's strand.
-type Pair { earlier: Int, later: Int, across: Vector }
 
 // The samples, with those that run together moved a lane's width apart. `swaps` says which of the
 // long stretches have their strands change sides, and it repeats if there are more of those.
@@ -64,7 +49,7 @@ pub fn aims(samples: [Point], grid: Grid, swaps: [Bool] = [false]) -> List<Point
   for stretch in doubled_stretches(samples, grid) {
     // The strands keep to the sides that they were mostly drawn on. That's judged a little way
     // along them, since if one lies exactly on the other, only the places where they part can tell.
-    lean = stretch.sum(it => it.gap(samples, -strand_samples) + it.gap(samples, strand_samples))
+    lean = stretch.sum(it => gap(it, samples, -strand_samples) + gap(it, samples, strand_samples))
     var side = if lean < 0.0 { -1.0 } else { 1.0 }
     if stretch.size >= 2 * strand_samples {
       if swaps[long_ones % swaps.size] { side = -side }
@@ -72,11 +57,13 @@ pub fn aims(samples: [Point], grid: Grid, swaps: [Bool] = [false]) -> List<Point
     }
 
     for pair in stretch {
+      across = across_at(samples, pair.later)
+
       // On a slant, a corridor is a staircase, which takes a wider lane.
-      width = lane_cells * F64(grid.pitch) * (pair.across.x.abs() + pair.across.y.abs())
-      push = side * max(width - side * pair.gap(samples, 0), 0.0) / 2.0
-      found[pair.later] = moved(samples[pair.later], pair.across, push)
-      found[pair.earlier] = moved(samples[pair.earlier], pair.across, -push)
+      width = lane_cells * F64(grid.pitch) * (across.x.abs() + across.y.abs())
+      push = side * max(width - side * gap(pair, samples, 0), 0.0) / 2.0
+      found[pair.later] = moved(samples[pair.later], across, push)
+      found[pair.earlier] = moved(samples[pair.earlier], across, -push)
     }
   }
 
@@ -84,8 +71,9 @@ pub fn aims(samples: [Point], grid: Grid, swaps: [Bool] = [false]) -> List<Point
 }
 
 // How far across it is from the earlier strand to the later, `offset` samples further along each.
-fn Pair.gap(self, samples: [Point], offset: Int) -> F64 {
-  @across.dot(Vector(at_or_end(samples, @earlier + offset), at_or_end(samples, @later + offset)))
+fn gap(pair: Pair, samples: [Point], offset: Int) -> F64 {
+  (from, to) = (at_or_end(samples, pair.earlier + offset), at_or_end(samples, pair.later + offset))
+  across_at(samples, pair.later).dot(Vector(from, to))
 }
 
 fn doubled_stretches(samples: [Point], grid: Grid) -> List<List<Pair>> {
@@ -107,13 +95,14 @@ fn pair_at(samples: [Point], later: Int, grid: Grid) -> Pair? {
     distance = samples[later].distance_to(samples[earlier])
     if distance < nearest and across.dot(across_at(samples, earlier)).abs() >= least_cosine {
       nearest = distance
-      found = Pair { earlier, later, across }
+      found = Pair { earlier, later }
     }
   }
 
   found
 }
 
+// The direction at right angles to a sample's strand.
 fn across_at(samples: [Point], i: Int) -> Vector {
   Vector(at_or_end(samples, i - 1), at_or_end(samples, i + 1)).across()
 }
