@@ -1,7 +1,12 @@
-// Where a stroke goes back exactly over itself, its two corridors have no reason to cross.
+// A doubled arm is a stretch where a stroke goes exactly over itself, so that its two corridors
+// have no reason to cross. They may at a junction, which is where one strand joins or leaves
+// another. That isn't the same as a meeting. A line that's gone over again from its start meets
+// itself all the way, with no junction, and the two sides of a narrow corner have a junction, but
+// don't meet.
 import ./grid { Cell, Grid }
-import ./meetings { bridge_reach, touch }
+import ./meetings { bridge_reach }
 import ./stroke { Dab, Point, center_of }
+import ./touches { DabIndex, touches }
 
 // A strand is a dab and this many on each side of it.
 const strand_dabs = 6
@@ -9,47 +14,31 @@ const strand_dabs = 6
 // An arm's corridors are within this many cells of its ink.
 const cells_from_arm = 2
 
-// The cells along doubled arms that are too far from any meeting of strands to have a bridge.
+// The cells along doubled arms that are too far from any junction to have a bridge.
 pub fn cells_along(dabs: [Dab], grid: Grid) -> Set<Cell> {
   points = dabs.map(dab => dab.point)
 
   // A resting hand leaves the same dabs over and over, and one of each will do.
   distinct = Map.of(List.filled_by(dabs.size, i => i), i => (dabs[i], i)).values()
-  var squares = Map<(Int, Int), List<Int>>()
-  for i in distinct {
-    squares.get_or_insert((points[i].x / touch, points[i].y / touch), []).push(i)
-  }
+  var index = DabIndex()
+  for i in distinct { index.add(i, points[i]) }
 
-  var doubled = Set<Cell>(), met = Set<Cell>()
+  var doubled = Set<Cell>(), near_junctions = Set<Cell>()
   for i in distinct {
-    others = around(points[i], squares)
-      .filter(other => (other - i).abs() > strand_dabs and touches(points[i], points[other]))
-    if others.any(other => parts_from(points, i, other)) {
-      met.extend(cells_within(bridge_reach(grid), points[i], grid))
+    others = index.touching(points[i]).filter(other => (other - i).abs() > strand_dabs)
+    if others.any(other => is_junction(points, i, other)) {
+      near_junctions.extend(cells_within(bridge_reach(grid), points[i], grid))
     } else if others.size > 0 {
       doubled.extend(cells_within(cells_from_arm * grid.pitch, points[i], grid))
     }
   }
 
-  doubled.difference(met)
+  doubled.difference(near_junctions)
 }
-
-// What's in a point's own square, and in the eight round that.
-fn around(point: Point, squares: Map<(Int, Int), List<Int>>) -> List<Int> {
-  var found = List<Int>()
-  for i in 0..9 {
-    square = (point.x / touch + i % 3 - 1, point.y / touch + i / 3 - 1)
-    found.extend(squares.get(square) else continue)
-  }
-
-  found
-}
-
-fn touches(one: Point, other: Point) -> Bool { one.is_within(touch, other) }
 
 // Whether one strand has just joined another that it touches, or is about to leave it. To go on
 // past the end of the other isn't to leave it.
-fn parts_from(points: [Point], one: Int, other: Int) -> Bool {
+fn is_junction(points: [Point], one: Int, other: Int) -> Bool {
   if not (strand_dabs <= other < points.size - strand_dabs) { return false }
   strand = points[other - strand_dabs..other + strand_dabs + 1]
   [one - 1, one + 1].any(

@@ -1,9 +1,7 @@
 // The places where the ink crosses or touches itself, which are all that a bridge may stand for.
-import ./grid { Cell, Grid, sheet_height, sheet_width }
+import ./grid { Cell, Grid }
 import ./stroke { Dab, Point, center_of }
-
-// Two strands touch if they're within this many of the sheet's units, which allows for rounding.
-pub const touch = 3
+import ./touches { DabIndex, touch }
 
 // The two sides of a corner have parted once they're this far apart. On a phone, rounding to
 // its pixels can take them from touching to twice that, and back.
@@ -39,7 +37,7 @@ pub fn cells_far_from(dabs: [Dab], grid: Grid) -> Set<Cell> {
 
 // Where the pen touches earlier ink. The two sides of a corner touch too, but that isn't a meeting.
 fn meetings(dabs: [Dab]) -> List<Point> {
-  var found = Set<Point>(), first_dabs = Map<Point, Int>()
+  var found = Set<Point>(), inked = DabIndex()
 
   // Where the ink that's joined to the pen begins. After a corner, this slides back along the other
   // side, until the two have parted.
@@ -47,30 +45,21 @@ fn meetings(dabs: [Dab]) -> List<Point> {
   for at, dab in dabs {
     while joined > 0 and dabs[joined - 1].point.is_within(parted, dab.point) { joined -= 1 }
     while not dabs[joined].point.is_within(parted, dab.point) { joined += 1 }
-    earliest = touching(dab.point).filter_map(point => first_dabs.get(point)).min() else at
+    touched = inked.touching(dab.point)
+    earliest = touched.min() else at
     if earliest < joined or is_fork(dabs, earliest, at) { found.add(dab.point) }
-    if not first_dabs.has(dab.point) { first_dabs[dab.point] = at }
+
+    // Only the earliest dab counts, so each point needs just its first.
+    if not touched.any(it => dabs[it].point == dab.point) { inked.add(at, dab.point) }
   }
 
   found.keys()
 }
 
 // Whether two dabs that touch are at the foot of a doubled arm, where its strands go their own
-// ways.
+// ways. Their ink is still joined there, as a corner's is, so nothing else would tell them apart.
 fn is_fork(dabs: [Dab], earlier: Int, later: Int) -> Bool {
   before = dabs.get(earlier - fork_dabs) else return false
   after = dabs.get(later + fork_dabs) else return false
   later - earlier >= arm_dabs and not before.point.is_within(well_apart, after.point)
-}
-
-fn touching(middle: Point) -> List<Point> {
-  var points = List<Point>()
-  for y in max(middle.y - touch, 0)..=min(middle.y + touch, sheet_height) {
-    for x in max(middle.x - touch, 0)..=min(middle.x + touch, sheet_width) {
-      point = Point { x, y }
-      if point.is_within(touch, middle) { points.push(point) }
-    }
-  }
-
-  points
 }
