@@ -1,22 +1,16 @@
 // A draft of the route. A first track follows the stroke closely, and then each stretch that
 // clashes is traced again while the rest holds still, until the strands have made room.
-import ./budget { Budget }
+import ./budget { Budget, most_repairs_in_a_draft, samples_per_repair }
 import ./following { Course }
 import ./grid { Cell }
 import ./tracer { Tracer }
 import ./track { Stop }
 
-// `work` is what the draft cost to make, counted in repairs.
-pub data Draft { stops: List<Stop>, crowded: List<Cell>, work: Int }
+// budget.stet says how a cost in repairs differs from the budget's steps.
+pub data Draft { stops: List<Stop>, crowded: List<Cell>, cost_in_repairs: Int }
 
 // How many cells on each side of a clash are traced again, in each round.
 const spans = [4, 6, 3, 8, 5, 10, 4, 7, 12, 5, 9, 6]
-
-// No round begins after this many repairs, since only a scribble needs more.
-const most_repairs = 150
-
-// Tracing this many samples takes about as long as a repair.
-const samples_per_repair = 25
 
 // A knot is a stretch of `knot_stops` cells that stands for over twice its length of ink.
 const knot_stops = 3
@@ -44,7 +38,8 @@ pub fn Draft.new(take tracer: Tracer, edit budget: Budget) -> Draft {
     crowded.add(cell)
   }
 
-  Draft { stops, crowded: crowded.keys(), work: repairs + tracer.samples.size / samples_per_repair }
+  cost_in_repairs = repairs + tracer.samples.size / samples_per_repair
+  Draft { stops, crowded: crowded.keys(), cost_in_repairs }
 }
 
 // The cells where a track clashes, or has a bridge that it may not have.
@@ -68,7 +63,7 @@ fn untangle(edit stops: List<Stop>, edit tracer: Tracer, edit budget: Budget) ->
 
   var repairs = 0, clashes = snags(stops, tracer)
   for span in spans {
-    if repairs >= most_repairs { break }
+    if repairs >= most_repairs_in_a_draft { break }
     for cell in clashes { tracer.heat.get_or_insert(cell, 0) += 1 }
     var at = 0
     while at < stops.size and not budget.is_spent() {

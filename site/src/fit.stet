@@ -10,6 +10,7 @@ import ./maze { Maze }
 import ./meetings
 import ./mending
 import ./routes { is_route }
+import ./scribbles
 import ./stroke { Point }
 import ./tracer { Tracer }
 import ./track { Stop }
@@ -72,7 +73,7 @@ fn first_draft(samples: [Point], grid: Grid, edit budget: Budget) -> Draft {
 
   on_ink = Draft(Tracer { grid, samples, aims: samples }, edit budget)
   is_short = on_ink.crowded.is_empty() and on_ink.stops.size <= fewest_steps
-  if is_short or budget.is_spent() or not lanes.could_help(samples, grid) { return on_ink }
+  if is_short or budget.is_spent() or scribbles.is_past_lanes(samples, grid) { return on_ink }
   crossings = lanes.plain_crossings(samples)
   surplus = bridges_of(on_ink).map(count => count - crossings)
   if surplus is some(count) and count <= 0 { return on_ink }
@@ -115,10 +116,9 @@ spec fn has_headings_of(line: Line, stops: [Stop]) -> Bool {
     and every i in 0..line.headings.size { stops[i + 1].heading == line.headings[i] }
 }
 
-// The next finer grid that a crowded stroke fits. Trying them is slow for a scribble that crowds a
-// quarter of the sheet, and all but hopeless, so that gets none.
+// The next finer grid that a crowded stroke fits.
 fn roomier_grid(points: [Point], grid: Grid, crowded: [Cell], edit budget: Budget) -> Grid? {
-  if 4 * crowded.size > grid.columns * grid.rows { return none }
+  if scribbles.is_past_finer_grids(crowded, grid) { return none }
   for finer in Grid.all.filter(it => it.pitch < grid.pitch) {
     if budget.is_spent() { break }
 

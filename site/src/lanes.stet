@@ -18,14 +18,6 @@ const least_clearance = 2.0
 // A strand is a sample and this many on each side of it.
 const strand_samples = 3
 
-// A line puts about two samples in each of its cells, so this many is a line gone over three times.
-const most_samples_per_cell = 6
-
-// Lanes are no use to a scribble, which is also the slowest kind of stroke to fit again.
-pub fn could_help(samples: [Point], grid: Grid) -> Bool {
-  samples.size <= most_samples_per_cell * Set.of(samples.map(it => it.cell(grid))).size
-}
-
 // How many times the stroke plainly crosses itself, and doesn't just wobble over a strand.
 pub fn plain_crossings(samples: [Point]) -> Int {
   cuts.among(samples, :on_the_right).count(cut => {

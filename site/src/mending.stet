@@ -1,29 +1,20 @@
 // A draft may follow its stroke and still leave out a detail, or braid strands that don't meet.
 // This drafts it again, with one nudge after another, and marks the place as crowded if none helps.
 import ./arms
-import ./budget { Budget }
+import ./budget { Budget, most_repairs_in_mending, steps_per_dab }
 import ./details { Details }
 import ./draft { Draft }
 import ./following { Course }
 import ./grid { Cell, Grid }
-import ./lanes
 import ./meetings
 import ./nudges
+import ./scribbles
 import ./spots
-import ./stroke { Ink, Point }
+import ./stroke { Ink }
 import ./tracer { Tracer }
 import ./track
 
 const most_nudges = 16
-
-// No nudge is tried after this much work, since a long stroke seldom gains by more.
-const most_work = 250
-
-// A line puts about two samples in each of its cells, so one with over this many is colored in.
-const blot_samples = 24
-
-// What it costs to find a stroke's details, arms and meetings.
-const steps_per_dab = 12
 
 // How many cells a nudge may move a bridge.
 const bridge_play = 2
@@ -40,11 +31,10 @@ pub fn mended(take first: Draft, ink: Ink, grid: Grid, edit budget: Budget) -> D
     }
   }
 
-  // A scribble is past mending, and slow to measure, even if it's only in one place.
-  is_scribble = first.work > most_work / 2
-    or not lanes.could_help(ink.samples, grid)
-    or has_blot(ink.samples, grid)
-  if first.crowded.size > 0 and (is_scribble or budget.is_spent()) { return first }
+  if first.crowded.size > 0
+      and (budget.is_spent() or scribbles.is_past_mending(first, ink.samples, grid)) {
+    return first
+  }
 
   budget.spend(steps_per_dab * ink.dabs.size)
   wanted = Details(ink, grid)
@@ -54,7 +44,7 @@ pub fn mended(take first: Draft, ink: Ink, grid: Grid, edit budget: Budget) -> D
   // In a crowded draft, a cell that's used twice is likelier to be a clash, except along an arm.
   braids =
     track.shared_among(first.stops, if first.crowded.is_empty() { barred } else { along_arms })
-  var lost = wanted.lost_by(first.stops), work = first.work
+  var lost = wanted.lost_by(first.stops), repairs = first.cost_in_repairs
   first_losses = cells_of(lost, ink, grid)
   proof following.a_track_stays_near_its_stroke(course, first.stops)
   var fewest_faults = if first.crowded.is_empty() { first_losses + braids } else { first.crowded }
@@ -70,7 +60,7 @@ pub fn mended(take first: Draft, ink: Ink, grid: Grid, edit budget: Budget) -> D
   for seed in 0..most_nudges {
     invariant fewest_faults.size > 0 and every cell in fewest_faults { course.passes(cell) }
 
-    if is_tight or work >= most_work or budget.is_spent() { break }
+    if is_tight or repairs >= most_repairs_in_mending or budget.is_spent() { break }
     aims = nudges.aims(ink.samples, grid, lost, braids.size > 0, seed)
     next = Draft(Tracer { grid, samples: ink.samples, aims, no_bridges }, edit budget)
     losses = wanted.lost_by(next.stops)
@@ -78,19 +68,12 @@ pub fn mended(take first: Draft, ink: Ink, grid: Grid, edit budget: Budget) -> D
     if faults.is_empty() { return next }
     if faults.size < fewest_faults.size { fewest_faults = faults }
     lost.append(losses)
-    work += next.work
+    repairs += next.cost_in_repairs
   }
 
   // Details that lie together compete for room, so they're marked together.
   marked = Set.of(fewest_faults + spots.joining(first_losses, fewest_faults))
   Draft { ..first, crowded: marked.keys() }
-}
-
-fn has_blot(samples: [Point], grid: Grid) -> Bool {
-  var counts = Map<Cell, Int>()
-  for sample in samples { counts.get_or_insert(sample.cell(grid), 0) += 1 }
-
-  counts.any((_, count) => count > blot_samples)
 }
 
 fn cells_of(samples: [Int], ink: Ink, grid: Grid) -> List<Cell> {
