@@ -1,6 +1,6 @@
 // A draft may follow its stroke and still leave out a detail, or braid strands that don't meet.
 // This drafts it again, with one nudge after another, and marks the place as crowded if none helps.
-import ./arms
+import ./bans { Bans }
 import ./budget { Budget, most_repairs_in_mending, steps_per_dab }
 import ./details { Details }
 import ./draft { Draft }
@@ -16,9 +16,6 @@ import ./track
 
 const most_nudges = 16
 
-// How many cells a nudge may move a bridge.
-const bridge_play = 2
-
 pub fn mended(take first: Draft, ink: Ink, grid: Grid, edit budget: Budget) -> Draft {
   spec course = Course { grid, samples: ink.samples }
   proved require first.follows(course)
@@ -31,49 +28,90 @@ pub fn mended(take first: Draft, ink: Ink, grid: Grid, edit budget: Budget) -> D
     }
   }
 
-  if first.crowded.size > 0
-      and (budget.is_spent() or scribbles.is_past_mending(first, ink.samples, grid)) {
-    return first
+  if is_hopeless(first, ink, grid, budget) { return first }
+  proof following.a_track_stays_near_its_stroke(course, first.stops)
+  faults = Faults(first, ink, grid, edit budget)
+  if faults.cells.is_empty() { return first }
+  match nudged(first, faults, ink, grid, edit budget) {
+    :faultless(draft) => {
+      proof following.a_track_stays_near_its_stroke(course, draft.stops)
+      draft
+    }
+    :fewest_faults(cells) => Draft { ..first, crowded: cells_to_ring(cells, faults, ink, grid) }
+  }
+}
+
+// Only a draft that's marked already may go unchecked.
+fn is_hopeless(first: Draft, ink: Ink, grid: Grid, budget: Budget) -> Bool {
+  first.crowded.size > 0
+    and (budget.is_spent() or scribbles.is_past_mending(first, ink.samples, grid))
+}
+
+// How a first draft falls short of the `details` and `bans` that its ink calls for. `lost` has the
+// samples at the details that it leaves out, and `cells` has what would be marked if it were kept.
+type Faults { details: Details, bans: Bans, lost: List<Int>, is_braided: Bool, cells: List<Cell> }
+
+fn Faults.new(first: Draft, ink: Ink, grid: Grid, edit budget: Budget) -> Faults {
+  budget.spend(steps_per_dab * ink.dabs.size)
+  (details, bans) = (Details(ink, grid), Bans(ink.dabs, grid))
+  (lost, braids) = (details.lost_by(first.stops), bans.braids_in(first))
+  cells = if first.crowded.is_empty() { cells_of(lost, ink, grid) + braids } else { first.crowded }
+  Faults { details, bans, lost, is_braided: braids.size > 0, cells }
+}
+
+// If no nudge gave a faultless draft, this has the faults of the draft that came nearest.
+type Nudged = faultless(Draft) | fewest_faults(List<Cell>)
+
+fn nudged(first: Draft, faults: Faults, ink: Ink, grid: Grid, edit budget: Budget) -> Nudged {
+  spec course = Course { grid, samples: ink.samples }
+  proved require faults.cells.size > 0 and every cell in faults.cells { course.passes(cell) }
+  claim match result {
+    :faultless(draft) => draft.follows(course)
+      and draft.crowded.is_empty()
+      and track.shares_none_of(draft.stops, faults.bans.far_from_meetings)
+    :fewest_faults(cells) => cells.size > 0 and every cell in cells { course.passes(cell) }
   }
 
-  budget.spend(steps_per_dab * ink.dabs.size)
-  wanted = Details(ink, grid)
-  along_arms = arms.cells_along(ink.dabs, grid)
-  barred = along_arms.union(meetings.cells_far_from(ink.dabs, grid))
-
-  // In a crowded draft, a cell that's used twice is likelier to be a clash, except along an arm.
-  braids =
-    track.shared_among(first.stops, if first.crowded.is_empty() { barred } else { along_arms })
-  var lost = wanted.lost_by(first.stops), repairs = first.cost_in_repairs
-  first_losses = cells_of(lost, ink, grid)
-  proof following.a_track_stays_near_its_stroke(course, first.stops)
-  var fewest_faults = if first.crowded.is_empty() { first_losses + braids } else { first.crowded }
-  if fewest_faults.is_empty() { return first }
-
-  // An exaggerated point mustn't curl into a loop. Unbraiding may move bridges a long way, though.
-  bridges =
-    track.bridges(first.stops).map(it => it.0.cell) + cells_of(wanted.crossings(), ink, grid)
-  no_bridges = if braids.is_empty() { far_from(bridges, grid).union(barred) } else { barred }
-
   // Repairs have done what they can for a tight spot, unless it's only a twist in an arm.
-  is_tight = first.crowded.size > 0 and braids.is_empty()
-  for seed in 0..most_nudges {
-    invariant fewest_faults.size > 0 and every cell in fewest_faults { course.passes(cell) }
+  if first.crowded.size > 0 and not faults.is_braided { return :fewest_faults(faults.cells) }
 
-    if is_tight or repairs >= most_repairs_in_mending or budget.is_spent() { break }
-    aims = nudges.aims(ink.samples, grid, lost, braids.size > 0, seed)
+  no_bridges = banned_to_nudges(first, faults, ink, grid)
+  var fewest = copy faults.cells, lost = copy faults.lost, repairs = first.cost_in_repairs
+  for seed in 0..most_nudges {
+    invariant fewest.size > 0 and every cell in fewest { course.passes(cell) }
+
+    if repairs >= most_repairs_in_mending or budget.is_spent() { break }
+    aims = nudges.aims(ink.samples, grid, lost, faults.is_braided, seed)
     next = Draft(Tracer { grid, samples: ink.samples, aims, no_bridges }, edit budget)
-    losses = wanted.lost_by(next.stops)
-    faults = next.crowded + cells_of(losses, ink, grid)
-    if faults.is_empty() { return next }
-    if faults.size < fewest_faults.size { fewest_faults = faults }
+    losses = faults.details.lost_by(next.stops)
+    cells = next.crowded + cells_of(losses, ink, grid)
+    if cells.is_empty() { return :faultless(next) }
+    if cells.size < fewest.size { fewest = cells }
     lost.append(losses)
     repairs += next.cost_in_repairs
   }
 
-  // Details that lie together compete for room, so they're marked together.
-  marked = Set.of(fewest_faults + spots.joining(first_losses, fewest_faults))
-  Draft { ..first, crowded: marked.keys() }
+  :fewest_faults(fewest)
+}
+
+// An exaggerated point mustn't curl into a loop, so a nudge may only have bridges about where the
+// first draft or the ink's loops do. Unbraiding may move bridges a long way, though.
+fn banned_to_nudges(first: Draft, faults: Faults, ink: Ink, grid: Grid) -> Set<Cell> {
+  claim every cell in faults.bans.far_from_meetings { result.has(cell) }
+
+  if faults.is_braided { return faults.bans.cells() }
+  bridges = track.bridges(first.stops).map(it => it.0.cell)
+  faults.bans.pinning(bridges + cells_of(faults.details.crossings(), ink, grid), grid)
+}
+
+// Details that lie together compete for room, so any that the first draft lost are marked along
+// with a fault that's beside them.
+fn cells_to_ring(fewest: [Cell], faults: Faults, ink: Ink, grid: Grid) -> List<Cell> {
+  spec course = Course { grid, samples: ink.samples }
+  claim every cell in fewest { result.has(cell) }
+  claim every cell in result { fewest.has(cell) or course.passes(cell) }
+
+  Set.of(fewest + spots.joining(cells_of(faults.lost, ink, grid), fewest)).keys()
 }
 
 fn cells_of(samples: [Int], ink: Ink, grid: Grid) -> List<Cell> {
@@ -87,15 +125,4 @@ fn cells_of(samples: [Int], ink: Ink, grid: Grid) -> List<Cell> {
   }
 
   cells
-}
-
-fn far_from(bridges: [Cell], grid: Grid) -> Set<Cell> {
-  all = List.filled_by(grid.columns * grid.rows, i => Cell {
-    column: i % grid.columns,
-    row: i / grid.columns,
-  })
-
-  Set.of(all.filter(cell => bridges.all(it => {
-    max((it.column - cell.column).abs(), (it.row - cell.row).abs()) > bridge_play
-  })))
 }
