@@ -21,24 +21,7 @@ pub type Fit = fitted(Line) | crowded(cells: List<Cell>, roomier: Grid?) | too_s
 const fewest_steps = 3
 
 // The page is held until there's an answer, so all of it comes out of one budget.
-pub fn fit(points: [Point], grid: Grid) -> Fit {
-  spec course = Course { grid, samples: stroke.ink(points, grid).samples }
-  claim if result is :fitted(line) { is_route(grid, line.start, line.moves()) }
-  claim if result is :fitted(line) { course.is_followed_by_route(line.start, line.moves()) }
-  claim if result is :fitted(line) { has_no_false_bridge(line.moves(), points, grid) }
-  claim if result is :crowded(cells, _) {
-    cells.size > 0 and every cell in cells { course.passes(cell) }
-  }
-
-  var budget = Budget()
-  match fit_to_one_grid(points, grid, edit budget) {
-    :crowded(cells, _) => :crowded(cells, roomier_grid(points, grid, cells, edit budget))
-    other => other
-  }
-}
-
-// It offers no other grid. Whatever it can't afford to repair or mend is left crowded.
-fn fit_to_one_grid(points: [Point], grid: Grid, edit budget: Budget) -> Fit {
+pub fn fit(points: [Point], grid: Grid, allowed: Budget = Budget()) -> Fit {
   spec course = Course { grid, samples: stroke.ink(points, grid).samples }
   claim if result is :fitted(line) { is_route(grid, line.start, line.moves()) }
   claim if result is :fitted(line) { course.is_followed_by_route(line.start, line.moves()) }
@@ -48,9 +31,12 @@ fn fit_to_one_grid(points: [Point], grid: Grid, edit budget: Budget) -> Fit {
   }
 
   if points.is_empty() { return :too_short }
-  ink = stroke.ink(points, grid)
-  best = mending.mended(first_draft(ink.samples, grid, edit budget), ink, grid, edit budget)
-  if best.crowded.size > 0 { return :crowded(best.crowded, none) }
+  var budget = allowed
+  best = best_draft(points, grid, edit budget)
+  if best.crowded.size > 0 {
+    return :crowded(best.crowded, roomier_grid(points, grid, best.crowded, edit budget))
+  }
+
   if best.stops.size <= fewest_steps { return :too_short }
   line = line_along(best.stops)
   proof following.an_untangled_track_is_a_route(course, best.stops, line.start, line.moves())
@@ -66,6 +52,12 @@ spec fn has_no_false_bridge(moves: [Move], points: [Point], grid: Grid) -> Bool 
       }
     }
   }
+}
+
+// Whatever the budget can't afford to repair or mend is left crowded.
+fn best_draft(points: [Point], grid: Grid, edit budget: Budget) -> Draft {
+  ink = stroke.ink(points, grid)
+  mending.mended(first_draft(ink.samples, grid, edit budget), ink, grid, edit budget)
 }
 
 fn first_draft(samples: [Point], grid: Grid, edit budget: Budget) -> Draft {
@@ -84,9 +76,12 @@ fn first_draft(samples: [Point], grid: Grid, edit budget: Budget) -> Draft {
   if surplus is some(count) and count <= (bridges - crossings).abs() { on_ink } else { in_lanes }
 }
 
-// This is none unless the draft could be a route.
+fn could_be_a_route(draft: Draft) -> Bool {
+  draft.crowded.is_empty() and draft.stops.size > fewest_steps
+}
+
 fn bridges_of(draft: Draft) -> Int? {
-  if draft.crowded.size > 0 or draft.stops.size <= fewest_steps { return none }
+  if not could_be_a_route(draft) { return none }
   track.bridges(draft.stops).size
 }
 
@@ -123,7 +118,7 @@ fn roomier_grid(points: [Point], grid: Grid, crowded: [Cell], edit budget: Budge
     if budget.is_spent() { break }
 
     // If the budget ran out on the way, a whole one might come to another answer.
-    if fit_to_one_grid(points, finer, edit budget) is :fitted(_) and not budget.is_spent() {
+    if could_be_a_route(best_draft(points, finer, edit budget)) and not budget.is_spent() {
       return finer
     }
   }

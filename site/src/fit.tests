@@ -142,7 +142,7 @@ test "wherever the budget runs out, there's still a maze that follows the stroke
   set_time_limit(120s)
   var nearly_spent = Budget()
   nearly_spent.spend(budget.most_steps - left)
-  found = fit_to_one_grid(hand.stroke(), grid, edit nearly_spent)
+  found = fit(hand.stroke(), grid, allowed: nearly_spent)
   expect_a_maze_or_a_mark(hand.stroke(), grid, found)
 }
 
