@@ -30,10 +30,9 @@ test "every character is one loop that fills its box, at every size that it can 
   }
 }
 
-test "the room that a character is allowed is its tight width, once it's been easily squeezed" {
-  character = characters[each(0..36)]
-  squeeze = if easily_squeezed.has(character) { 1 } else { 0 }
-  expect room.least_width(character) == Scale.tight.width_of(character) - squeeze
+// For room.tests, which can't see the scales.
+pub fn easily_squeezed_width(character: u8) -> Int {
+  Scale.tight.width_of(character) - (if easily_squeezed.has(character) { 1 } else { 0 })
 }
 
 fn expect_loop(character: u8, width: Int, height: Int) {

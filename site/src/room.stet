@@ -14,8 +14,8 @@ pub fn has_two_rows(grid: Grid) -> Bool { grid is :tricky | :fiendish }
 
 // The fewest columns in which a character is easy to read. The lettering has to be able to draw it
 // that narrow, so this is its width at `Scale.tight`, less one if it's among lettering.stet's
-// `easily_squeezed`. lettering.tests checks that the two agree.
-pub table least_width(character: u8) -> Int {
+// `easily_squeezed`. room.tests checks that the two agree.
+table least_width(character: u8) -> Int {
   'A' or 'D' or 'E' or 'F' or 'I' or 'L' or 'O' or 'P' or '0' or '1' => 4
   'K' or 'M' or 'Q' or 'T' or 'V' or 'W' or 'X' or 'Y' => 6
   else => 5

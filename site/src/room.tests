@@ -1,3 +1,5 @@
+import ./lettering { easily_squeezed_width }
+
 fn first_grid(typed: Str) -> Grid? {
   :words(written) = words.read(typed) else panic("those aren't words")
   grid_for(written, :gentle)
@@ -34,3 +36,9 @@ expect grid_for(Words { first: "40" }, :tricky) == :tricky
 
 expect shortened(Words { first: "CONGRATULATIONS" }).text() == "CONGRAT"
 expect shortened(Words { first: "WILLIAM", second: "WILLIAM" }).text() == "WILLIAM WILLIA"
+
+test "a character is allowed just the room in which the lettering can draw it well" {
+  for character in "ABCDEFGHIJKLMNOPQRSTUVWXYZ0123456789".bytes {
+    expect least_width(character) == easily_squeezed_width(character)
+  }
+}
