@@ -1,5 +1,5 @@
 #!/usr/bin/env node
-// Rests a hand on the built page while a pen draws, since Stet's page tests have no pen.
+// Rests a hand on the built page while a stylus draws, since Stet's page tests have no stylus.
 import assert from "node:assert/strict";
 import { seeded } from "./support/strokes.mjs";
 import { onATablet } from "./support/touches.mjs";
@@ -7,7 +7,7 @@ import { onATablet } from "./support/touches.mjs";
 const hasHint = (tab) => tab.run(() => document.body.textContent.includes("Hold down and drag"));
 
 for (const slides of [true, false]) {
-  await onATablet(`a pen draws past a palm that ${slides ? "slides" : "stays still"}`, async (tab, hand) => {
+  await onATablet(`a stylus draws past a palm that ${slides ? "slides" : "stays still"}`, async (tab, hand) => {
     await hand.land(1, [850, 650]);
     await hand.drawWithStylus([200, 140], [200, 500], [600, 500]);
     if (slides) await hand.slide(1, [650, 650]);
@@ -19,7 +19,7 @@ for (const slides of [true, false]) {
   });
 }
 
-await onATablet("a pen solves past a palm", async (tab, hand) => {
+await onATablet("a stylus solves past a palm", async (tab, hand) => {
   await tab.click("Solve");
   await hand.land(1, [850, 650]);
   await hand.drawWithStylus([100, 380], [500, 380]);
@@ -38,19 +38,19 @@ function mingled(pick, ...lists) {
   return actions;
 }
 
-// Up to three touches come and go round one stroke of the pen, and each is down for part of it.
+// Up to three touches come and go round one stroke of the stylus, and each is down for part of it.
 // They're on the route, elsewhere on the sheet, or below it.
 function palmsRound(seed, hand, [from, ...places]) {
   const pick = seeded(seed);
   const somewhere = () =>
     [[pick(100, 500), 380], [pick(50, 900), pick(50, 700)], [pick(200, 900), 760]][Math.floor(pick(0, 3))];
-  const pen = (type, place) => () => hand.stylus(type, place);
-  const [before, during, after] = [[], [places.map((it) => pen("mouseMoved", it))], []];
+  const stylus = (type, place) => () => hand.stylus(type, place);
+  const [before, during, after] = [[], [places.map((it) => stylus("mouseMoved", it))], []];
   for (let id = 1; id <= 1 + (seed % 3); id++) {
     const slide = () => hand.slide(id, somewhere());
     const [early, meanwhile, late] = [[], [slide], [slide]];
 
-    // Until the pen lands they're fingers, so only one moves, and it doesn't scroll the page.
+    // Until the stylus lands they're fingers, so only one moves, and it doesn't scroll the page.
     if (id === 1 && pick(0, 1) < 0.7) {
       early.push(() => hand.land(id, [100, 380]), () => hand.slide(id, [pick(180, 500), 380]));
     } else {
@@ -65,16 +65,16 @@ function palmsRound(seed, hand, [from, ...places]) {
 
   return [
     ...before,
-    pen("mousePressed", from),
+    stylus("mousePressed", from),
     ...mingled(pick, ...during),
-    pen("mouseReleased", places.at(-1)),
+    stylus("mouseReleased", places.at(-1)),
     ...mingled(pick, ...after),
   ];
 }
 
 const view = (tab) => tab.run(() => [visualViewport.scale, scrollY]);
 
-// The pen's stroke, what the page then says, and the button that takes it back.
+// The stylus's stroke, what the page then says, and the button that takes it back.
 const strokes = {
   "on Draw": { step: "Draw", places: [[200, 140], [200, 500], [600, 500]], said: /It takes 18 steps/, back: "Undo" },
   "on Solve": { step: "Solve", places: [[100, 380], [140, 380]], said: /^1 step from/, back: "Start again" },
@@ -84,7 +84,7 @@ const strokes = {
 };
 
 for (const [turn, [where, { step, places, said, back }]] of Object.entries(strokes).entries()) {
-  await onATablet(`whatever a palm does, only the pen counts ${where}`, async (tab, hand) => {
+  await onATablet(`whatever a palm does, only the stylus counts ${where}`, async (tab, hand) => {
     await tab.click(step);
     const atFirst = await tab.note();
     for (let seed = 6 * turn; seed < 6 * (turn + 1); seed++) {
@@ -110,7 +110,7 @@ await onATablet("a touch that landed on a palm's own wet line doesn't zoom once 
   assert.deepEqual(await view(tab), [1, 0]);
 });
 
-await onATablet("once the pen has lifted, a new finger draws, even beside the palm", async (tab, hand) => {
+await onATablet("once the stylus has lifted, a new finger draws, even beside the palm", async (tab, hand) => {
   await hand.land(1, [850, 650]);
   await hand.drawWithStylus([200, 140], [200, 500], [600, 500]);
   await hand.land(2, [100, 100]);

@@ -4,13 +4,13 @@ import ./board { Board, point_of }
 import ./grid { Cell }
 import ./motion
 import ./paths
-import ./pen { Pen }
+import ./wet_stroke { WetStroke }
 import ./picture { Picture }
 import ./spots
 import ./studio
 
 pub view DrawBoard(shows_line: Bool) {
-  var pen: Pen? = none
+  var wet: WetStroke? = none
   var percent_grown = 0
 
   task grow {
@@ -20,21 +20,21 @@ pub view DrawBoard(shows_line: Bool) {
   }
 
   fn press(event: PointerEvent) {
-    if board.is_meant(event) and @pen is none { @pen = Pen(event.id, point_of(event)) }
+    if board.is_meant(event) and @wet is none { @wet = WetStroke(event.id, point_of(event)) }
   }
 
   fn drop_palm() {
-    if @pen is some(held) and board.fingers.is_palm(held.pointer) { @pen = none }
+    if @wet is some(held) and board.fingers.is_palm(held.pointer) { @wet = none }
   }
 
   fn move(event: PointerEvent) {
-    if board.is_pinching { @pen = none }
-    if edit @pen is some(held) and held.pointer == event.id { held.move_to(point_of(event)) }
+    if board.is_pinching { @wet = none }
+    if edit @wet is some(held) and held.pointer == event.id { held.move_to(point_of(event)) }
   }
 
   fn lift(event: PointerEvent) {
-    if @pen?.pointer != event.id { return }
-    lifted = @pen.take() else return
+    if @wet?.pointer != event.id { return }
+    lifted = @wet.take() else return
     if board.is_pinching { return }
     if lifted.is_slip() {
       toasts.show("Hold down and drag to draw a line.")
@@ -54,11 +54,11 @@ pub view DrawBoard(shows_line: Bool) {
     on.pointerdown={press(event)}
     on.pointermove={move(event)}
     on.pointerup={lift(event)}
-    on.pointercancel={if @pen?.pointer == event.id { @pen = none }}
+    on.pointercancel={if @wet?.pointer == event.id { @wet = none }}
     on.touchmove={board.hold_back_zoom(event)}
   >
     <path class="grid-lines" d={paths.grid_lines(studio.design.grid)}/>
-    <g class="outcome" class.faded={@pen is not none}>
+    <g class="outcome" class.faded={@wet is not none}>
       if studio.maze is some(maze) {
         <Picture
           maze={maze}
@@ -78,8 +78,8 @@ pub view DrawBoard(shows_line: Bool) {
         <text class="invitation" x="50%" y="50%">"Draw here, in one stroke"</text>
       }
     </g>
-    if @pen is some(pen) {
-      <polyline class="ink wet" points={paths.polyline(pen.points)}/>
+    if @wet is some(wet) {
+      <polyline class="ink wet" points={paths.polyline(wet.points)}/>
     }
   </Board>
 }

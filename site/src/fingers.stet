@@ -1,5 +1,5 @@
 // The fingers that are on the screen, which tell a pinch from a stroke, and a palm from both.
-import ./pen { tap_reach }
+import ./wet_stroke { tap_reach }
 import ./vector { Vector }
 
 // `travel` is the furthest that it has been from `start`, which is reset when a second comes down.

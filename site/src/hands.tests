@@ -1,7 +1,7 @@
 // Strokes such as a hand draws, for the tests to share: curved, shaky, uneven in speed, and often
 // closed.
 import random { Rng }
-import ./pen { Pen }
+import ./wet_stroke { WetStroke }
 import ./stroke { Point }
 
 // An `oval` ends exactly where it began, and an `overshot_oval` goes on past there.
@@ -33,10 +33,10 @@ pub fn Hand.stroke(self) -> List<Point> {
   }
 
   if @figure is :oval | :eight { points.push(points[0]) }
-  var pen = Pen(1, points[0])
-  for point in points { pen.move_to(point) }
+  var wet = WetStroke(1, points[0])
+  for point in points { wet.move_to(point) }
 
-  pen.points
+  wet.points
 }
 
 // Positions along the figure, mostly between -1 and 1.

@@ -1,4 +1,5 @@
-// A stroke that's still being drawn.
+// A stroke that's still being drawn. "The pen" is whatever draws it, be that a mouse, a finger or a
+// stylus.
 import ./grid { Grid }
 import ./stroke { Point }
 
@@ -12,16 +13,18 @@ pub const tap_reach = 40.0
 
 // `pointer` is the finger or mouse that holds the pen. The stroke `is_cut_short` if the pen has
 // moved on since its ink ran out.
-pub type Pen {
+pub type WetStroke {
   pub readonly pointer: Int,
   pub readonly points: List<Point>,
   pub readonly is_cut_short: Bool = false,
   length: F64,
 }
 
-pub fn Pen.new(pointer: Int, start: Point) -> Pen { Pen { pointer, points: [start], length: 0.0 } }
+pub fn WetStroke.new(pointer: Int, start: Point) -> WetStroke {
+  WetStroke { pointer, points: [start], length: 0.0 }
+}
 
-pub fn Pen.move_to(edit self, point: Point) {
+pub fn WetStroke.move_to(edit self, point: Point) {
   distance = point.distance_to(@points[@points.size - 1])
   if distance < least_move { return }
   if @length > ink {
@@ -34,30 +37,30 @@ pub fn Pen.move_to(edit self, point: Point) {
 }
 
 // Whether it has stayed so near its start that this is a tap or a resting hand, and not a drawing.
-pub fn Pen.is_slip(self) -> Bool {
+pub fn WetStroke.is_slip(self) -> Bool {
   @points.all(point => point.distance_to(@points[0]) < tap_reach)
 }
 
 test "the ink runs out" {
-  var pen = Pen(1, Point { x: 0, y: 0 })
-  for i in 1..100 { pen.move_to(Point { x: i % 2 * 960, y: 0 }) }
+  var wet = WetStroke(1, Point { x: 0, y: 0 })
+  for i in 1..100 { wet.move_to(Point { x: i % 2 * 960, y: 0 }) }
 
-  expect pen.points.size == 32
+  expect wet.points.size == 32
 }
 
 type Wobble = Int where -14 <= it <= 14
 
-test "a pen that stays in one place has slipped, until it has been somewhere else" (
+test "a stroke that stays in one place has slipped, until it has been somewhere else" (
   wobbles: List<(Wobble, Wobble)>,
 ) {
   start = Point { x: 480, y: 360 }
-  var pen = Pen(1, start)
+  var wet = WetStroke(1, start)
   for (across, down) in wobbles {
-    pen.move_to(Point { x: start.x + across, y: start.y + down })
+    wet.move_to(Point { x: start.x + across, y: start.y + down })
   }
 
-  expect pen.is_slip()
-  pen.move_to(Point { x: 530, y: 360 })
-  pen.move_to(start)
-  expect not pen.is_slip()
+  expect wet.is_slip()
+  wet.move_to(Point { x: 530, y: 360 })
+  wet.move_to(start)
+  expect not wet.is_slip()
 }
