@@ -1,6 +1,7 @@
 // The sheet that takes the stroke, and shows what became of it.
 import widgets/toasts
-import ./board { Board, point_of }
+import ./board { DragBoard }
+import ./gestures { Gesture }
 import ./grid { Cell }
 import ./motion
 import ./paths
@@ -19,23 +20,17 @@ pub view DrawBoard(shows_line: Bool) {
     await motion.count_up(100, 60.0, percent => @percent_grown = percent)
   }
 
-  fn press(event: PointerEvent) {
-    if board.is_meant(event) and @wet is none { @wet = WetStroke(event.id, point_of(event)) }
+  fn follow(gesture: Gesture) {
+    match gesture {
+      :begin(point) => @wet = WetStroke(point)
+      :drag(point) => if edit @wet is some(stroke) { stroke.move_to(point) }
+      :lift => finish(@wet.take() else return)
+      :pinch | :cancel | :palm => @wet = none
+      :joined | :finger_taken => {}
+    }
   }
 
-  fn drop_palm() {
-    if @wet is some(held) and board.fingers.is_palm(held.pointer) { @wet = none }
-  }
-
-  fn move(event: PointerEvent) {
-    if board.is_pinching { @wet = none }
-    if edit @wet is some(held) and held.pointer == event.id { held.move_to(point_of(event)) }
-  }
-
-  fn lift(event: PointerEvent) {
-    if @wet?.pointer != event.id { return }
-    lifted = @wet.take() else return
-    if board.is_pinching { return }
+  fn finish(lifted: WetStroke) {
     if lifted.is_slip() {
       toasts.show("Hold down and drag to draw a line.")
     } else {
@@ -46,17 +41,7 @@ pub view DrawBoard(shows_line: Bool) {
     }
   }
 
-  <Board
-    class="drawing"
-    role="img"
-    aria-label="Drawing sheet"
-    on.stylus={drop_palm()}
-    on.pointerdown={press(event)}
-    on.pointermove={move(event)}
-    on.pointerup={lift(event)}
-    on.pointercancel={if @wet?.pointer == event.id { @wet = none }}
-    on.touchmove={board.hold_back_zoom(event)}
-  >
+  <DragBoard class="drawing" role="img" aria-label="Drawing sheet" on.gesture={follow(value)}>
     <path class="grid-lines" d={paths.grid_lines(studio.design.grid)}/>
     <g class="outcome" class.faded={@wet is not none}>
       if studio.maze is some(maze) {
@@ -81,7 +66,7 @@ pub view DrawBoard(shows_line: Bool) {
     if @wet is some(wet) {
       <polyline class="ink wet" points={paths.polyline(wet.points)}/>
     }
-  </Board>
+  </DragBoard>
 }
 
 view CrowdedSpots(cells: [Cell], pitch: Int) {

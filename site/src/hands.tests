@@ -33,7 +33,7 @@ pub fn Hand.stroke(self) -> List<Point> {
   }
 
   if @figure is :oval | :eight { points.push(points[0]) }
-  var wet = WetStroke(1, points[0])
+  var wet = WetStroke(points[0])
   for point in points { wet.move_to(point) }
 
   wet.points

@@ -1,8 +1,9 @@
 // Solving a maze on the screen, by dragging or with the arrow keys.
 import icons { Icon }
 import ./attempt { Attempt }
-import ./board { Board, point_of }
-import ./grid { Cell, Heading }
+import ./board { DragBoard }
+import ./gestures { Gesture }
+import ./grid { Heading }
 import ./maze { Maze }
 import ./paths { Highlight, Thread }
 import ./picture { Picture }
@@ -11,7 +12,6 @@ import ./trails { Solver }
 // `children` go at the bottom of the panel.
 pub view SolveStep(maze: Maze, solver: Solver, children: view()) {
   var kept = trails.resume(solver, maze)
-  var pointer: Int? = none
 
   // What a gesture has done so far. It isn't kept yet, since it may turn out to be a pinch.
   var pending: Attempt? = none
@@ -43,44 +43,24 @@ pub view SolveStep(maze: Maze, solver: Solver, children: view()) {
     @kept = moved
   }
 
-  fn cell_at(event: PointerEvent) -> Cell { point_of(event).cell(maze.passages.grid) }
-
-  fn press(event: PointerEvent) {
-    // Steps that one finger took before a second came down are no part of a pinch.
-    if board.fingers.is_stroke() and @pending is not none {
-      @before_gesture = @kept
-      keep()
+  fn follow(gesture: Gesture) {
+    match gesture {
+      :begin(point) => {
+        @before_gesture = none
+        use_pencil(it => it.press(point.cell(maze.passages.grid)))
+      }
+      :drag(point) => use_pencil(it => it.drag_to(point.cell(maze.passages.grid)))
+      :joined => {
+        if @pending is not none { @before_gesture = @kept }
+        keep()
+      }
+      :pinch | :finger_taken => @pending = none
+      :lift | :cancel => keep()
+      :palm => {
+        @pending = @before_gesture
+        keep()
+      }
     }
-
-    if not board.is_meant(event) or @pointer is not none { return }
-    (@pointer, @before_gesture) = (event.id, none)
-    use_pencil(it => it.press(cell_at(event)))
-  }
-
-  fn drop_palm() {
-    if not board.fingers.is_palm(@pointer else return) { return }
-    (@pointer, @pending) = (none, @before_gesture)
-    keep()
-  }
-
-  fn drag(event: PointerEvent) {
-    if board.is_pinching {
-      @pending = none
-    } else if @pointer == event.id {
-      use_pencil(it => it.drag_to(cell_at(event)))
-    }
-  }
-
-  fn release(event: PointerEvent) {
-    if @pointer != event.id { return }
-    @pointer = none
-    if board.is_pinching { @pending = none } else { keep() }
-  }
-
-  // The browser takes the fingers away as soon as it begins to zoom.
-  fn cancel(event: PointerEvent) {
-    if board.fingers.touch != :single { @pending = none }
-    release(event)
   }
 
   fn steer(event: KeyEvent) {
@@ -96,19 +76,14 @@ pub view SolveStep(maze: Maze, solver: Solver, children: view()) {
     Window.focus("solving")
   }
 
-  <Board
+  <DragBoard
     id="solving"
     class="solving"
     class.solved={@is_solved}
     tabindex="0"
     role="application"
     aria-label="The maze. Use the arrow keys to move."
-    on.stylus={drop_palm()}
-    on.pointerdown={press(event)}
-    on.pointermove={drag(event)}
-    on.pointerup={release(event)}
-    on.pointercancel={cancel(event)}
-    on.touchmove={board.hold_back_zoom(event)}
+    on.gesture={follow(value)}
     on.keydown={steer(event)}
   >
     trail = Highlight {
@@ -119,7 +94,7 @@ pub view SolveStep(maze: Maze, solver: Solver, children: view()) {
     if not @is_solved {
       <circle class="tip" r="0.2" transform={picture.in_cell(@attempt.tip(), maze.passages.grid)}/>
     }
-  </Board>
+  </DragBoard>
   <aside class="panel">
     <hgroup>
       <h2>"Find the picture"</h2>

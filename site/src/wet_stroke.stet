@@ -11,18 +11,14 @@ const least_move = 3.0
 // A tap stays within this distance of where it began.
 pub const tap_reach = 40.0
 
-// `pointer` is the finger or mouse that holds the pen. The stroke `is_cut_short` if the pen has
-// moved on since its ink ran out.
+// The stroke `is_cut_short` if the pen has moved on since its ink ran out.
 pub type WetStroke {
-  pub readonly pointer: Int,
   pub readonly points: List<Point>,
   pub readonly is_cut_short: Bool = false,
   length: F64,
 }
 
-pub fn WetStroke.new(pointer: Int, start: Point) -> WetStroke {
-  WetStroke { pointer, points: [start], length: 0.0 }
-}
+pub fn WetStroke.new(start: Point) -> WetStroke { WetStroke { points: [start], length: 0.0 } }
 
 pub fn WetStroke.move_to(edit self, point: Point) {
   distance = point.distance_to(@points[@points.size - 1])
@@ -42,7 +38,7 @@ pub fn WetStroke.is_slip(self) -> Bool {
 }
 
 test "the ink runs out" {
-  var wet = WetStroke(1, Point { x: 0, y: 0 })
+  var wet = WetStroke(Point { x: 0, y: 0 })
   for i in 1..100 { wet.move_to(Point { x: i % 2 * 960, y: 0 }) }
 
   expect wet.points.size == 32
@@ -54,7 +50,7 @@ test "a stroke that stays in one place has slipped, until it has been somewhere 
   wobbles: List<(Wobble, Wobble)>,
 ) {
   start = Point { x: 480, y: 360 }
-  var wet = WetStroke(1, start)
+  var wet = WetStroke(start)
   for (across, down) in wobbles {
     wet.move_to(Point { x: start.x + across, y: start.y + down })
   }
