@@ -33,6 +33,8 @@ pub fn Attempt.along(maze: Maze, headings: [Heading]) -> Attempt {
   Attempt { maze: Frozen.of(maze), pencil }
 }
 
+pub fn Attempt.rub_out(edit self) { @pencil = Pencil() }
+
 pub fn Attempt.tip(self) -> Cell { @pencil.tip(@maze.passages) }
 
 pub fn Attempt.is_solved(self) -> Bool {

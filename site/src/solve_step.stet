@@ -1,78 +1,39 @@
 // Solving a maze on the screen, by dragging or with the arrow keys.
 import icons { Icon }
-import ./attempt { Attempt }
 import ./board { DragBoard }
-import ./gestures { Gesture }
 import ./grid { Heading }
 import ./maze { Maze }
 import ./paths { Highlight, Thread }
 import ./picture { Picture }
+import ./solving { Solving }
 import ./trails { Solver }
 
 // `children` go at the bottom of the panel.
 pub view SolveStep(maze: Maze, solver: Solver, children: view()) {
-  var kept = trails.resume(solver, maze)
+  var solving = Solving(trails.resume(solver, maze))
 
-  // What a gesture has done so far. It isn't kept yet, since it may turn out to be a pinch.
-  var pending: Attempt? = none
-
-  // What was kept before this gesture, if part of it has been kept since. It may yet be a palm's.
-  var before_gesture: Attempt? = none
-
-  live latest = @pending else @kept
-  live attempt = if @latest.maze.value == maze { @latest } else { Attempt(maze) }
-  live pencil = @attempt.pencil
-  live is_solved = @attempt.is_solved()
+  // A trail is only ever drawn on its own maze, even in the moment before `resume` catches up.
+  live shown = @solving.attempt.maze
+  live trail = @solving.attempt.pencil.trail
+  live is_solved = @solving.attempt.is_solved()
 
   task resume {
     restart on maze
 
-    if @kept.maze.value != maze { (@kept, @pending) = (trails.resume(solver, maze), none) }
+    if @shown.value != maze { @solving = Solving(trails.resume(solver, maze)) }
   }
 
-  fn use_pencil(act: fn(edit Attempt)) {
-    if @is_solved { return }
-    var moved = copy @attempt
-    act(edit moved)
-    if moved.pencil != @pencil { @pending = moved }
-  }
-
-  fn keep() {
-    moved = @pending.take() else return
-    trails.save(solver, moved)
-    @kept = moved
-  }
-
-  fn follow(gesture: Gesture) {
-    match gesture {
-      :begin(point) => {
-        @before_gesture = none
-        use_pencil(it => it.press(point.cell(maze.passages.grid)))
-      }
-      :drag(point) => use_pencil(it => it.drag_to(point.cell(maze.passages.grid)))
-      :joined => {
-        if @pending is not none { @before_gesture = @kept }
-        keep()
-      }
-      :pinch | :finger_taken => @pending = none
-      :lift | :cancel => keep()
-      :palm => {
-        @pending = @before_gesture
-        keep()
-      }
-    }
-  }
+  fn save() { trails.save(solver, @solving.attempt) }
 
   fn steer(event: KeyEvent) {
     heading = arrow(event.key) else return
     event.prevent_default()
-    use_pencil(it => it.steer(heading))
-    keep()
+    if @solving.steer(heading) { save() }
   }
 
   fn start_again() {
-    @pending = Attempt(maze)
-    keep()
+    @solving.start_again()
+    save()
     Window.focus("solving")
   }
 
@@ -83,16 +44,20 @@ pub view SolveStep(maze: Maze, solver: Solver, children: view()) {
     tabindex="0"
     role="application"
     aria-label="The maze. Use the arrow keys to move."
-    on.gesture={follow(value)}
+    on.gesture={if @solving.follow(value) { save() }}
     on.keydown={steer(event)}
   >
-    trail = Highlight {
+    highlight = Highlight {
       kind: if @is_solved { "route" } else { "pencil" },
-      thread: Thread.along(maze.passages, @pencil.trail),
+      thread: Thread.along(@shown.passages, @trail),
     }
-    <Picture maze={maze} highlights={[trail]}/>
+    <Picture maze={@shown} highlights={[highlight]}/>
     if not @is_solved {
-      <circle class="tip" r="0.2" transform={picture.in_cell(@attempt.tip(), maze.passages.grid)}/>
+      <circle
+        class="tip"
+        r="0.2"
+        transform={picture.in_cell(@solving.attempt.tip(), @shown.passages.grid)}
+      />
     }
   </DragBoard>
   <aside class="panel">
@@ -102,8 +67,8 @@ pub view SolveStep(maze: Maze, solver: Solver, children: view()) {
         "Drag from the dot to the star, or click the maze and use the arrow keys. At a bridge, go straight over or straight under."
       </p>
     </hgroup>
-    <Progress steps={@pencil.trail.size} is_solved={@is_solved}/>
-    <button disabled={@pencil.trail.is_empty()} on.click={start_again()}>
+    <Progress steps={@trail.size} is_solved={@is_solved}/>
+    <button disabled={@trail.is_empty()} on.click={start_again()}>
       <Icon name={icons.rotate_ccw}/>"Start again"
     </button>
     children()
