@@ -1,7 +1,8 @@
 import test_tabs { css }
 import ./lines { cells_astray, stroke_through }
 import ./reading {
-  drag_through, floor, open_for_a_friend, open_still, pieces, points_of, solve, thread, ways_from,
+  drag_through, false_turn_notes, floor, open_for_a_friend, open_still, pieces, points_of, solve,
+  thread, ways_from, write,
 }
 
 with test_tabs
@@ -51,6 +52,22 @@ test "on every grid, a drawing is the one route on screen, on paper and for a fr
   drag_through(friend, route.chunks(2).map(pair => pair[pair.size - 1]))
   expect friend.is_visible("You found it!")
   expect ways_from(thread(friend, ".board .route"), route[0]) == [route]
+}
+
+test "README.md's example gives the numbers that it says" {
+  tab = open_still("/")
+  expect tab.has_text(css(".verdict"), "It takes 81 steps")
+  write(tab, "Emma")
+  expect tab.has_text(css(".verdict"), "It takes 195 steps")
+  expect false_turn_notes(tab) == ["The longest false turn leads 15 steps."]
+  tab.click("Short false turns")
+  expect false_turn_notes(tab) == ["The longest false turn leads 14 steps."]
+  tab.click("Echo")
+  expect tab.texts(css(".reading strong")) == ["32 false turns"]
+  for button in ["Solve", "Print", "Card insert"] { tab.click(button) }
+
+  tab.set_printing(true)
+  expect tab.has_text(css(".printout .answer"), "it takes 195 steps. It spells EMMA.")
 }
 
 test "on a phone, each step fits the screen and leads to the top of the next" {

@@ -17,8 +17,7 @@ pub fn DabIndex.add(edit self, at: Int, point: Point) {
   @squares.get_or_insert((point.x / touch, point.y / touch), []).push((at, point))
 }
 
-// The places in the stroke of those that touch a point. They're in its square, or the eight round
-// it.
+// The places of those that touch a point, which are all in its square or the eight round that.
 pub fn DabIndex.touching(self, point: Point) -> List<Int> {
   var found = List<Int>()
   for i in 0..9 {
