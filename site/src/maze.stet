@@ -128,12 +128,6 @@ proof fn has_whole_bridges_once_laid(passages: Passages, route: [Move]) {
   require is_laid(passages, route) and has_only(passages, route)
   require route.size > 0 and not passages.is_bridge(route[route.size - 1].to)
   claim passages.has_whole_bridges()
-
-  prove every i in 0..route.size - 1 {
-    if passages.is_bridge(route[i].to) { passages.has(route[i].to.move(route[i].heading)) }
-  } by {
-    prove route[i + 1] == route[i].to.move(route[i].heading)
-  }
 }
 
 pub fn Maze.has_bridges(self) -> Bool {

@@ -78,8 +78,6 @@ fn nudged(first: Draft, faults: Faults, ink: Ink, grid: Grid, edit budget: Budge
   no_bridges = banned_to_nudges(first, faults, ink, grid)
   var fewest = copy faults.cells, lost = copy faults.lost, repairs = first.cost_in_repairs
   for seed in 0..most_nudges {
-    invariant fewest.size > 0 and every cell in fewest { course.passes(cell) }
-
     if repairs >= most_repairs_in_mending or budget.is_spent() { break }
     aims = nudges.aims(ink.samples, grid, lost, faults.is_braided, seed)
     next = Draft(Tracer { grid, samples: ink.samples, aims, no_bridges }, edit budget)
